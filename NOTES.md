@@ -1,0 +1,23 @@
+# Notes
+
+## Open questions
+- **Is a difference that equals a limit on paper within it?** Differences are worked out in floating
+  point, with no tolerance, since no pair may pass a limit. So 1.1 and 1.0 are just outside a limit
+  of 0.1, while 11 and 10 are within a limit of 1.
+- **When there aren't enough partners, who is left out?** The hardest cases choose first, but an
+  exchange may then hand a partner to a left-out member that's nearer to it. That gives closer
+  pairs, at the price of dropping unusual members.
+- **May a member keep fewer partners than were asked for?** It does, since the spec leaves a member
+  unmatched only when it has no partner available at all.
+
+## Rules that must always hold
+1. Every pair agrees on the exact fields and stays within every limit.
+2. No comparison item is used more often than I allowed, or twice for the same member.
+3. A member is left unmatched, or short of partners, only when it has no eligible partner still
+   available.
+4. Every member comes back exactly once: in a matched set, or left out with a reason that's true.
+5. Exchanges never make my study worse: no fewer members are matched, and the same number of pairs
+   is never farther apart in total.
+6. A feature doesn't count for more because of its units, or because I supplied it twice.
+7. The balance that I'm shown is that of the sets that I was given, on the same scale before and
+   after.
