@@ -1,0 +1,117 @@
+// What a caller supplies, and the checks that it has to pass before any matching starts.
+
+// A number that describes each item, such as a store's weekly sales.
+pub data Feature {
+  name: Text,
+
+  // The largest acceptable difference within a pair, in the feature's own units.
+  limit: F64? = none,
+}
+
+// One of the things in a group, such as a store.
+pub data Item {
+  id: Text,
+
+  // A number for each of the study's features, in their order.
+  values: List<F64>,
+
+  // A text for each of the study's exact fields, in their order.
+  exact: List<Text> = [],
+}
+
+pub data Study {
+  features: List<Feature>,
+
+  // The names of the fields on which a pair has to agree exactly.
+  exact_fields: List<Text> = [],
+
+  // The group that needs partners, such as the stores that were changed.
+  members: List<Item>,
+
+  // The group that the partners come from, such as the untouched stores.
+  comparisons: List<Item>,
+
+  // The largest acceptable distance within a pair, over all the features together.
+  max_distance: F64? = none,
+
+  // How many partners each member should get.
+  partners_each: Int = 1,
+
+  // How many members one comparison item may serve.
+  max_uses: Int = 1,
+}
+
+// Why a study was refused.
+pub type Problem =
+  | repeated_name(Text)
+  | bad_limit(Text)
+  | bad_max_distance
+  | bad_partners_each
+  | bad_max_uses
+  | repeated_id(Text)
+  | wrong_value_count(Text)
+  | wrong_exact_count(Text)
+  | not_finite(BadValue)
+
+pub data BadValue { id: Text, feature: Text }
+
+pub Problem is Shown {
+  fn text(self) -> Text {
+    match self {
+      :repeated_name(name) => "two features or exact fields are both named {name}"
+      :bad_limit(feature) => "the limit on {feature} has to be 0 or more"
+      :bad_max_distance => "max_distance has to be 0 or more"
+      :bad_partners_each => "partners_each has to be 1 or more"
+      :bad_max_uses => "max_uses has to be 1 or more"
+      :repeated_id(id) => "two items both have the id {id}"
+      :wrong_value_count(id) => "{id} needs exactly one value for each feature"
+      :wrong_exact_count(id) => "{id} needs exactly one text for each exact field"
+      :not_finite(bad) => "{bad.id} has no finite value for {bad.feature}"
+    }
+  }
+}
+
+// Fails with the first thing that's wrong with the study.
+pub fn validate(study: Study) fails Problem {
+  names = study.features.map(feature => feature.name) + study.exact_fields
+  if first_repeat(names) is some(name) { fail :repeated_name(name) }
+
+  for feature in study.features {
+    if not is_valid_limit(feature.limit) { fail :bad_limit(feature.name) }
+  }
+
+  if not is_valid_limit(study.max_distance) { fail :bad_max_distance }
+  if study.partners_each < 1 { fail :bad_partners_each }
+  if study.max_uses < 1 { fail :bad_max_uses }
+
+  // An item that's listed twice could be used too often, and one that's in both groups would be
+  // its own best partner.
+  ids = study.members.map(item => item.id) + study.comparisons.map(item => item.id)
+  if first_repeat(ids) is some(id) { fail :repeated_id(id) }
+
+  for item in study.members { validate_item(study, item) }
+  for item in study.comparisons { validate_item(study, item) }
+}
+
+fn validate_item(study: Study, item: Item) fails Problem {
+  if item.values.size != study.features.size { fail :wrong_value_count(item.id) }
+  if item.exact.size != study.exact_fields.size { fail :wrong_exact_count(item.id) }
+  if item.values.find_where(value => not value.is_finite()) is some(at) {
+    fail :not_finite(BadValue { id: item.id, feature: study.features[at].name })
+  }
+}
+
+// A NaN isn't valid, since it compares false with everything.
+fn is_valid_limit(limit: F64?) -> Bool {
+  if limit is some(largest) { largest >= 0.0 } else { true }
+}
+
+fn first_repeat(texts: [Text]) -> Text? {
+  var seen = Set<Text>()
+  for text in texts {
+    if seen.has(text) { return text }
+    seen.add(text)
+  }
+
+  none
+}
