@@ -1,0 +1,19 @@
+// One feature's values across a group, as a list of numbers.
+
+import ./study { Item }
+
+pub fn column_of(items: [Item], feature: Size) -> List<F64> {
+  items.map(item => item.values[feature])
+}
+
+// Returns the power of two that the values should be divided by to bring the largest near 1. Their
+// squares then neither overflow nor vanish, and dividing by a power of two keeps every digit.
+pub fn magnitude(values: [F64]) -> Int {
+  var largest = 0.0
+  for value in values { largest = max(largest, value.abs()) }
+  largest.frexp().1
+}
+
+pub fn scaled_down(values: [F64], exponent: Int) -> List<F64> {
+  values.map(value => value.ldexp(-exponent))
+}

@@ -1,0 +1,97 @@
+// Measures the Mahalanobis distance between items, which discounts correlated features.
+//
+// Each feature is stripped of whatever the earlier ones already say about it (Gram-Schmidt), and
+// what remains is scaled to a standard deviation of 1 over both groups together. The straight-line
+// distance along those axes is the Mahalanobis distance, with no matrix to invert.
+
+import math
+
+import ./columns { column_of, magnitude, scaled_down }
+import ./study { Study }
+
+// A feature is redundant if less than this share of its spread remains. What remains is then
+// likely to be rounding, which scaling up would turn into a feature of its own.
+const least_new_spread = 1e-6
+
+pub type Space {
+  dimensions: Size,
+
+  // Each item's coordinates are side by side.
+  member_points: List<F64>,
+  comparison_points: List<F64>,
+
+  // The features that are constant, or that follow from the ones before them.
+  pub readonly redundant_features: List<Text>,
+}
+
+pub fn Space.of(study: Study) -> Space {
+  var axes = List<List<F64>>(), redundant_features = List<Text>()
+  for at, feature in study.features {
+    column = column_of(study.members, at) + column_of(study.comparisons, at)
+    match new_axis(column, axes) {
+      some(axis) => axes.push(axis)
+      none => redundant_features.push(feature.name)
+    }
+  }
+
+  boundary = study.members.size
+  Space {
+    dimensions: axes.size,
+    member_points: points(axes, 0, boundary),
+    comparison_points: points(axes, boundary, boundary + study.comparisons.size),
+    redundant_features,
+  }
+}
+
+pub fn Space.distance(self, member: Size, item: Size) -> F64 {
+  from = @member_points[member * @dimensions..][..@dimensions]
+  to = @comparison_points[item * @dimensions..][..@dimensions]
+  var squares = 0.0
+  for at in 0..@dimensions {
+    gap = from[at] - to[at]
+    squares += gap * gap
+  }
+
+  squares.sqrt()
+}
+
+// Returns the part of a column that the axes don't explain, with a standard deviation of 1, or
+// none if the column is redundant.
+fn new_axis(column: [F64], axes: [List<F64>]) -> List<F64>? {
+  if column.size < 2 { return none }
+
+  var rest = centered(scaled_down(column, magnitude(column)))
+  whole_spread = spread(rest)
+
+  // The second pass removes what rounding left behind in the first.
+  for _ in 0..2 {
+    for axis in axes {
+      share = math.dot(rest, axis) / math.dot(axis, axis)
+      for at in 0..rest.size { rest[at] -= share * axis[at] }
+    }
+  }
+
+  new_spread = spread(rest)
+  if new_spread <= least_new_spread * whole_spread { return none }
+  rest.map(value => value / new_spread)
+}
+
+// Measuring from the first value makes a constant column exactly zero, which a rounded mean
+// wouldn't.
+fn centered(column: [F64]) -> List<F64> {
+  offsets = column.map(value => value - column[0])
+  mean = math.sum(offsets) / F64(offsets.size)
+  offsets.map(offset => offset - mean)
+}
+
+// The sample standard deviation of a column whose mean is 0.
+fn spread(column: [F64]) -> F64 { (math.dot(column, column) / F64(column.size - 1)).sqrt() }
+
+fn points(axes: [List<F64>], from: Int, to: Int) -> List<F64> {
+  var coordinates = List<F64>()
+  for row in from..to {
+    for axis in axes { coordinates.push(axis[row]) }
+  }
+
+  coordinates
+}
