@@ -3,6 +3,9 @@
 
 pub module
 
+import ./core/choosing { choose_pairs }
+import ./core/pool { Pool }
+import ./core/sets
 import ./core/study as input
 
 pub type Study = input.Study
@@ -10,3 +13,24 @@ pub type Feature = input.Feature
 pub type Item = input.Item
 pub type Problem = input.Problem
 pub type BadValue = input.BadValue
+
+pub type MatchedSet = sets.MatchedSet
+pub type Partner = sets.Partner
+
+pub data Matching {
+  // A set for each member that has a partner, in the members' order.
+  sets: List<MatchedSet>,
+
+  // The features that add nothing to a distance, because they're constant or follow from the ones
+  // before them. Their limits still apply.
+  redundant_features: List<Text>,
+}
+
+// Finds partners for the study's members among its comparisons. The same study always gives the
+// same answer. It fails only if the study is malformed.
+export fn match_groups(study: Study) -> Matching fails Problem {
+  input.validate(study)
+  pool = Pool.new(study)
+  pairing = choose_pairs(pool)
+  Matching { sets: sets.matched_sets(pairing), redundant_features: pool.space.redundant_features }
+}

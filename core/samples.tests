@@ -24,3 +24,9 @@ pub fn correlated_rows(edit rng: random.Rng, count: Size) -> List<List<F64>> {
     [5000.0 + 900.0 * size, 3.0 + size + 0.4 * rng.normal()]
   })
 }
+
+// A study with one feature.
+pub fn line_study(members: [F64], comparisons: [F64], limit: F64? = none) -> Study {
+  study = study_of(members.map(value => [value]), comparisons.map(value => [value]))
+  Study { ..study, features: [Feature { name: "f0", limit }] }
+}

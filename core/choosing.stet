@@ -1,0 +1,35 @@
+// Chooses the pairs.
+
+import ./pairing { Pairing }
+import ./pool { Pool }
+
+pub fn choose_pairs(pool: Pool) -> Pairing {
+  var pairing = Pairing.new(pool), seekers = hardest_first(pool), set_size = 0
+
+  // Partners are given out in rounds, so that nobody's second costs another member its first.
+  while set_size < pool.study.partners_each and not seekers.is_empty() {
+    set_size += 1
+    for member in seekers {
+      if pairing.nearest_available(member) is some(nearest) { pairing.add(member, nearest.item) }
+    }
+
+    seekers.retain(member => pairing.partners[member].size == set_size)
+  }
+
+  pairing
+}
+
+// Returns the members that have any candidates. Those with the fewest come first, and among
+// equals, those whose nearest candidate is farthest.
+fn hardest_first(pool: Pool) -> List<Size> {
+  var ranks = List<(Int, F64, Size)>()
+  for member in 0..pool.study.members.size {
+    candidates = pool.candidates(member)
+    if candidates.first() is some(nearest) {
+      ranks.push((candidates.size, -nearest.distance, member))
+    }
+  }
+
+  ranks.sort()
+  ranks.map(rank => rank.2)
+}

@@ -1,0 +1,41 @@
+// Who is paired with whom so far. Pairs change only through the methods here, so no way of
+// choosing them can break the study's limits.
+
+import ./pool { Candidate, Pool }
+
+pub type Pairing {
+  pub readonly pool: read Pool,
+
+  // For each member, the items that it's paired with.
+  pub readonly partners: List<List<Size>>,
+
+  // For each item, the members that it's paired with.
+  pub readonly users: List<List<Size>>,
+}
+
+pub fn Pairing.new(pool: Pool) -> Pairing {
+  Pairing {
+    pool,
+    partners: List.filled(pool.study.members.size, List<Size>()),
+    users: List.filled(pool.study.comparisons.size, List<Size>()),
+  }
+}
+
+pub fn Pairing.has_uses_left(self, item: Size) -> Bool { @users[item].size < @pool.study.max_uses }
+
+// Whether a member could take an item without anyone giving it up, if it's eligible.
+pub fn Pairing.is_available(self, member: Size, item: Size) -> Bool {
+  @has_uses_left(item) and not @partners[member].has(item)
+}
+
+pub fn Pairing.nearest_available(self, member: Size) -> Candidate? {
+  @pool.nearest(member, item => @is_available(member, item))
+}
+
+pub fn Pairing.add(edit self, member: Size, item: Size) {
+  require @pool.is_eligible(member, item), @is_available(member, item)
+  require @partners[member].size < @pool.study.partners_each
+
+  @partners[member].push(item)
+  @users[item].push(member)
+}
