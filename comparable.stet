@@ -5,6 +5,7 @@ pub module
 
 import ./core/choosing { choose_pairs }
 import ./core/pool { Pool }
+import ./core/reasons
 import ./core/sets
 import ./core/study as input
 
@@ -17,9 +18,17 @@ pub type BadValue = input.BadValue
 pub type MatchedSet = sets.MatchedSet
 pub type Partner = sets.Partner
 
+pub type LeftOut = reasons.LeftOut
+pub type Reason = reasons.Reason
+pub type NearMiss = reasons.NearMiss
+pub type Excess = reasons.Excess
+
 pub data Matching {
   // A set for each member that has a partner, in the members' order.
   sets: List<MatchedSet>,
+
+  // The other members, in their order, each with its reason.
+  left_out: List<LeftOut>,
 
   // The features that add nothing to a distance, because they're constant or follow from the ones
   // before them. Their limits still apply.
@@ -32,5 +41,9 @@ export fn match_groups(study: Study) -> Matching fails Problem {
   input.validate(study)
   pool = Pool.new(study)
   pairing = choose_pairs(pool)
-  Matching { sets: sets.matched_sets(pairing), redundant_features: pool.space.redundant_features }
+  Matching {
+    sets: sets.matched_sets(pairing),
+    left_out: reasons.left_out(pairing),
+    redundant_features: pool.space.redundant_features,
+  }
 }

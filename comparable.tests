@@ -64,3 +64,25 @@ test "redundant features are named" {
 test "a malformed study is refused" {
   expect match_groups(Study { ..line_study([1.0], [1.0]), max_uses: 0 }) fails :bad_max_uses
 }
+
+test "a member with nothing in its stratum has no exact match" {
+  var study = Study { ..line_study([1.0], [1.0]), exact_fields: ["region"] }
+  study.members[0].exact = ["north"]
+  study.comparisons[0].exact = ["south"]
+  expect match_groups(study).left_out == [LeftOut { id: "m0", index: 0, reason: :no_exact_match }]
+}
+
+test "a member outside the limits is told of its nearest miss" {
+  study = Study { ..line_study([10.0], [30.0, 20.0], limit: 4.0), max_distance: 0.5 }
+  :outside_limits(miss) = match_groups(study).left_out[0].reason else panic("both are too far")
+  expect miss.id == "c1" and miss.index == 1 and miss.excesses.size == 2
+  expect miss.excesses[0] == Excess { feature: "f0", difference: 10.0, limit: 4.0 }
+
+  overall = miss.excesses[1]
+  expect overall.feature is none and overall.difference.is_near(1.0, 1e-12) and overall.limit == 0.5
+}
+
+test "a member whose candidates went to others is told how many there were" {
+  left_out = match_groups(line_study([1.0, 1.0, 1.0], [1.0, 2.0, 9.0], limit: 1.0)).left_out
+  expect left_out == [LeftOut { id: "m2", index: 2, reason: :partners_taken(2) }]
+}

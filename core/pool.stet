@@ -73,6 +73,6 @@ fn Pool.distance_within_limits(self, member: Size, item: Size) -> F64? {
   if is_within(distance, @study.max_distance) { distance } else { none }
 }
 
-pub fn is_within(difference: F64, limit: F64?) -> Bool {
+fn is_within(difference: F64, limit: F64?) -> Bool {
   if limit is some(largest) { difference <= largest } else { true }
 }

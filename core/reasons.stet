@@ -1,0 +1,75 @@
+// Explains why a member has no partner.
+
+import ./pairing { Pairing }
+import ./pool { Pool }
+
+pub data LeftOut {
+  id: Text,
+
+  // The member's position in the study's members.
+  index: Size,
+  reason: Reason,
+}
+
+pub type Reason =
+  // No comparison item agrees with the member on the exact fields.
+  | no_exact_match
+
+  // Some agree, but each of them breaks a limit.
+  | outside_limits(NearMiss)
+
+  // This many are eligible, but other members have used them all up.
+  | partners_taken(Size)
+
+// The nearest item that agrees on the exact fields, and the limits that it breaks.
+pub data NearMiss { id: Text, index: Size, excesses: List<Excess> }
+
+pub data Excess {
+  // The feature whose limit is broken, or none for max_distance.
+  feature: Text?,
+  difference: F64,
+  limit: F64,
+}
+
+// Returns the members that have no partner, in their order.
+pub fn left_out(pairing: Pairing) -> List<LeftOut> {
+  pool = pairing.pool
+  var members = List<LeftOut>()
+  for member, items in pairing.partners {
+    if not items.is_empty() { continue }
+    id = pool.study.members[member].id
+    members.push(LeftOut { id, index: member, reason: reason_for(pool, member) })
+  }
+
+  members
+}
+
+fn reason_for(pool: Pool, member: Size) -> Reason {
+  eligible = pool.candidates(member).size
+  if eligible > 0 { return :partners_taken(eligible) }
+
+  nearest = pool.stratum(member).min_by(item => pool.space.distance(member, item))
+  if nearest is some(item) {
+    :outside_limits(near_miss(pool, member, item))
+  } else {
+    :no_exact_match
+  }
+}
+
+fn near_miss(pool: Pool, member: Size, item: Size) -> NearMiss {
+  study = pool.study
+  var excesses = List<Excess>()
+  for at, feature in study.features {
+    difference = (study.members[member].values[at] - study.comparisons[item].values[at]).abs()
+    if feature.limit is some(limit) and difference > limit {
+      excesses.push(Excess { feature: feature.name, difference, limit })
+    }
+  }
+
+  distance = pool.space.distance(member, item)
+  if study.max_distance is some(limit) and distance > limit {
+    excesses.push(Excess { feature: none, difference: distance, limit })
+  }
+
+  NearMiss { id: study.comparisons[item].id, index: item, excesses }
+}
