@@ -1,0 +1,86 @@
+// Random studies, and a plain reading of the rules to judge their results by. It shares only the
+// distance with the package, and core/space.tests checks that against the textbook's.
+
+import random
+
+import comparable { Feature, Item, Matching, Study }
+import ../core/space { Space }
+
+// Makes a study whose items compete for each other, with plenty of ties.
+pub fn random_study(seed: Int, max_members: Size, max_comparisons: Size) -> Study {
+  var rng = random.new(seed)
+  regions = rng.between(1, 2)
+  grain = if rng.chance(0.5) { 1.0 } else { 0.001 }
+  features = List.filled_by(rng.between(1, 3), at => Feature {
+    name: "f{at}",
+    limit: if rng.chance(0.5) { F64(rng.below(5)) } else { none },
+  })
+
+  member_count = rng.between(0, max_members)
+  items = List.filled_by(member_count + rng.between(0, max_comparisons), at => Item {
+    id: "item {at}",
+    values: features.map(_ => (8.0 * rng.float() / grain).floor() * grain),
+    exact: ["region {rng.below(regions)}"],
+  })
+
+  Study {
+    features,
+    exact_fields: ["region"],
+    members: items[..member_count],
+    comparisons: items[member_count..],
+    max_distance: if rng.chance(0.3) { 3.0 * rng.float() } else { none },
+    partners_each: if rng.chance(0.5) { 1 } else { rng.between(2, 3) },
+    max_uses: if rng.chance(0.5) { 1 } else { rng.between(2, 3) },
+  }
+}
+
+pub data Model {
+  // For each member and item, their distance if they're eligible.
+  distances: List<List<F64?>>,
+  partners: List<List<Size>>,
+  uses: List<Int>,
+  max_uses: Int,
+}
+
+pub fn Model.of(study: Study, matching: Matching) -> Model {
+  space = Space.of(study)
+  distances = List.filled_by(study.members.size, member => {
+    List.filled_by(study.comparisons.size, item => {
+      distance = space.distance(member, item)
+      if is_acceptable(study, member, item, distance) { some(distance) } else { none }
+    })
+  })
+
+  var partners = List.filled(study.members.size, List<Size>())
+  var uses = List.filled(study.comparisons.size, 0)
+  for set in matching.sets {
+    for partner in set.partners {
+      partners[set.index].push(partner.index)
+      uses[partner.index] += 1
+    }
+  }
+
+  Model { distances, partners, uses, max_uses: study.max_uses }
+}
+
+fn is_acceptable(study: Study, member: Size, item: Size, distance: F64) -> Bool {
+  (ours, theirs) = (study.members[member], study.comparisons[item])
+  for at, feature in study.features {
+    gap = max(ours.values[at], theirs.values[at]) - min(ours.values[at], theirs.values[at])
+    if gap > (feature.limit else F64.infinity()) { return false }
+  }
+
+  ours.exact == theirs.exact and distance <= (study.max_distance else F64.infinity())
+}
+
+// The distance to an item that's eligible for a member and isn't its partner already.
+pub fn Model.offer(self, member: Size, item: Size) -> F64? {
+  if @partners[member].has(item) { none } else { @distances[member][item] }
+}
+
+// The items that a member could take without anyone giving one up.
+pub fn Model.available(self, member: Size) -> List<Size> {
+  List
+    .filled_by(@uses.size, item => Size(item))
+    .filter(item => @uses[item] < @max_uses and @offer(member, item) is not none)
+}

@@ -1,0 +1,62 @@
+// Tries the rules in NOTES.md on random studies, through the public call.
+
+import comparable { LeftOut, Study, match_groups }
+import ./model { Model, random_study }
+
+test "every pair is eligible, and nothing is used too often" (seed: Int) {
+  study = random_study(seed, 20, 30)
+  matching = match_groups(study)
+  model = Model.of(study, matching)
+  for set in matching.sets {
+    expect 1 <= set.partners.size <= study.partners_each
+    expect Set.of(set.partners.map(partner => partner.id)).size == set.partners.size
+    expect set.partners.map(partner => partner.distance).is_sorted()
+    for partner in set.partners {
+      expect partner.id == study.comparisons[partner.index].id
+      expect model.distances[set.index][partner.index] == partner.distance
+    }
+  }
+
+  expect model.uses.all(uses => uses <= study.max_uses)
+}
+
+test "a member is short of partners only if none is available" (seed: Int) {
+  study = random_study(seed, 20, 30)
+  model = Model.of(study, match_groups(study))
+  for member, partners in model.partners {
+    expect partners.size == study.partners_each or model.available(member).is_empty()
+  }
+}
+
+test "every member comes back once, in order" (seed: Int) {
+  study = random_study(seed, 20, 30)
+  matching = match_groups(study)
+  matched = matching.sets.map(set => (set.index, set.id))
+  left_out = matching.left_out.map(member => (member.index, member.id))
+  everyone = List.filled_by(study.members.size, at => (Size(at), study.members[at].id))
+  expect matched.is_sorted() and left_out.is_sorted()
+  expect (matched + left_out).sorted() == everyone
+}
+
+test "every reason is true" (seed: Int) {
+  study = random_study(seed, 20, 30)
+  matching = match_groups(study)
+  model = Model.of(study, matching)
+  for member in matching.left_out { expect_true_reason(study, model, member) }
+}
+
+fn expect_true_reason(study: Study, model: Model, member: LeftOut) {
+  exact = study.members[member.index].exact
+  eligible = model.distances[member.index].count(distance => distance is not none)
+  match member.reason {
+    :no_exact_match => expect study.comparisons.all(item => item.exact != exact)
+    :outside_limits(miss) => {
+      expect eligible == 0 and study.comparisons[miss.index].exact == exact
+      expect not miss.excesses.is_empty()
+      expect miss.excesses.all(excess => excess.difference > excess.limit)
+    }
+    :partners_taken(count) => {
+      expect count == eligible and count > 0 and model.available(member.index).is_empty()
+    }
+  }
+}
