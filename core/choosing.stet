@@ -1,5 +1,6 @@
 // Chooses the pairs.
 
+import ./chains { make_room }
 import ./pairing { Pairing }
 import ./pool { Pool }
 
@@ -13,6 +14,7 @@ pub fn choose_pairs(pool: Pool) -> Pairing {
       if pairing.nearest_available(member) is some(nearest) { pairing.add(member, nearest.item) }
     }
 
+    make_room(edit pairing, seekers.filter(member => pairing.partners[member].size < set_size))
     seekers.retain(member => pairing.partners[member].size == set_size)
   }
 
@@ -24,7 +26,7 @@ pub fn choose_pairs(pool: Pool) -> Pairing {
 fn hardest_first(pool: Pool) -> List<Size> {
   var ranks = List<(Int, F64, Size)>()
   for member in 0..pool.study.members.size {
-    candidates = pool.candidates(member)
+    candidates = pool.candidates(member, _ => true)
     if candidates.first() is some(nearest) {
       ranks.push((candidates.size, -nearest.distance, member))
     }

@@ -3,6 +3,8 @@
 
 import ./pool { Candidate, Pool }
 
+pub data Pair { member: Size, item: Size }
+
 pub type Pairing {
   pub readonly pool: read Pool,
 
@@ -38,4 +40,11 @@ pub fn Pairing.add(edit self, member: Size, item: Size) {
 
   @partners[member].push(item)
   @users[item].push(member)
+}
+
+pub fn Pairing.remove(edit self, member: Size, item: Size) {
+  partner_at = @partners[member].find(item) else panic("only a pair that exists is removed")
+  user_at = @users[item].find(member) else panic("a pair is listed on both sides")
+  _ = @partners[member].remove(partner_at)
+  _ = @users[item].remove(user_at)
 }

@@ -36,10 +36,11 @@ pub fn Pool.is_eligible(self, member: Size, item: Size) -> Bool {
     and @distance_within_limits(member, item) is not none
 }
 
-// Returns a member's candidates, nearest first. A tie goes to the earlier item.
-pub fn Pool.candidates(self, member: Size) -> List<Candidate> {
+// Returns the member's candidates that are wanted, nearest first. A tie goes to the earlier item.
+pub fn Pool.candidates(self, member: Size, is_wanted: fn(Size) -> Bool) -> List<Candidate> {
   var found = List<Candidate>()
   for item in @stratum(member) {
+    if not is_wanted(item) { continue }
     distance = @distance_within_limits(member, item) else continue
     found.push(Candidate { item, distance })
   }

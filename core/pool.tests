@@ -2,7 +2,7 @@ import ./samples { study_of }
 
 fn candidate_items(study: Study) -> List<Size> {
   pool = Pool.new(study)
-  items = pool.candidates(0).map(candidate => candidate.item)
+  items = pool.candidates(0, _ => true).map(candidate => candidate.item)
   expect every item in 0..study.comparisons.size { pool.is_eligible(0, item) == items.has(item) }
   items
 }

@@ -45,7 +45,7 @@ pub fn left_out(pairing: Pairing) -> List<LeftOut> {
 }
 
 fn reason_for(pool: Pool, member: Size) -> Reason {
-  eligible = pool.candidates(member).size
+  eligible = pool.candidates(member, _ => true).size
   if eligible > 0 { return :partners_taken(eligible) }
 
   nearest = pool.stratum(member).min_by(item => pool.space.distance(member, item))

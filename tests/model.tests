@@ -1,6 +1,7 @@
 // Random studies, and a plain reading of the rules to judge their results by. It shares only the
 // distance with the package, and core/space.tests checks that against the textbook's.
 
+import graph
 import random
 
 import comparable { Feature, Item, Matching, Study }
@@ -83,4 +84,30 @@ pub fn Model.available(self, member: Size) -> List<Size> {
   List
     .filled_by(@uses.size, item => Size(item))
     .filter(item => @uses[item] < @max_uses and @offer(member, item) is not none)
+}
+
+// The most pairs that there could be if no member had more than `set_size` partners, as a maximum
+// flow from the members to the items.
+pub fn Model.most_pairs(self, set_size: Int) -> Int {
+  first_item = @partners.size
+  source = first_item + @uses.size
+  sink = source + 1
+  var edges = List<(Int, Int)>(), capacities = List<u32>()
+  for member, row in @distances {
+    edges.push((source, member))
+    capacities.push(u32(set_size))
+    for item, distance in row {
+      if distance is none { continue }
+      edges.push((member, first_item + item))
+      capacities.push(1)
+    }
+  }
+
+  for item in 0..@uses.size {
+    edges.push((first_item + item, sink))
+    capacities.push(u32(@max_uses))
+  }
+
+  network = graph.Network.from_edges(sink + 1, edges) else panic("every edge is between nodes")
+  network.max_flow(source, sink, capacities).total
 }

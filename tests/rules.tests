@@ -60,3 +60,11 @@ fn expect_true_reason(study: Study, model: Model, member: LeftOut) {
     }
   }
 }
+
+test "as many members as possible get one partner, then two, and so on" (seed: Int) {
+  study = random_study(seed, 40, 50)
+  model = Model.of(study, match_groups(study))
+  for set_size in 1..=study.partners_each {
+    expect model.partners.sum(items => min(items.size, set_size)) == model.most_pairs(set_size)
+  }
+}
