@@ -1,7 +1,31 @@
+import ../tests/model { random_study }
 import ./samples { line_study }
 
 test "the fewest candidates come first, then the farthest, then the earliest" {
   // The members have 2, 2, 0, 1 and 2 candidates.
   study = line_study([1.0, 2.0, 50.0, 6.0, 1.0], [0.0, 1.0, 9.0], limit: 3.0)
   expect hardest_first(Pool.new(study)) == [3, 1, 0, 4]
+}
+
+fn total_distance(pairing: Pairing) -> F64 {
+  var total = 0.0
+  for member, items in pairing.partners {
+    for item in items { total += pairing.pool.space.distance(member, item) }
+  }
+
+  total
+}
+
+fn set_sizes(pairing: Pairing) -> List<Int> {
+  pairing.partners.map(items => Int(items.size)).sorted()
+}
+
+test "exchanges keep the sizes of the sets, and never add distance" (seed: Int) {
+  study = random_study(seed, 30, 40)
+  pool = Pool.new(study)
+  var before = Pairing.new(pool)
+  give_out(edit before, hardest_first(pool))
+  after = choose_pairs(pool)
+  expect set_sizes(after) == set_sizes(before)
+  expect after.partners == before.partners or total_distance(after) < total_distance(before)
 }

@@ -34,6 +34,15 @@ pub fn Pairing.nearest_available(self, member: Size) -> Candidate? {
   @pool.nearest(member, item => @is_available(member, item))
 }
 
+// The member's candidates that aren't its partners already, nearest first.
+pub fn Pairing.other_candidates(
+  self,
+  member: Size,
+  nearer_than: F64 = F64.infinity(),
+) -> List<Candidate> {
+  @pool.candidates(member, item => not @partners[member].has(item), nearer_than)
+}
+
 pub fn Pairing.add(edit self, member: Size, item: Size) {
   require @pool.is_eligible(member, item), @is_available(member, item)
   require @partners[member].size < @pool.study.partners_each

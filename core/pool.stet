@@ -37,12 +37,17 @@ pub fn Pool.is_eligible(self, member: Size, item: Size) -> Bool {
 }
 
 // Returns the member's candidates that are wanted, nearest first. A tie goes to the earlier item.
-pub fn Pool.candidates(self, member: Size, is_wanted: fn(Size) -> Bool) -> List<Candidate> {
+pub fn Pool.candidates(
+  self,
+  member: Size,
+  is_wanted: fn(Size) -> Bool,
+  nearer_than: F64 = F64.infinity(),
+) -> List<Candidate> {
   var found = List<Candidate>()
   for item in @stratum(member) {
     if not is_wanted(item) { continue }
     distance = @distance_within_limits(member, item) else continue
-    found.push(Candidate { item, distance })
+    if distance < nearer_than { found.push(Candidate { item, distance }) }
   }
 
   found.sort_by(candidate => candidate.distance)

@@ -74,6 +74,10 @@ fn is_acceptable(study: Study, member: Size, item: Size, distance: F64) -> Bool 
   ours.exact == theirs.exact and distance <= (study.max_distance else F64.infinity())
 }
 
+pub fn Model.distance(self, member: Size, item: Size) -> F64 {
+  @distances[member][item] else panic("the pair isn't eligible")
+}
+
 // The distance to an item that's eligible for a member and isn't its partner already.
 pub fn Model.offer(self, member: Size, item: Size) -> F64? {
   if @partners[member].has(item) { none } else { @distances[member][item] }

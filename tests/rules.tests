@@ -68,3 +68,31 @@ test "as many members as possible get one partner, then two, and so on" (seed: I
     expect model.partners.sum(items => min(items.size, set_size)) == model.most_pairs(set_size)
   }
 }
+
+test "no exchange between one or two members is left that would help" (seed: Int) {
+  study = random_study(seed, 20, 30)
+  model = Model.of(study, match_groups(study))
+  for member, items in model.partners {
+    for item in items { expect best_saving(model, member, item) < 1e-8 }
+  }
+}
+
+// The most that could be saved by taking an item from a member.
+fn best_saving(model: Model, member: Size, item: Size) -> F64 {
+  var best = 0.0
+  held = model.distance(member, item)
+  spare =
+    model.available(member).map(spare => model.distance(member, spare)).min() else F64.infinity()
+  best = max(best, held - spare)
+
+  for taker, partners in model.partners {
+    offered = model.offer(taker, item) else continue
+    if partners.size < model.partners[member].size { best = max(best, held - offered) }
+    for given_up in partners {
+      replacement = min(spare, model.offer(member, given_up) else F64.infinity())
+      best = max(best, held + model.distance(taker, given_up) - offered - replacement)
+    }
+  }
+
+  best
+}
