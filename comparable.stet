@@ -3,6 +3,7 @@
 
 pub module
 
+import ./core/balance
 import ./core/choosing { choose_pairs }
 import ./core/pool { Pool }
 import ./core/reasons
@@ -23,12 +24,18 @@ pub type Reason = reasons.Reason
 pub type NearMiss = reasons.NearMiss
 pub type Excess = reasons.Excess
 
+pub type FeatureBalance = balance.FeatureBalance
+pub type Balance = balance.Balance
+
 pub data Matching {
   // A set for each member that has a partner, in the members' order.
   sets: List<MatchedSet>,
 
   // The other members, in their order, each with its reason.
   left_out: List<LeftOut>,
+
+  // One for each feature, in their order.
+  balance: List<FeatureBalance>,
 
   // The features that add nothing to a distance, because they're constant or follow from the ones
   // before them. Their limits still apply.
@@ -41,9 +48,11 @@ export fn match_groups(study: Study) -> Matching fails Problem {
   input.validate(study)
   pool = Pool.new(study)
   pairing = choose_pairs(pool)
+  matched = sets.matched_sets(pairing)
   Matching {
-    sets: sets.matched_sets(pairing),
+    sets: matched,
     left_out: reasons.left_out(pairing),
+    balance: balance.balance_of(study, matched),
     redundant_features: pool.space.redundant_features,
   }
 }

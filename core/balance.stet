@@ -1,0 +1,121 @@
+// Compares the two groups on each feature, before matching and after.
+
+import math
+
+import ./columns { column_of, magnitude, scaled_down }
+import ./sets { MatchedSet }
+import ./study { Study }
+
+pub data FeatureBalance {
+  feature: Text,
+
+  // All the members against all the comparison items, or none if either group is empty.
+  before: Balance?,
+
+  // The matched members against their partners, or none if nobody was matched. A member's partners
+  // share one member's weight, and an item counts again for each member that it serves.
+  after: Balance?,
+}
+
+pub data Balance {
+  member_mean: F64,
+  comparison_mean: F64,
+
+  // The members' mean less the comparisons', in pooled standard deviations of the whole groups.
+  // Under 0.1 either way is usually called balanced. If the means differ and neither group varies,
+  // it's infinite.
+  standardized_difference: F64,
+
+  // The members' variance over the comparisons'. It's none if either side has only one item, or
+  // the comparisons don't vary.
+  variance_ratio: F64?,
+}
+
+// A group's mean and variance. The variance is none if the group has only one item.
+data Moments { mean: F64, variance: F64? }
+
+pub fn balance_of(study: Study, sets: [MatchedSet]) -> List<FeatureBalance> {
+  var member_weights = List.filled(study.members.size, 0.0)
+  var comparison_weights = List.filled(study.comparisons.size, 0.0)
+  for set in sets {
+    member_weights[set.index] = 1.0
+    for partner in set.partners {
+      comparison_weights[partner.index] += 1.0 / F64(set.partners.size)
+    }
+  }
+
+  List.filled_by(
+    study.features.size,
+    at => feature_balance(study, at, member_weights, comparison_weights),
+  )
+}
+
+fn feature_balance(
+  study: Study,
+  at: Size,
+  member_weights: [F64],
+  comparison_weights: [F64],
+) -> FeatureBalance {
+  feature = study.features[at].name
+  if study.members.is_empty() or study.comparisons.is_empty() {
+    return FeatureBalance { feature, before: none, after: none }
+  }
+
+  column = column_of(study.members, at) + column_of(study.comparisons, at)
+  exponent = magnitude(column)
+  values = scaled_down(column, exponent)
+  members = values[..study.members.size]
+  comparisons = values[study.members.size..]
+
+  all_members = moments(members, members.map(_ => 1.0))
+  all_comparisons = moments(comparisons, comparisons.map(_ => 1.0))
+
+  // The same unit serves afterward, so that only a change in the means can look like progress.
+  unit = pooled_deviation(all_members, all_comparisons)
+  before = compare(all_members, all_comparisons, unit, exponent)
+  if not member_weights.has(1.0) { return FeatureBalance { feature, before, after: none } }
+
+  after = compare(
+    moments(members, member_weights),
+    moments(comparisons, comparison_weights),
+    unit,
+    exponent,
+  )
+  FeatureBalance { feature, before, after }
+}
+
+// With equal weights, the variance is the usual one of a sample.
+fn moments(values: [F64], weights: [F64]) -> Moments {
+  // Measuring from one of the values keeps a constant's mean exact, and its variance zero.
+  origin = values[weights.find_where(weight => weight > 0.0) else panic("the group isn't empty")]
+  total = math.sum(weights)
+  mean = origin
+    + math.sum_of_pairs(values, weights, (value, weight) => weight * (value - origin)) / total
+  if weights.count(weight => weight > 0.0) == 1 { return Moments { mean, variance: none } }
+
+  squares = math.sum_of_pairs(values, weights, (value, weight) => weight * (value - mean).powi(2))
+  Moments { mean, variance: squares / (total - math.dot(weights, weights) / total) }
+}
+
+// Each group that has a variance counts equally, whatever its size.
+fn pooled_deviation(members: Moments, comparisons: Moments) -> F64 {
+  variances = [members, comparisons].filter_map(group => group.variance)
+  if variances.is_empty() { 0.0 } else { (math.sum(variances) / F64(variances.size)).sqrt() }
+}
+
+// `exponent` is the power of two that the values were scaled down by.
+fn compare(members: Moments, comparisons: Moments, unit: F64, exponent: Int) -> Balance {
+  difference = members.mean - comparisons.mean
+  Balance {
+    member_mean: members.mean.ldexp(exponent),
+    comparison_mean: comparisons.mean.ldexp(exponent),
+    standardized_difference: if difference == 0.0 { 0.0 } else { difference / unit },
+    variance_ratio: variance_ratio(members, comparisons),
+  }
+}
+
+fn variance_ratio(members: Moments, comparisons: Moments) -> F64? {
+  divisor = try comparisons.variance
+  if divisor == 0.0 { return none }
+  (try members.variance) / divisor
+}
