@@ -7,6 +7,7 @@ import ./core/balance
 import ./core/choosing { choose_pairs }
 import ./core/pool { Pool }
 import ./core/reasons
+import ./core/report
 import ./core/sets
 import ./core/study as input
 
@@ -40,6 +41,22 @@ pub data Matching {
   // The features that add nothing to a distance, because they're constant or follow from the ones
   // before them. Their limits still apply.
   redundant_features: List<Text>,
+}
+
+// A matching prints as a report for people to read.
+pub Matching is Shown {
+  fn text(self) -> Text {
+    members = (@sets.size + @left_out.size).with_noun("member", "members")
+    var parts: List<Text> = ["Matched {@sets.size.with_commas()} of {members}.\n"]
+    if not @sets.is_empty() { parts.push(report.sets_table(@sets)) }
+    if not @left_out.is_empty() { parts.push(report.left_out_table(@left_out)) }
+    if not @balance.is_empty() { parts.push(report.balance_table(@balance)) }
+    if not @redundant_features.is_empty() {
+      parts.push("These add nothing to the distance: {@redundant_features.join(", ")}\n")
+    }
+
+    parts.join("\n").trim_end()
+  }
 }
 
 // Finds partners for the study's members among its comparisons. The same study always gives the

@@ -86,3 +86,18 @@ test "a member whose candidates went to others is told how many there were" {
   left_out = match_groups(line_study([1.0, 1.0, 1.0], [1.0, 2.0, 9.0], limit: 1.0)).left_out
   expect left_out == [LeftOut { id: "m2", index: 2, reason: :partners_taken(2) }]
 }
+
+test "a report has dashes for what can't be worked out, and names redundant features" {
+  expect "{match_groups(line_study([1.0], []))}" == """
+    Matched 0 of 1 member.
+
+    Left out  Reason
+    m0        no comparison item agrees on the exact fields
+
+    Feature  When    Members  Comparisons  Std. difference  Variance ratio
+    f0       before        -            -                -               -
+             after         -            -                -               -
+
+    These add nothing to the distance: f0
+    """
+}

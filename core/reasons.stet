@@ -2,6 +2,7 @@
 
 import ./pairing { Pairing }
 import ./pool { Pool }
+import ./report { reason_text }
 
 pub data LeftOut {
   id: Text,
@@ -20,6 +21,10 @@ pub type Reason =
 
   // This many are eligible, but other members have used them all up.
   | partners_taken(Size)
+
+pub Reason is Shown {
+  fn text(self) -> Text { reason_text(self) }
+}
 
 // The nearest item that agrees on the exact fields, and the limits that it breaks.
 pub data NearMiss { id: Text, index: Size, excesses: List<Excess> }

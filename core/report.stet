@@ -1,0 +1,78 @@
+// Writes the parts of a result as plain-text tables.
+
+import printf
+import unicode
+
+import ./balance { Balance, FeatureBalance }
+import ./reasons { Excess, LeftOut, Reason }
+import ./sets { MatchedSet }
+
+pub fn sets_table(sets: [MatchedSet]) -> Text {
+  var rows: List<List<Text>> = [["Member", "Partner", "Distance"]]
+  for set in sets {
+    for partner in set.partners {
+      rows.push([set.id, partner.id, partner.distance.to_fixed(2)])
+    }
+  }
+
+  unicode.format_table(rows, [:left, :left, :right])
+}
+
+pub fn left_out_table(left_out: [LeftOut]) -> Text {
+  var rows: List<List<Text>> = [["Left out", "Reason"]]
+  for member in left_out { rows.push([member.id, reason_text(member.reason)]) }
+  unicode.format_table(rows, [])
+}
+
+pub fn reason_text(reason: Reason) -> Text {
+  match reason {
+    :no_exact_match => "no comparison item agrees on the exact fields"
+    :outside_limits(miss) =>
+      "the nearest is {miss.id}, but {miss.excesses.map(excess_text).join(" and ")}"
+    :partners_taken(1) => "its only eligible partner is taken"
+    :partners_taken(count) => "its {count} eligible partners are all taken"
+  }
+}
+
+fn excess_text(excess: Excess) -> Text {
+  subject = if excess.feature is some(name) { "{name} differs by" } else { "its distance is" }
+
+  // Rounding mustn't make a difference look as if it were within its limit.
+  short = rounded(excess.difference)
+  is_clear = short.to_float() is some(shown) and shown > excess.limit
+  "{subject} {if is_clear { short } else { "{excess.difference}" }} (limit {excess.limit})"
+}
+
+pub fn balance_table(balance: [FeatureBalance]) -> Text {
+  var rows: List<List<Text>> = [
+    ["Feature", "When", "Members", "Comparisons", "Std. difference", "Variance ratio"],
+  ]
+
+  for row in balance {
+    rows.push(balance_row(row.feature, "before", row.before))
+    rows.push(balance_row("", "after", row.after))
+  }
+
+  unicode.format_table(rows, [:left, :left, :right, :right, :right, :right])
+}
+
+fn balance_row(feature: Str, when: Str, balance: Balance?) -> List<Text> {
+  figures = balance else return [feature, when, "-", "-", "-", "-"]
+  [
+    feature,
+    when,
+    rounded(figures.member_mean),
+    rounded(figures.comparison_mean),
+    figures.standardized_difference.to_fixed(2),
+    figures.variance_ratio.map(ratio => ratio.to_fixed(2)) else "-",
+  ]
+}
+
+// Keeps four digits, or all those before the point if there are more.
+fn rounded(number: F64) -> Text {
+  if 1000.0 <= number.abs() < 1e15 {
+    number.to_fixed(0)
+  } else {
+    printf.format_double(number, 'g', 4)
+  }
+}
