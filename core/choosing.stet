@@ -31,11 +31,9 @@ fn give_out(edit pairing: Pairing, take seekers: List<Size>) {
 // equals, those whose nearest candidate is farthest.
 fn hardest_first(pool: Pool) -> List<Size> {
   var ranks = List<(Int, F64, Size)>()
-  for member in 0..pool.study.members.size {
-    candidates = pool.candidates(member, _ => true)
-    if candidates.first() is some(nearest) {
-      ranks.push((candidates.size, -nearest.distance, member))
-    }
+  for member, shortlist in pool.shortlists {
+    nearest = shortlist.nearest.first() else continue
+    ranks.push((shortlist.total, -nearest.distance, member))
   }
 
   ranks.sort()

@@ -29,3 +29,11 @@ test "exchanges keep the sizes of the sets, and never add distance" (seed: Int) 
   expect set_sizes(after) == set_sizes(before)
   expect after.partners == before.partners or total_distance(after) < total_distance(before)
 }
+
+test "the size of the shortlists makes no difference to the pairs" (seed: Int) {
+  study = random_study(seed, 30, 40)
+  whole = choose_pairs(Pool.new(study, shortlist_size: 40)).partners
+  for shortlist_size in [1, 2, 5] {
+    expect choose_pairs(Pool.new(study, shortlist_size)).partners == whole
+  }
+}

@@ -7,8 +7,10 @@
 //
 // None of them changes the number of pairs, or of matched members.
 
+import parallel
+
 import ./pairing { Pair, Pairing }
-import ./pool { Candidate }
+import ./shortlist { Candidate }
 
 // A smaller saving, in standard deviations, is likely to be rounding. Since each exchange saves
 // more than this, they come to an end.
@@ -19,8 +21,10 @@ data Exchange { item: Size, other: Size? = none, replacement: Size? = none }
 
 type Best { exchange: Exchange? = none, saving: F64 = least_saving }
 
+// A tie goes to the earlier item, so the order of the candidates doesn't matter.
 fn Best.offer(edit self, exchange: Exchange, saving: F64) {
-  if saving > @saving { self = Best { exchange, saving } }
+  wins_tie = saving == @saving and @exchange is some(held) and exchange.item < held.item
+  if saving > @saving or wins_tie { self = Best { exchange, saving } }
 }
 
 // Makes exchanges until none is left that would help, trying the members in the given order.
@@ -32,7 +36,7 @@ pub fn improve(edit pairing: Pairing, order: [Size]) {
 fn sweep(edit pairing: Pairing, order: [Size]) -> Bool {
   // Each member's nearest available item. An exchange may leave these out of date, but then
   // there's another sweep.
-  spares = List.filled_by(pairing.partners.size, member => pairing.nearest_available(member))
+  spares = parallel.filled_by(pairing.partners.size, member => pairing.nearest_available(member))
 
   var has_changed = false
   for member in order {

@@ -1,7 +1,8 @@
 // Who is paired with whom so far. Pairs change only through the methods here, so no way of
 // choosing them can break the study's limits.
 
-import ./pool { Candidate, Pool }
+import ./pool { Pool }
+import ./shortlist { Candidate }
 
 pub data Pair { member: Size, item: Size }
 
@@ -34,7 +35,7 @@ pub fn Pairing.nearest_available(self, member: Size) -> Candidate? {
   @pool.nearest(member, item => @is_available(member, item))
 }
 
-// The member's candidates that aren't its partners already, nearest first.
+// The member's candidates that aren't its partners already, in no particular order.
 pub fn Pairing.other_candidates(
   self,
   member: Size,

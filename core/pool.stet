@@ -3,11 +3,14 @@
 // Here and in the modules that build on this one, a `member` is a position in the study's members,
 // and an `item` is a position in its comparisons.
 
+import parallel
+
+import ./shortlist { Candidate, Shortlist }
 import ./space { Space }
 import ./study { Study }
 
-// An item that's eligible for some member.
-pub data Candidate { item: Size, distance: F64 }
+// This only trades memory for time. The pairs are the same for any size.
+const default_shortlist_size = 128
 
 pub type Pool {
   pub readonly study: read Study,
@@ -15,15 +18,27 @@ pub type Pool {
 
   // The items that have each combination of exact fields.
   strata: Map<List<Text>, List<Size>>,
+
+  // One for each member.
+  pub readonly shortlists: List<Shortlist>,
 }
 
-pub fn Pool.new(study: Study) -> Pool {
+pub fn Pool.new(study: Study, shortlist_size: Size = default_shortlist_size) -> Pool {
   var strata = Map<List<Text>, List<Size>>()
   for item, comparison in study.comparisons {
     strata.get_or_insert(comparison.exact, []).push(item)
   }
 
-  Pool { study, space: Space.of(study), strata }
+  var pool = Pool { study, space: Space.of(study), strata, shortlists: [] }
+  pool.shortlists = parallel.filled_by(study.members.size, member => {
+    Shortlist.of(
+      pool.stratum(member),
+      shortlist_size,
+      item => pool.distance_within_limits(member, item),
+    )
+  })
+
+  pool
 }
 
 // The items that agree with a member on the exact fields, in the caller's order.
@@ -36,13 +51,19 @@ pub fn Pool.is_eligible(self, member: Size, item: Size) -> Bool {
     and @distance_within_limits(member, item) is not none
 }
 
-// Returns the member's candidates that are wanted, nearest first. A tie goes to the earlier item.
+// Returns the member's candidates that are wanted, in no particular order.
 pub fn Pool.candidates(
   self,
   member: Size,
   is_wanted: fn(Size) -> Bool,
   nearer_than: F64 = F64.infinity(),
 ) -> List<Candidate> {
+  shortlist = @shortlists[member]
+  if shortlist.covers(nearer_than) {
+    nearer = shortlist.nearest.partition_point(candidate => candidate.distance < nearer_than)
+    return shortlist.nearest[..nearer].filter(candidate => is_wanted(candidate.item))
+  }
+
   var found = List<Candidate>()
   for item in @stratum(member) {
     if not is_wanted(item) { continue }
@@ -50,12 +71,21 @@ pub fn Pool.candidates(
     if distance < nearer_than { found.push(Candidate { item, distance }) }
   }
 
-  found.sort_by(candidate => candidate.distance)
   found
 }
 
 // Returns the nearest of a member's candidates that's wanted. A tie goes to the earlier item.
 pub fn Pool.nearest(self, member: Size, is_wanted: fn(Size) -> Bool) -> Candidate? {
+  shortlist = @shortlists[member]
+  if shortlist.nearest.first_where(candidate => is_wanted(candidate.item)) is some(first) {
+    return first
+  }
+
+  if shortlist.covers(F64.infinity()) { none } else { @nearest_by_scan(member, is_wanted) }
+}
+
+// The same as `nearest`, but it looks at the whole stratum.
+pub fn Pool.nearest_by_scan(self, member: Size, is_wanted: fn(Size) -> Bool) -> Candidate? {
   var best: Candidate? = none
   for item in @stratum(member) {
     if not is_wanted(item) { continue }

@@ -50,7 +50,7 @@ pub fn left_out(pairing: Pairing) -> List<LeftOut> {
 }
 
 fn reason_for(pool: Pool, member: Size) -> Reason {
-  eligible = pool.candidates(member, _ => true).size
+  eligible = pool.shortlists[member].total
   if eligible > 0 { return :partners_taken(eligible) }
 
   nearest = pool.stratum(member).min_by(item => pool.space.distance(member, item))
