@@ -60,5 +60,12 @@ fn main() -> u8 {
     time("{shape.name}, three each", Study { ..study, partners_each: 3, max_uses: 2 })
   }
 
+  all = Int.max_value()
+  time("typical, all that are eligible", Study {
+    ..study_of(:typical, member_count),
+    partners_each: all,
+    max_uses: all,
+  })
+
   0
 }

@@ -13,7 +13,7 @@ test "a chain can be thousands of members long" {
   for member in 0..count - 1 { pairing.add(member, member + 1) }
 
   make_room(edit pairing, [count - 1])
-  expect every member, items in pairing.partners { items == [member] }
+  expect every member, items in pairing.partners { items.keys() == [member] }
 }
 
 test "nothing changes if no chain ends at an available item" {
@@ -24,7 +24,7 @@ test "nothing changes if no chain ends at an available item" {
   pairing.add(1, 0)
 
   make_room(edit pairing, [2])
-  expect pairing.partners == [[1], [0], []]
+  expect pairing.partners.map(items => items.keys().sorted()) == [[1], [0], []]
 }
 
 test "a member that gives way doesn't take an item that it already has" {
@@ -41,5 +41,5 @@ test "a member that gives way doesn't take an item that it already has" {
   pairing.add(1, 0)
 
   make_room(edit pairing, [2])
-  expect pairing.partners == [[1, 2], [0], [0]]
+  expect pairing.partners.map(items => items.keys().sorted()) == [[1, 2], [0], [0]]
 }

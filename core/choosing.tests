@@ -32,8 +32,8 @@ test "exchanges keep the sizes of the sets, and never add distance" (seed: Int) 
 
 test "the size of the shortlists makes no difference to the pairs" (seed: Int) {
   study = random_study(seed, 30, 40)
-  whole = choose_pairs(Pool.new(study, shortlist_size: 40)).partners
-  for shortlist_size in [1, 2, 5] {
-    expect choose_pairs(Pool.new(study, shortlist_size)).partners == whole
+  whole = choose_pairs(Pool.new(study, reserves: 40)).partners
+  for reserves in [1, 2, 5] {
+    expect choose_pairs(Pool.new(study, reserves)).partners == whole
   }
 }

@@ -40,7 +40,7 @@ fn sweep(edit pairing: Pairing, order: [Size]) -> Bool {
 
   var has_changed = false
   for member in order {
-    for partner in copy pairing.partners[member] {
+    for partner in pairing.partners[member].keys() {
       exchange = best_trade(pairing, spares, Pair { member, item: partner }) else continue
       pairing.remove(member, partner)
       carry_out(edit pairing, member, exchange)

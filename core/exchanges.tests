@@ -8,7 +8,7 @@ fn improved(study: Study, start: [(Size, Size)]) -> List<List<Size>> {
   var pairing = Pairing.new(pool)
   for (member, item) in start { pairing.add(member, item) }
   improve(edit pairing, List.filled_by(study.members.size, member => Size(member)))
-  pairing.partners
+  pairing.partners.map(items => items.keys())
 }
 
 test "a member moves to a nearer item that's available" {

@@ -10,7 +10,7 @@ pub type Pairing {
   pub readonly pool: read Pool,
 
   // For each member, the items that it's paired with.
-  pub readonly partners: List<List<Size>>,
+  pub readonly partners: List<Set<Size>>,
 
   // For each item, the members that it's paired with.
   pub readonly users: List<List<Size>>,
@@ -19,7 +19,7 @@ pub type Pairing {
 pub fn Pairing.new(pool: Pool) -> Pairing {
   Pairing {
     pool,
-    partners: List.filled(pool.study.members.size, List<Size>()),
+    partners: List.filled(pool.study.members.size, Set<Size>()),
     users: List.filled(pool.study.comparisons.size, List<Size>()),
   }
 }
@@ -48,13 +48,14 @@ pub fn Pairing.add(edit self, member: Size, item: Size) {
   require @pool.is_eligible(member, item), @is_available(member, item)
   require @partners[member].size < @pool.study.partners_each
 
-  @partners[member].push(item)
+  @partners[member].add(item)
   @users[item].push(member)
 }
 
 pub fn Pairing.remove(edit self, member: Size, item: Size) {
-  partner_at = @partners[member].find(item) else panic("only a pair that exists is removed")
+  require @partners[member].has(item)
+
   user_at = @users[item].find(member) else panic("a pair is listed on both sides")
-  _ = @partners[member].remove(partner_at)
+  @partners[member].swap_remove(item)
   _ = @users[item].remove(user_at)
 }

@@ -9,8 +9,9 @@ import ./shortlist { Candidate, Shortlist }
 import ./space { Space }
 import ./study { Study }
 
-// This only trades memory for time. The pairs are the same for any size.
-const default_shortlist_size = 128
+// How many candidates a shortlist has beyond a member's share of partners. This only trades memory
+// for time, and the pairs are the same for any number.
+const default_reserves = 128
 
 pub type Pool {
   pub readonly study: read Study,
@@ -23,12 +24,13 @@ pub type Pool {
   pub readonly shortlists: List<Shortlist>,
 }
 
-pub fn Pool.new(study: Study, shortlist_size: Size = default_shortlist_size) -> Pool {
+pub fn Pool.new(study: Study, reserves: Size = default_reserves) -> Pool {
   var strata = Map<List<Text>, List<Size>>()
   for item, comparison in study.comparisons {
     strata.get_or_insert(comparison.exact, []).push(item)
   }
 
+  shortlist_size = share_of_partners(study) + reserves
   var pool = Pool { study, space: Space.of(study), strata, shortlists: [] }
   pool.shortlists = parallel.filled_by(study.members.size, member => {
     Shortlist.of(
@@ -39,6 +41,13 @@ pub fn Pool.new(study: Study, shortlist_size: Size = default_shortlist_size) -> 
   })
 
   pool
+}
+
+// The most partners that every member could have at once.
+fn share_of_partners(study: Study) -> Size {
+  if study.members.is_empty() { return 0 }
+  uses = study.comparisons.size * min(study.max_uses, study.members.size)
+  min(study.partners_each, uses / study.members.size)
 }
 
 // The items that agree with a member on the exact fields, in the caller's order.

@@ -35,7 +35,8 @@ pub fn matched_sets(pairing: Pairing) -> List<MatchedSet> {
 
 fn matched_set(pairing: Pairing, member: Size) -> MatchedSet {
   pool = pairing.pool
-  items = pairing.partners[member].sorted_by(item => (pool.space.distance(member, item), item))
+  items =
+    pairing.partners[member].keys().sorted_by(item => (pool.space.distance(member, item), item))
   partners = items.map(item => Partner {
     id: pool.study.comparisons[item].id,
     index: item,
