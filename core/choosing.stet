@@ -6,10 +6,14 @@ import ./pairing { Pairing }
 import ./pool { Pool }
 
 pub fn choose_pairs(pool: Pool) -> Pairing {
+  claim identical(result.pool, pool)
+  claim every member in 0..pool.study.members.size { result.is_settled(member) }
+
   order = hardest_first(pool)
   var pairing = Pairing.new(pool)
   give_out(edit pairing, order)
   improve(edit pairing, order)
+  top_up(edit pairing)
   pairing
 }
 
@@ -24,6 +28,24 @@ fn give_out(edit pairing: Pairing, take seekers: List<Size>) {
 
     make_room(edit pairing, seekers.filter(member => pairing.partners[member].size < set_size))
     seekers.retain(member => pairing.partners[member].size == set_size)
+  }
+}
+
+// Gives each member whatever is still available to it. The earlier steps should leave nothing, but
+// they aren't proved to, and this one is.
+fn top_up(edit pairing: Pairing) {
+  claim every member in 0..pairing.partners.size { pairing.is_settled(member) }
+
+  for member in 0..pairing.partners.size {
+    invariant every earlier in 0..member { pairing.is_settled(earlier) }
+
+    while pairing.partners[member].size < pairing.pool.study.partners_each {
+      invariant every earlier in 0..member { pairing.is_settled(earlier) }
+
+      nearest =
+        pairing.pool.nearest_by_scan(member, item => pairing.is_available(member, item)) else break
+      pairing.add(member, nearest.item)
+    }
   }
 }
 

@@ -1,5 +1,6 @@
 import ../tests/model { random_study }
 import ./samples { line_study }
+import ./study { Study }
 
 test "the fewest candidates come first, then the farthest, then the earliest" {
   // The members have 2, 2, 0, 1 and 2 candidates.
@@ -36,4 +37,12 @@ test "the size of the shortlists makes no difference to the pairs" (seed: Int) {
   for reserves in [1, 2, 5] {
     expect choose_pairs(Pool.new(study, reserves)).partners == whole
   }
+}
+
+test "topping up gives out whatever is available" {
+  study = Study { ..line_study([0.0, 9.0], [1.0, 2.0, 8.0, 30.0], limit: 9.0), partners_each: 2 }
+  pool = Pool.new(study)
+  var pairing = Pairing.new(pool)
+  top_up(edit pairing)
+  expect pairing.partners == [Set.of([0, 1]), Set.of([2])]
 }

@@ -2,6 +2,7 @@
 // choosing them can break the study's limits.
 
 import ./pool { Pool }
+import ./rules { eligible }
 import ./shortlist { Candidate }
 
 pub data Pair { member: Size, item: Size }
@@ -15,8 +16,29 @@ pub type Pairing {
   // For each item, the members that it's paired with.
   pub readonly users: List<List<Size>>,
 }
+  claim @partners.size == @pool.study.members.size and @users.size == @pool.study.comparisons.size
+  claim every items in @partners { items.size <= @pool.study.partners_each }
+  claim every member, items in @partners {
+    every item in items { eligible(@pool.study, @pool.space, member, item) }
+  }
+  claim every item, members in @users {
+    members.size == @partners.count(items => items.has(item))
+      and members.size <= @pool.study.max_uses
+  }
+
+// A member is settled if it has all its partners, or no eligible item is still available to it.
+pub spec fn Pairing.is_settled(self, member: Int) -> Bool {
+  0 <= member < @partners.size
+    and (@partners[member].size == @pool.study.partners_each or every item, members in @users {
+      if eligible(@pool.study, @pool.space, member, item) {
+        members.size == @pool.study.max_uses or @partners[member].has(item)
+      }
+    })
+}
 
 pub fn Pairing.new(pool: Pool) -> Pairing {
+  require pool.study.partners_each >= 1, pool.study.max_uses >= 1
+
   Pairing {
     pool,
     partners: List.filled(pool.study.members.size, Set<Size>()),
@@ -44,6 +66,8 @@ pub fn Pairing.other_candidates(
   @pool.candidates(member, item => not @partners[member].has(item), nearer_than)
 }
 
+// The searches that choose pairs aren't proved, so these conditions are checked for each new pair.
+// allow(slow-guard): the check only loops over the features.
 pub fn Pairing.add(edit self, member: Size, item: Size) {
   require @pool.is_eligible(member, item), @is_available(member, item)
   require @partners[member].size < @pool.study.partners_each

@@ -5,9 +5,10 @@
 
 import parallel
 
+import ./rules { agree_exactly, eligible, within_feature_limits }
 import ./shortlist { Candidate, Shortlist }
 import ./space { Space }
-import ./study { Study }
+import ./study { Item, Study }
 
 // How many candidates a shortlist has beyond a member's share of partners. This only trades memory
 // for time, and the pairs are the same for any number.
@@ -23,10 +24,25 @@ pub type Pool {
   // One for each member.
   pub readonly shortlists: List<Shortlist>,
 }
+  claim holds_strata(@strata, @study.comparisons)
+
+// Each item is listed under its own exact fields, and under no others.
+spec fn holds_strata(strata: Map<List<Text>, List<Size>>, comparisons: [Item]) -> Bool {
+  (every item, comparison in comparisons {
+    strata.get(comparison.exact) is some(items) and items.has(item)
+  })
+    and every exact, items in strata {
+      every item in items { item < comparisons.size and comparisons[item].exact == exact }
+    }
+}
 
 pub fn Pool.new(study: Study, reserves: Size = default_reserves) -> Pool {
+  claim identical(result.study, study) and identical(result.space, Space.of(study))
+
   var strata = Map<List<Text>, List<Size>>()
   for item, comparison in study.comparisons {
+    invariant holds_strata(strata, study.comparisons[..item])
+
     strata.get_or_insert(comparison.exact, []).push(item)
   }
 
@@ -52,10 +68,17 @@ fn share_of_partners(study: Study) -> Size {
 
 // The items that agree with a member on the exact fields, in the caller's order.
 pub fn Pool.stratum(self, member: Size) -> [Size] {
+  claim every item in result { agree_exactly(@study, member, item) }
+  claim every item in 0..@study.comparisons.size {
+    if agree_exactly(@study, member, item) { result.has(item) }
+  }
+
   @strata.get(@study.members[member].exact) else []
 }
 
 pub fn Pool.is_eligible(self, member: Size, item: Size) -> Bool {
+  claim result == eligible(@study, @space, member, item)
+
   @study.members[member].exact == @study.comparisons[item].exact
     and @distance_within_limits(member, item) is not none
 }
@@ -95,8 +118,25 @@ pub fn Pool.nearest(self, member: Size, is_wanted: fn(Size) -> Bool) -> Candidat
 
 // The same as `nearest`, but it looks at the whole stratum.
 pub fn Pool.nearest_by_scan(self, member: Size, is_wanted: fn(Size) -> Bool) -> Candidate? {
+  claim if result is some(found) {
+    eligible(@study, @space, member, found.item) and is_wanted(found.item)
+  }
+
+  claim if result is none {
+    every item in 0..@study.comparisons.size {
+      if eligible(@study, @space, member, item) { not is_wanted(item) }
+    }
+  }
+
+  items = @stratum(member)
   var best: Candidate? = none
-  for item in @stratum(member) {
+  for at, item in items {
+    invariant if best is none {
+      every earlier in items[..at] {
+        if eligible(@study, @space, member, earlier) { not is_wanted(earlier) }
+      }
+    }
+
     if not is_wanted(item) { continue }
     distance = @distance_within_limits(member, item) else continue
     if best is some(earlier) and earlier.distance <= distance { continue }
@@ -108,6 +148,10 @@ pub fn Pool.nearest_by_scan(self, member: Size, is_wanted: fn(Size) -> Bool) -> 
 
 // Returns none if the pair breaks a limit. It doesn't look at the exact fields.
 fn Pool.distance_within_limits(self, member: Size, item: Size) -> F64? {
+  claim if agree_exactly(@study, member, item) {
+    (result is not none) == eligible(@study, @space, member, item)
+  }
+
   ours = @study.members[member].values
   theirs = @study.comparisons[item].values
   for at, feature in @study.features {
