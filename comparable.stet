@@ -8,7 +8,9 @@ import ./core/choosing { choose_pairs }
 import ./core/pool { Pool }
 import ./core/reasons
 import ./core/report
+import ./core/rules { eligible, is_sound_set, times_in, times_used }
 import ./core/sets
+import ./core/space { Space }
 import ./core/study as input
 
 pub type Study = input.Study
@@ -62,6 +64,49 @@ pub Matching is Shown {
 // Finds partners for the study's members among its comparisons. The same study always gives the
 // same answer. It fails only if the study is malformed.
 export fn match_groups(study: Study) -> Matching fails Problem {
+  spec space = Space.of(study)
+
+  // Every pair agrees on the exact fields and stays within every limit.
+  claim if succeeds {
+    every set in result.sets { is_sound_set(study, space, set) }
+  }
+
+  // No comparison item is used more often than allowed.
+  claim if succeeds {
+    every item in 0..study.comparisons.size { times_used(result.sets, item) <= study.max_uses }
+  }
+
+  // A member is left out only if all of its eligible partners are used up.
+  claim if succeeds {
+    every left in result.left_out {
+      every item in 0..study.comparisons.size {
+        if eligible(study, space, left.index, item) {
+          times_used(result.sets, item) == study.max_uses
+        }
+      }
+    }
+  }
+
+  // The same goes for a member that has fewer partners than were asked for.
+  claim if succeeds {
+    every set in result.sets {
+      set.partners.size == study.partners_each or every item in 0..study.comparisons.size {
+        if eligible(study, space, set.index, item) {
+          times_in(set, item) == 1 or times_used(result.sets, item) == study.max_uses
+        }
+      }
+    }
+  }
+
+  // Nobody is lost, or counted twice.
+  claim if succeeds {
+    every member in 0..study.members.size {
+      result.sets.count(set => set.index == member)
+          + result.left_out.count(left => left.index == member)
+        == 1
+    }
+  }
+
   input.validate(study)
   pool = Pool.new(study)
   pairing = choose_pairs(pool)

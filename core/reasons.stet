@@ -38,9 +38,24 @@ pub data Excess {
 
 // Returns the members that have no partner, in their order.
 pub fn left_out(pairing: Pairing) -> List<LeftOut> {
+  claim every left in result {
+    left.index < pairing.partners.size
+      and pairing.partners[left.index].is_empty()
+      and left.id == pairing.pool.study.members[left.index].id
+  }
+
+  claim every member, items in pairing.partners {
+    result.count(left => left.index == member) == if items.is_empty() { 1 } else { 0 }
+  }
+
   pool = pairing.pool
   var members = List<LeftOut>()
   for member, items in pairing.partners {
+    invariant every other, theirs in pairing.partners {
+      members.count(left => left.index == other)
+        == if other < member and theirs.is_empty() { 1 } else { 0 }
+    }
+
     if not items.is_empty() { continue }
     id = pool.study.members[member].id
     members.push(LeftOut { id, index: member, reason: reason_for(pool, member) })
