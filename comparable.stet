@@ -66,6 +66,9 @@ pub Matching is Shown {
 export fn match_groups(study: Study) -> Matching fails Problem {
   spec space = Space.of(study)
 
+  // Only a malformed study is refused.
+  claim succeeds == input.is_well_formed(study)
+
   // Every pair agrees on the exact fields and stays within every limit.
   claim if succeeds {
     every set in result.sets { is_sound_set(study, space, set) }

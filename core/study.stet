@@ -71,8 +71,33 @@ pub Problem is Shown {
   }
 }
 
+pub spec fn is_well_formed(study: Study) -> Bool {
+  are_distinct(study.features.map(feature => feature.name) + study.exact_fields)
+    and are_distinct(study.members.map(item => item.id) + study.comparisons.map(item => item.id))
+    and (every feature in study.features { (feature.limit else 0.0) >= 0.0 })
+    and (study.max_distance else 0.0) >= 0.0
+    and study.partners_each >= 1
+    and study.max_uses >= 1
+    and (every item in study.members { is_complete(study, item) })
+    and every item in study.comparisons { is_complete(study, item) }
+}
+
+spec fn is_complete(study: Study, item: Item) -> Bool {
+  item.values.size == study.features.size
+    and item.exact.size == study.exact_fields.size
+    and every value in item.values { value.is_finite() }
+}
+
+spec fn are_distinct(texts: [Text]) -> Bool {
+  every later in 0..texts.size {
+    every earlier in 0..later { texts[earlier] != texts[later] }
+  }
+}
+
 // Fails with the first thing that's wrong with the study.
 pub fn validate(study: Study) fails Problem {
+  claim succeeds == is_well_formed(study)
+
   names = study.features.map(feature => feature.name) + study.exact_fields
   if first_repeat(names) is some(name) { fail :repeated_name(name) }
 
@@ -94,6 +119,8 @@ pub fn validate(study: Study) fails Problem {
 }
 
 fn validate_item(study: Study, item: Item) fails Problem {
+  claim succeeds == is_complete(study, item)
+
   if item.values.size != study.features.size { fail :wrong_value_count(item.id) }
   if item.exact.size != study.exact_fields.size { fail :wrong_exact_count(item.id) }
   if item.values.find_where(value => not value.is_finite()) is some(at) {
@@ -107,8 +134,14 @@ fn is_valid_limit(limit: F64?) -> Bool {
 }
 
 fn first_repeat(texts: [Text]) -> Text? {
+  claim (result is none) == are_distinct(texts)
+
   var seen = Set<Text>()
-  for text in texts {
+  for at, text in texts {
+    invariant are_distinct(texts[..at])
+    invariant every earlier in texts[..at] { seen.has(earlier) }
+    invariant every earlier in seen { texts[..at].has(earlier) }
+
     if seen.has(text) { return text }
     seen.add(text)
   }
