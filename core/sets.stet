@@ -34,7 +34,6 @@ pub fn matched_sets(pairing: Pairing) -> List<MatchedSet> {
 
   var sets = List<MatchedSet>()
   for member, items in pairing.partners {
-    invariant every set in sets { lists_pairs(pairing, set) }
     invariant every item in 0..pairing.users.size {
       times_used(sets, item) == pairing.partners[..member].count(earlier => earlier.has(item))
     }

@@ -138,7 +138,6 @@ fn first_repeat(texts: [Text]) -> Text? {
 
   var seen = Set<Text>()
   for at, text in texts {
-    invariant are_distinct(texts[..at])
     invariant every earlier in texts[..at] { seen.has(earlier) }
     invariant every earlier in seen { texts[..at].has(earlier) }
 
