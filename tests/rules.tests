@@ -3,6 +3,7 @@
 import math
 
 import comparable { Item, LeftOut, Study, match_groups }
+import ../core/samples { study_of }
 import ./model { Model, random_study }
 
 test "every pair is eligible, and nothing is used too often" (seed: Int) {
@@ -133,4 +134,32 @@ fn variance(items: [Item], at: Size) -> F64? {
   if items.size < 2 { return none }
   center = mean(values(items, at))
   math.sum_of(items, item => (item.values[at] - center).powi(2)) / F64(items.size - 1)
+}
+
+// Generated floats include NaN, the infinities and the ends of the range.
+test "any numbers are refused or give finite distances and no NaN" (
+  members: List<(F64, F64)>,
+  comparisons: List<(F64, F64)>,
+  partners_each: u8,
+) {
+  study = Study {
+    ..study_of(members.map(((a, b)) => [a, b]), comparisons.map(((a, b)) => [a, b])),
+    partners_each: 1 + Int(partners_each),
+  }
+
+  if not (members + comparisons).all(((a, b)) => a.is_finite() and b.is_finite()) {
+    expect match_groups(study) fails :not_finite(_)
+    return
+  }
+
+  matching = match_groups(study)
+  expect matching.sets.size == min(members.size, comparisons.size)
+  expect matching.sets.all(set => set.partners.all(partner => partner.distance.is_finite()))
+  for row in matching.balance {
+    for figures in [row.before, row.after].filter_map(balance => balance) {
+      expect figures.member_mean.is_finite() and figures.comparison_mean.is_finite()
+      expect not figures.standardized_difference.is_nan()
+      expect not (figures.variance_ratio else 0.0).is_nan()
+    }
+  }
 }
