@@ -22,14 +22,14 @@ pub data Item {
 pub data Study {
   features: List<Feature>,
 
-  // The names of the fields on which a pair has to agree exactly.
-  exact_fields: List<Text> = [],
-
   // The group that needs partners, such as the stores that were changed.
   members: List<Item>,
 
   // The group that the partners come from, such as the untouched stores.
   comparisons: List<Item>,
+
+  // The names of the fields on which a pair has to agree exactly.
+  exact_fields: List<Text> = [],
 
   // The largest acceptable distance within a pair, over all the features together.
   max_distance: F64? = none,

@@ -1,0 +1,60 @@
+import collections
+import random
+import unittest
+
+from stet_comparable import Feature, Item, Study, match_groups
+
+
+def stores(rng, prefix, count, shift):
+    items = []
+    for number in range(count):
+        size = rng.gauss(shift, 1)
+        values = [50 + 10 * size + rng.gauss(0, 3), 800 + 150 * size + rng.gauss(0, 60)]
+        items.append(Item(id=f"{prefix}{number}", values=values, exact=[str(rng.randrange(10))]))
+    return items
+
+
+class Matching(unittest.TestCase):
+    def test_the_options_can_be_left_out(self):
+        matching = match_groups(Study(
+            features=[Feature(name="sales")],
+            members=[Item(id="a", values=[1])],
+            comparisons=[Item(id="x", values=[9]), Item(id="y", values=[2])],
+        ))
+        self.assertEqual([partner.id for partner in matching.sets[0].partners], ["y"])
+
+    def test_a_malformed_study_says_why(self):
+        with self.assertRaisesRegex(Exception, "max_uses has to be 1 or more"):
+            match_groups(Study(features=[], members=[], comparisons=[], max_uses=0))
+
+    def test_a_large_chain_is_matched_and_balanced(self):
+        rng = random.Random(1)
+        members = stores(rng, "changed ", 5_000, 0.6)
+        comparisons = stores(rng, "untouched ", 50_000, 0)
+        matching = match_groups(Study(
+            features=[Feature(name="sales", limit=3), Feature(name="area", limit=50)],
+            members=members,
+            comparisons=comparisons,
+            exact_fields=["region"],
+            partners_each=3,
+            max_uses=2,
+        ))
+
+        uses = collections.Counter()
+        for matched in matching.sets:
+            for partner in matched.partners:
+                ours, theirs = members[matched.index], comparisons[partner.index]
+                self.assertEqual(ours.exact, theirs.exact)
+                self.assertLessEqual(abs(ours.values[0] - theirs.values[0]), 3)
+                self.assertLessEqual(abs(ours.values[1] - theirs.values[1]), 50)
+                uses[partner.id] += 1
+
+        self.assertEqual(max(uses.values()), 2)
+        self.assertEqual(len(matching.sets) + len(matching.left_out), len(members))
+        self.assertGreater(len(matching.sets), 4_900)
+        for row in matching.balance:
+            self.assertGreater(row.before.standardized_difference, 0.5)
+            self.assertLess(abs(row.after.standardized_difference), 0.02)
+
+
+unittest.main()
