@@ -101,6 +101,13 @@ export fn match_groups(study: Study) -> Matching fails Problem {
     }
   }
 
+  // Those who are left out are real members.
+  claim if succeeds {
+    every left in result.left_out {
+      left.index < study.members.size and left.id == study.members[left.index].id
+    }
+  }
+
   // Nobody is lost, or counted twice.
   claim if succeeds {
     every member in 0..study.members.size {
