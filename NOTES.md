@@ -21,3 +21,17 @@
 6. A feature doesn't count for more because of its units, or because I supplied it twice.
 7. The balance that I'm shown is that of the sets that I was given, on the same scale before and
    after.
+
+## Other rules
+- Ids are unique across both groups, so that no store is its own comparison.
+- Exact fields are compared letter for letter, so "North" and "north" are different strata.
+- A difference may equal its limit. A limit may be 0 or infinite.
+- Either group may be empty, and a study may have exact fields and no features.
+- The same study always gives the same result. Ties go by the order of the lists, so reordering them
+  may change the pairs.
+- Only members get reasons. An unused comparison item is simply in no set.
+- A feature is redundant if the earlier ones explain all but a millionth of its standard deviation.
+- An exchange has to save more than 1e-9 standard deviations.
+- A standardized difference is divided by the root of the mean of the two whole groups' variances,
+  leaving out a group of one. If nothing varies, it's 0 for equal means and infinite otherwise.
+- A variance after matching is weighted as the mean is, and corrected as a sample's is.

@@ -1,3 +1,111 @@
 # comparable
 Matches each member of one group to similar members of another, under distance limits and exact
-strata, and reports how balanced the matched groups are.
+strata, and reports how balanced the matched groups are. To judge a change made in some stores, use
+it to find untouched stores that looked the same beforehand.
+
+Add it to a program with `stet add PATH/TO/THIS/FOLDER local/comparable`, and then:
+
+```stet
+import local/comparable { Feature, Item, Study }
+
+fn main() {
+  matching = comparable.match_groups(Study {
+    features: [Feature { name: "sales", limit: 8.0 }, Feature { name: "area" }],
+    exact_fields: ["region"],
+    members: [
+      Item { id: "Ashford", values: [61.0, 940.0], exact: ["south"] },
+      Item { id: "Bexley", values: [54.0, 820.0], exact: ["south"] },
+      Item { id: "Carlisle", values: [48.0, 760.0], exact: ["north"] },
+    ],
+    comparisons: [
+      Item { id: "Hove", values: [55.0, 850.0], exact: ["south"] },
+      Item { id: "Ilford", values: [63.0, 990.0], exact: ["south"] },
+      Item { id: "Ripon", values: [27.0, 410.0], exact: ["north"] },
+    ],
+  })
+
+  Console.print("{matching}")
+}
+```
+```text
+Matched 2 of 3 members.
+
+Member   Partner  Distance
+Ashford  Ilford       1.49
+Bexley   Hove         1.14
+
+Left out  Reason
+Carlisle  the nearest is Ripon, but sales differs by 21 (limit 8)
+
+Feature  When    Members  Comparisons  Std. difference  Variance ratio
+sales    before    54.33        48.33             0.42            0.12
+         after      57.5           59            -0.11            0.77
+area     before      840          750             0.40            0.09
+         after       880          920            -0.18            0.73
+```
+demo/main.stet is a longer example. For Python, `stet release --lib python comparable.stet -o dist`
+writes a wheel, and hosts/test_python.py shows the same call from there.
+
+## The study
+| Field | Meaning | Default |
+|-|-|-|
+| `features` | The numbers to be similar on. Each may have a `limit` on the difference within a pair, in its own units | |
+| `members` | The group that needs partners. An item has an `id`, a value for each feature and a text for each exact field | |
+| `comparisons` | The group that partners come from | |
+| `exact_fields` | The fields on which a pair has to agree | none |
+| `max_distance` | A limit on a pair's distance, over all the features | none |
+| `partners_each` | How many partners a member should get | 1 |
+| `max_uses` | How many members one comparison item may serve. `Int.max_value()` matches with replacement | 1 |
+
+A pair is *eligible* if it agrees on the exact fields and is within every limit. `match_groups` fails
+with a `Problem` if a value is missing or isn't finite, an id or a name is repeated, a limit is
+negative or NaN, or a count is under 1.
+
+## The result
+- `sets` has each matched member with its `partners`, nearest first. Both have an `id`, and an
+  `index` into the list that you passed. A set may have fewer than `partners_each`.
+- `left_out` has the other members, each with a `reason`: `no_exact_match`, `outside_limits` (with
+  the nearest item that agrees on the exact fields, and the limits that it breaks) or
+  `partners_taken`.
+- `balance` has each feature's means, standardized difference and variance ratio, `before` and
+  `after`. A standardized difference under 0.1 is usually called balanced. Afterward, a member's
+  partners share one member's weight, so weigh outcomes in the same way.
+- `redundant_features` names those that add nothing to the distance, being constant or following
+  from earlier ones. Their limits still apply.
+
+## How it matches
+1. **Distance** is the Mahalanobis distance, by the covariance of both groups together. Units don't
+   matter, and correlated features don't count twice. With one feature, it's a number of standard
+   deviations.
+2. **The hardest cases choose first:** those with the fewest eligible partners, and then those whose
+   nearest one is farthest. Everyone gets a first partner before anyone gets a second.
+3. **Chains of exchanges make room** for members whose partners were taken, so that as many are
+   matched as the limits allow.
+4. **Exchanges between one or two members shorten the total distance,** until none helps. That isn't
+   always the least possible total. On the benchmark's shapes with 500 members, it was within 5%.
+
+Time grows with the two groups' sizes multiplied, within each stratum. On four cores, 5,000 members
+and 50,000 comparison items take about a second in one stratum, and ten times as many of each take
+40 s and 400 MB in 20 strata. Members that compete for the same few items take longer: 5,000 that
+barely overlap the other group took 15 s, or up to 100 s with three partners each. bench/main.stet
+times such studies.
+
+## What's proved and what's tested
+**Proved** of every call of `match_groups` that returns:
+- A member is left out, or short of partners, only if every other item that's eligible for it has
+  been used `max_uses` times.
+- Every member comes back exactly once, in a set or left out, with its own id and position.
+- A study is refused only for the problems listed above, and always for those.
+
+**Checked on every call,** as each pair is made. It's proved that no result gets past this check, and
+a bug in the search would panic:
+- Every pair agrees on the exact fields and stays within every limit.
+- No item is used more than `max_uses` times or twice in a set, and no set is larger than
+  `partners_each`.
+
+The proofs take the computed distance as given, including for `max_distance`.
+
+**Only tested,** by examples and on random studies against plain versions: that the distance is the
+Mahalanobis distance, the order of choosing, that as many members as possible are matched, that
+exchanges only help and none is missed, that each reason is true, the balance figures, the printed
+report, and that a call ends without a panic.

@@ -5,6 +5,8 @@ import random
 
 import comparable { Feature, Item, Study }
 
+// `comparisons_each` is the number of comparison items for each member, and `shift` is how far the
+// members are from them on average. It and `limit` are in standard deviations, on every feature.
 table Shape | comparisons_each: Int | features: Size | regions: Int | shift: F64 | limit: F64? {
   typical   | 10                    | 6              | 20           | 0.5        | 1.0
   unlimited | 10                    | 6              | 1            | 0.5        | none
