@@ -4,7 +4,7 @@
 import graph
 import random
 
-import comparable { Feature, Item, Matching, Study }
+import comparable { Excess, Feature, Item, Matching, NearMiss, Reason, Study }
 import ../core/space { Space }
 
 // Makes a study whose items compete for each other, with plenty of ties.
@@ -36,6 +36,8 @@ pub fn random_study(seed: Int, max_members: Size, max_comparisons: Size) -> Stud
 }
 
 pub data Model {
+  space: Space,
+
   // For each member and item, their distance if they're eligible.
   distances: List<List<F64?>>,
   partners: List<List<Size>>,
@@ -61,7 +63,7 @@ pub fn Model.of(study: Study, matching: Matching) -> Model {
     }
   }
 
-  Model { distances, partners, uses, max_uses: study.max_uses }
+  Model { space, distances, partners, uses, max_uses: study.max_uses }
 }
 
 fn is_acceptable(study: Study, member: Size, item: Size, distance: F64) -> Bool {
@@ -88,6 +90,35 @@ pub fn Model.available(self, member: Size) -> List<Size> {
   List
     .filled_by(@uses.size, item => Size(item))
     .filter(item => @uses[item] < @max_uses and @offer(member, item) is not none)
+}
+
+// The reason that a member should be given if it's left out.
+pub fn Model.reason(self, study: Study, member: Size) -> Reason {
+  eligible = @distances[member].count(distance => distance is not none)
+  if eligible > 0 { return :partners_taken(eligible) }
+
+  var agreeing = List<(F64, Size)>()
+  for item, comparison in study.comparisons {
+    if comparison.exact != study.members[member].exact { continue }
+    agreeing.push((@space.distance(member, item), item))
+  }
+
+  (distance, item) = agreeing.min() else return :no_exact_match
+  (ours, theirs) = (study.members[member], study.comparisons[item])
+  var gaps = List.filled_by(study.features.size, at => Excess {
+    feature: study.features[at].name,
+    difference: max(ours.values[at], theirs.values[at]) - min(ours.values[at], theirs.values[at]),
+    limit: study.features[at].limit else F64.infinity(),
+  })
+
+  gaps.push(Excess {
+    feature: none,
+    difference: distance,
+    limit: study.max_distance else F64.infinity(),
+  })
+
+  excesses = gaps.filter(gap => gap.difference > gap.limit)
+  :outside_limits(NearMiss { id: theirs.id, index: item, excesses })
 }
 
 // The most pairs that there could be if no member had more than `set_size` partners, as a maximum

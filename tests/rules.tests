@@ -2,7 +2,7 @@
 
 import math
 
-import comparable { Item, LeftOut, Study, match_groups }
+import comparable { Item, Study, match_groups }
 import ../core/samples { study_of }
 import ./model { Model, random_study }
 
@@ -45,22 +45,9 @@ test "every reason is true" (seed: Int) {
   study = random_study(seed, 20, 30)
   matching = match_groups(study)
   model = Model.of(study, matching)
-  for member in matching.left_out { expect_true_reason(study, model, member) }
-}
-
-fn expect_true_reason(study: Study, model: Model, member: LeftOut) {
-  exact = study.members[member.index].exact
-  eligible = model.distances[member.index].count(distance => distance is not none)
-  match member.reason {
-    :no_exact_match => expect study.comparisons.all(item => item.exact != exact)
-    :outside_limits(miss) => {
-      expect eligible == 0 and study.comparisons[miss.index].exact == exact
-      expect not miss.excesses.is_empty()
-      expect miss.excesses.all(excess => excess.difference > excess.limit)
-    }
-    :partners_taken(count) => {
-      expect count == eligible and count > 0 and model.available(member.index).is_empty()
-    }
+  for member in matching.left_out {
+    expect member.reason == model.reason(study, member.index)
+    expect model.available(member.index).is_empty()
   }
 }
 
