@@ -1,9 +1,8 @@
 // Tries the rules in NOTES.md on random studies, through the public call.
 
-import math
-
 import comparable { Item, Study, match_groups }
 import ../core/samples { study_of }
+import ./plain_balance { balance_after, balance_before, is_close }
 import ./model { Model, random_study }
 
 test "every pair is eligible, and nothing is used too often" (seed: Int) {
@@ -92,35 +91,9 @@ test "the balance is that of the sets, on the scale of the whole groups" (seed: 
   matching = match_groups(study)
   expect matching.balance.map(row => row.feature) == study.features.map(feature => feature.name)
   for at, row in matching.balance {
-    expect (row.after is none) == matching.sets.is_empty()
-    after = row.after else continue
-    before = row.before else panic("somebody was matched")
-
-    ours = mean(matching.sets.map(set => study.members[set.index].values[at]))
-    theirs = mean(matching.sets.map(set => {
-      mean(set.partners.map(partner => study.comparisons[partner.index].values[at]))
-    }))
-
-    expect after.member_mean.is_near(ours, 1e-9) and after.comparison_mean.is_near(theirs, 1e-9)
-
-    variances = [study.members, study.comparisons].filter_map(group => variance(group, at))
-    unit = mean(variances).sqrt()
-    if unit > 0.0 {
-      gap = mean(values(study.members, at)) - mean(values(study.comparisons, at))
-      expect before.standardized_difference.is_near(gap / unit, 1e-6)
-      expect after.standardized_difference.is_near((ours - theirs) / unit, 1e-6)
-    }
+    expect is_close(row.before, balance_before(study, at))
+    expect is_close(row.after, balance_after(study, matching.sets, at))
   }
-}
-
-fn values(items: [Item], at: Size) -> List<F64> { items.map(item => item.values[at]) }
-
-fn mean(numbers: [F64]) -> F64 { math.sum(numbers) / F64(numbers.size) }
-
-fn variance(items: [Item], at: Size) -> F64? {
-  if items.size < 2 { return none }
-  center = mean(values(items, at))
-  math.sum_of(items, item => (item.values[at] - center).powi(2)) / F64(items.size - 1)
 }
 
 // Generated floats include NaN, the infinities and the ends of the range.
