@@ -31,8 +31,13 @@ pub data Balance {
   variance_ratio: F64?,
 }
 
-// A group's mean and variance. The variance is none if the group has only one item.
-data Moments { mean: F64, variance: F64? }
+// The mean and variance of a group's values, once they're scaled down by 2^exponent. Each group has
+// its own exponent, since a huge value elsewhere would make its squares vanish. The variance is
+// none if the group has only one item.
+data Moments { mean: F64, variance: F64?, exponent: Int }
+
+// A standard deviation, which is `scaled` times 2^exponent.
+data Unit { scaled: F64, exponent: Int }
 
 pub fn balance_of(study: Study, sets: [MatchedSet]) -> List<FeatureBalance> {
   var member_weights = List.filled(study.members.size, 0.0)
@@ -61,61 +66,66 @@ fn feature_balance(
     return FeatureBalance { feature, before: none, after: none }
   }
 
-  column = column_of(study.members, at) + column_of(study.comparisons, at)
-  exponent = magnitude(column)
-  values = scaled_down(column, exponent)
-  members = values[..study.members.size]
-  comparisons = values[study.members.size..]
-
+  members = column_of(study.members, at)
+  comparisons = column_of(study.comparisons, at)
   all_members = moments(members, members.map(_ => 1.0))
   all_comparisons = moments(comparisons, comparisons.map(_ => 1.0))
 
   // The same unit serves afterward, so that only a change in the means can look like progress.
-  unit = pooled_deviation(all_members, all_comparisons)
-  before = compare(all_members, all_comparisons, unit, exponent)
+  unit = pooled_deviation([all_members, all_comparisons])
+  before = compare(all_members, all_comparisons, unit)
   if not member_weights.has(1.0) { return FeatureBalance { feature, before, after: none } }
 
-  after = compare(
-    moments(members, member_weights),
-    moments(comparisons, comparison_weights),
-    unit,
-    exponent,
-  )
+  after = compare(moments(members, member_weights), moments(comparisons, comparison_weights), unit)
   FeatureBalance { feature, before, after }
 }
 
 // With equal weights, the variance is the usual one of a sample.
-fn moments(values: [F64], weights: [F64]) -> Moments {
+fn moments(column: [F64], weights: [F64]) -> Moments {
+  counted = List.filled_by(column.size, at => if weights[at] > 0.0 { column[at] } else { 0.0 })
+  exponent = magnitude(counted)
+  values = scaled_down(counted, exponent)
+
   // Measuring from one of the values keeps a constant's mean exact, and its variance zero.
   origin = values[weights.find_where(weight => weight > 0.0) else panic("the group isn't empty")]
   total = math.sum(weights)
   mean = origin
     + math.sum_of_pairs(values, weights, (value, weight) => weight * (value - origin)) / total
-  if weights.count(weight => weight > 0.0) == 1 { return Moments { mean, variance: none } }
+  if weights.count(weight => weight > 0.0) == 1 {
+    return Moments { mean, variance: none, exponent }
+  }
 
   squares = math.sum_of_pairs(values, weights, (value, weight) => weight * (value - mean).powi(2))
-  Moments { mean, variance: squares / (total - math.dot(weights, weights) / total) }
+  Moments { mean, variance: squares / (total - math.dot(weights, weights) / total), exponent }
 }
 
 // Each group that has a variance counts equally, whatever its size.
-fn pooled_deviation(members: Moments, comparisons: Moments) -> F64 {
-  variances = [members, comparisons].filter_map(group => group.variance)
-  if variances.is_empty() { 0.0 } else { (math.sum(variances) / F64(variances.size)).sqrt() }
+fn pooled_deviation(groups: [Moments]) -> Unit {
+  varied = groups.filter(group => (group.variance else 0.0) > 0.0)
+  exponent = varied.map(group => group.exponent).max() else return Unit { scaled: 0.0, exponent: 0 }
+  variances =
+    groups.filter_map(group => (try group.variance).ldexp(2 * (group.exponent - exponent)))
+  Unit { scaled: (math.sum(variances) / F64(variances.size)).sqrt(), exponent }
 }
 
-// `exponent` is the power of two that the values were scaled down by.
-fn compare(members: Moments, comparisons: Moments, unit: F64, exponent: Int) -> Balance {
-  difference = members.mean - comparisons.mean
+fn compare(members: Moments, comparisons: Moments, unit: Unit) -> Balance {
   Balance {
-    member_mean: members.mean.ldexp(exponent),
-    comparison_mean: comparisons.mean.ldexp(exponent),
-    standardized_difference: if difference == 0.0 { 0.0 } else { difference / unit },
+    member_mean: members.mean.ldexp(members.exponent),
+    comparison_mean: comparisons.mean.ldexp(comparisons.exponent),
+    standardized_difference: standardized_difference(members, comparisons, unit),
     variance_ratio: variance_ratio(members, comparisons),
   }
+}
+
+fn standardized_difference(members: Moments, comparisons: Moments, unit: Unit) -> F64 {
+  exponent = max(members.exponent, comparisons.exponent)
+  difference = members.mean.ldexp(members.exponent - exponent)
+    - comparisons.mean.ldexp(comparisons.exponent - exponent)
+  if difference == 0.0 { 0.0 } else { (difference / unit.scaled).ldexp(exponent - unit.exponent) }
 }
 
 fn variance_ratio(members: Moments, comparisons: Moments) -> F64? {
   divisor = try comparisons.variance
   if divisor == 0.0 { return none }
-  (try members.variance) / divisor
+  ((try members.variance) / divisor).ldexp(2 * (members.exponent - comparisons.exponent))
 }

@@ -62,3 +62,18 @@ test "huge and tiny values neither overflow nor vanish" {
   expect before.standardized_difference.is_near(1.0, 1e-9)
   expect (before.comparison_mean / unit).is_near(2.0, 1e-9)
 }
+
+test "a huge value that isn't matched doesn't wipe out the figures after matching" {
+  balance = balance_with([6.0, 8.0], [5.0, 9.0, each(1e200, -F64.max_value())], [[0], [1]])
+  expect figures(balance.after) == "7.000 7.000 0.000 0.250"
+}
+
+test "a group of huge values doesn't wipe out the other group's figures" {
+  balance = balance_with([1e200, 1e200], [1e-200, 3e-200], [[0], [1]])
+  before = balance.before else panic("both groups have items")
+  expect (before.comparison_mean / 2e-200).is_near(1.0, 1e-9) and before.variance_ratio == 0.0
+
+  // The variances are 0 and 2, so the unit is 1.
+  apart = balance_with([1e200, 1e200], [1.0, 3.0], [[0], [1]])
+  expect ((apart.after?.standardized_difference else 0.0) / 1e200).is_near(1.0, 1e-9)
+}

@@ -9,7 +9,7 @@ pub fn column_of(items: [Item], feature: Size) -> List<F64> {
 // Returns the power of two that the values should be divided by to bring the largest near 1. Their
 // squares then neither overflow nor vanish, and dividing by a power of two keeps every digit.
 pub fn magnitude(values: [F64]) -> Int {
-  var largest = 0.0
+  var largest = 5e-324  // The least float, so that zeros are smaller than any other values.
   for value in values { largest = max(largest, value.abs()) }
   largest.frexp().1
 }
