@@ -1,14 +1,47 @@
 // Tries the rules in NOTES.md on random studies, through the public call.
 
-import comparable { Item, Study, match_groups }
+import comparable { Matching, Study, match_groups }
+import ../core/pool { Pool }
 import ../core/samples { study_of }
 import ./plain_balance { balance_after, balance_before, is_close }
-import ./model { Model, random_study }
+import ./model { Model, crowded_study, random_study }
 
-test "every pair is eligible, and nothing is used too often" (seed: Int) {
+test "small studies keep every rule" (seed: Int) {
   study = random_study(seed, 20, 30)
+  expect_every_rule(study, match_groups(study))
+}
+
+test "middling studies keep every rule" (seed: Int) {
+  study = random_study(seed, 40, 50)
+  expect_every_rule(study, match_groups(study))
+}
+
+test "studies that outgrow their shortlists keep every rule" (seed: Int) {
+  set_time_limit(120s)
+  study = crowded_study(seed)
   matching = match_groups(study)
+  expect_every_rule(study, matching)
+
+  // Somebody had to look past its shortlist.
+  shortlists = Pool.new(study).shortlists
+  expect matching.sets.any(set => set.partners.any(partner => {
+    shortlists[set.index].nearest.all(candidate => candidate.item != partner.index)
+  }))
+}
+
+fn expect_every_rule(study: Study, matching: Matching) {
   model = Model.of(study, matching)
+  expect_eligible_pairs(study, matching, model)
+  expect_none_short_needlessly(study, model)
+  expect_every_member_once(study, matching)
+  expect_true_reasons(study, matching, model)
+  expect_most_pairs(study, model)
+  expect_no_helpful_exchange(model)
+  expect_true_balance(study, matching)
+}
+
+// Every pair is eligible, and nothing is used too often.
+fn expect_eligible_pairs(study: Study, matching: Matching, model: Model) {
   for set in matching.sets {
     expect 1 <= set.partners.size <= study.partners_each
     expect Set.of(set.partners.map(partner => partner.id)).size == set.partners.size
@@ -22,17 +55,15 @@ test "every pair is eligible, and nothing is used too often" (seed: Int) {
   expect model.uses.all(uses => uses <= study.max_uses)
 }
 
-test "a member is short of partners only if none is available" (seed: Int) {
-  study = random_study(seed, 20, 30)
-  model = Model.of(study, match_groups(study))
+// A member is short of partners only if none is available.
+fn expect_none_short_needlessly(study: Study, model: Model) {
   for member, partners in model.partners {
     expect partners.size == study.partners_each or model.available(member).is_empty()
   }
 }
 
-test "every member comes back once, in order" (seed: Int) {
-  study = random_study(seed, 20, 30)
-  matching = match_groups(study)
+// Every member comes back once, in order.
+fn expect_every_member_once(study: Study, matching: Matching) {
   matched = matching.sets.map(set => (set.index, set.id))
   left_out = matching.left_out.map(member => (member.index, member.id))
   everyone = List.filled_by(study.members.size, at => (Size(at), study.members[at].id))
@@ -40,27 +71,22 @@ test "every member comes back once, in order" (seed: Int) {
   expect (matched + left_out).sorted() == everyone
 }
 
-test "every reason is true" (seed: Int) {
-  study = random_study(seed, 20, 30)
-  matching = match_groups(study)
-  model = Model.of(study, matching)
+fn expect_true_reasons(study: Study, matching: Matching, model: Model) {
   for member in matching.left_out {
     expect member.reason == model.reason(study, member.index)
     expect model.available(member.index).is_empty()
   }
 }
 
-test "as many members as possible get one partner, then two, and so on" (seed: Int) {
-  study = random_study(seed, 40, 50)
-  model = Model.of(study, match_groups(study))
+// As many members as possible get one partner, then two, and so on.
+fn expect_most_pairs(study: Study, model: Model) {
   for set_size in 1..=study.partners_each {
     expect model.partners.sum(items => min(items.size, set_size)) == model.most_pairs(set_size)
   }
 }
 
-test "no exchange between one or two members is left that would help" (seed: Int) {
-  study = random_study(seed, 20, 30)
-  model = Model.of(study, match_groups(study))
+// No exchange between one or two members is left that would help.
+fn expect_no_helpful_exchange(model: Model) {
   for member, items in model.partners {
     for item in items { expect best_saving(model, member, item) < 1e-8 }
   }
@@ -86,9 +112,8 @@ fn best_saving(model: Model, member: Size, item: Size) -> F64 {
   best
 }
 
-test "the balance is that of the sets, on the scale of the whole groups" (seed: Int) {
-  study = random_study(seed, 20, 30)
-  matching = match_groups(study)
+// The balance is that of the sets, on the scale of the whole groups.
+fn expect_true_balance(study: Study, matching: Matching) {
   expect matching.balance.map(row => row.feature) == study.features.map(feature => feature.name)
   for at, row in matching.balance {
     expect is_close(row.before, balance_before(study, at))
