@@ -1,0 +1,78 @@
+// Tries the distance through the public call, with more features than core/space.tests has.
+
+import math
+import random
+
+import comparable { Feature, Study, match_groups }
+import ../core/samples { study_of }
+import ./model { random_study }
+
+test "every distance agrees with the textbook's, for up to six features" (seed: Int) {
+  var rng = random.new(seed)
+  feature_count = rng.between(1, 6)
+  rows = List.filled_by(20, _ => {
+    common = rng.normal()
+    List.filled_by(feature_count, at => F64(at + 1) * (10.0 + common + 0.5 * rng.normal()))
+  })
+
+  all = Int.max_value()
+  study = Study { ..study_of(rows[..5], rows[5..]), partners_each: all, max_uses: all }
+  sets = match_groups(study).sets
+  expect sets.map(set => set.partners.size) == [15, 15, 15, 15, 15]
+
+  matrix = covariances(rows)
+  for set in sets {
+    for partner in set.partners {
+      gaps = List.filled_by(feature_count, at => rows[set.index][at] - rows[5 + partner.index][at])
+      expect partner.distance.is_near(math.dot(gaps, solve(matrix, gaps)).sqrt(), 1e-9)
+    }
+  }
+}
+
+fn covariances(rows: [List<F64>]) -> List<List<F64>> {
+  means = List.filled_by(rows[0].size, at => math.sum_of(rows, row => row[at]) / F64(rows.size))
+  List.filled_by(means.size, a => List.filled_by(means.size, b => {
+    math.sum_of(rows, row => (row[a] - means[a]) * (row[b] - means[b])) / F64(rows.size - 1)
+  }))
+}
+
+// Returns the inverse of the matrix times the vector, by Gauss-Jordan elimination.
+fn solve(matrix: [List<F64>], vector: [F64]) -> List<F64> {
+  size = vector.size
+  var rows = List.filled_by(size, at => matrix[at] + [vector[at]])
+  for pivot in 0..size {
+    for row in 0..size {
+      if row == pivot { continue }
+      factor = rows[row][pivot] / rows[pivot][pivot]
+      for column in 0..=size { rows[row][column] -= factor * rows[pivot][column] }
+    }
+  }
+
+  List.filled_by(size, at => rows[at][size] / rows[at][at])
+}
+
+// A power of two changes no digit, so even the ties have to fall the same way.
+test "other units for a feature give the same sets" (seed: Int, exponent: i8) {
+  study = random_study(seed, 20, 30)
+  var changed = copy study
+  at = seed.floor_mod(study.features.size)
+  factor = F64(1).ldexp(7 * Int(exponent))
+  changed.features[at].limit = study.features[at].limit.map(limit => limit * factor)
+  for edit item in changed.members { item.values[at] *= factor }
+  for edit item in changed.comparisons { item.values[at] *= factor }
+
+  expect match_groups(changed).sets == match_groups(study).sets
+}
+
+test "a feature that's supplied twice gives the same sets, and is named" (seed: Int) {
+  study = random_study(seed, 20, 30)
+  var changed = copy study
+  at = seed.floor_mod(study.features.size)
+  changed.features.push(Feature { name: "again" })
+  for edit item in changed.members { item.values.push(32.0 + 1.8 * item.values[at]) }
+  for edit item in changed.comparisons { item.values.push(32.0 + 1.8 * item.values[at]) }
+
+  (once, twice) = (match_groups(study), match_groups(changed))
+  expect twice.sets == once.sets
+  expect twice.redundant_features == once.redundant_features + ["again"]
+}
