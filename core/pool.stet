@@ -8,7 +8,7 @@ import parallel
 import ./rules { agree_exactly, eligible, within_feature_limits }
 import ./shortlist { Candidate, Shortlist }
 import ./space { Space }
-import ./study { Item, Study }
+import ./study { Item, Study, has_complete_items }
 
 // How many candidates a shortlist has beyond a member's share of partners. This only trades memory
 // for time, and the pairs are the same for any number.
@@ -24,6 +24,7 @@ pub type Pool {
   // One for each member.
   pub readonly shortlists: List<Shortlist>,
 }
+  claim has_complete_items(@study) and @space.fits(@study)
   claim holds_strata(@strata, @study.comparisons)
 
 // Each item is listed under its own exact fields, and under no others.
@@ -37,6 +38,7 @@ spec fn holds_strata(strata: Map<List<Text>, List<Size>>, comparisons: [Item]) -
 }
 
 pub fn Pool.new(study: Study, reserves: Size = default_reserves) -> Pool {
+  proved require has_complete_items(study)
   claim identical(result.study, study) and identical(result.space, Space.of(study))
 
   var strata = Map<List<Text>, List<Size>>()

@@ -7,7 +7,7 @@
 import math
 
 import ./columns { column_of, magnitude, scaled_down }
-import ./study { Study }
+import ./study { Study, has_complete_items }
 
 // A feature is redundant if less than this share of its spread remains. What remains is then
 // likely to be rounding, which scaling up would turn into a feature of its own.
@@ -24,7 +24,15 @@ pub type Space {
   pub readonly redundant_features: List<Text>,
 }
 
+// The space has every coordinate of every item in the study.
+pub spec fn Space.fits(self, study: Study) -> Bool {
+  @member_points.size == study.members.size * @dimensions
+    and @comparison_points.size == study.comparisons.size * @dimensions
+}
+
 pub fn Space.of(study: Study) -> Space {
+  claim result.fits(study)
+
   var axes = List<List<F64>>(), redundant_features = List<Text>()
   for at, feature in study.features {
     column = column_of(study.members, at) + column_of(study.comparisons, at)
@@ -88,8 +96,13 @@ fn centered(column: [F64]) -> List<F64> {
 fn spread(column: [F64]) -> F64 { (math.dot(column, column) / F64(column.size - 1)).sqrt() }
 
 fn points(axes: [List<F64>], from: Int, to: Int) -> List<F64> {
+  proved require from <= to
+  claim result.size == (to - from) * axes.size
+
   var coordinates = List<F64>()
   for row in from..to {
+    invariant coordinates.size == (row - from) * axes.size
+
     for axis in axes { coordinates.push(axis[row]) }
   }
 

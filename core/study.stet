@@ -78,7 +78,11 @@ pub spec fn is_well_formed(study: Study) -> Bool {
     and (study.max_distance else 0.0) >= 0.0
     and study.partners_each >= 1
     and study.max_uses >= 1
-    and (every item in study.members { is_complete(study, item) })
+    and has_complete_items(study)
+}
+
+pub spec fn has_complete_items(study: Study) -> Bool {
+  (every item in study.members { is_complete(study, item) })
     and every item in study.comparisons { is_complete(study, item) }
 }
 
