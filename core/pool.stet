@@ -5,10 +5,10 @@
 
 import parallel
 
-import ./rules { agree_exactly, eligible, within_feature_limits }
+import ./rules { agree_exactly, eligible, eligible_count }
 import ./shortlist { Candidate, Shortlist }
 import ./space { Space }
-import ./study { Item, Study, has_complete_items }
+import ./study { Study, has_complete_items }
 
 // How many candidates a shortlist has beyond a member's share of partners. This only trades memory
 // for time, and the pairs are the same for any number.
@@ -25,40 +25,97 @@ pub type Pool {
   pub readonly shortlists: List<Shortlist>,
 }
   claim has_complete_items(@study) and @space.fits(@study)
-  claim holds_strata(@strata, @study.comparisons)
+  claim holds_strata(@strata, @study, @study.comparisons.size)
+  claim @shortlists.size == @study.members.size
+  claim every member, shortlist in @shortlists { is_shortlist(@study, @space, member, shortlist) }
 
-// Each item is listed under its own exact fields, and under no others.
-spec fn holds_strata(strata: Map<List<Text>, List<Size>>, comparisons: [Item]) -> Bool {
-  (every item, comparison in comparisons {
-    strata.get(comparison.exact) is some(items) and items.has(item)
-  })
-    and every exact, items in strata {
-      every item in items { item < comparisons.size and comparisons[item].exact == exact }
-    }
+// Each stratum lists just the items before `end` that have its exact fields, in their order.
+spec fn holds_strata(strata: Map<List<Text>, List<Size>>, study: Study, end: Int) -> Bool {
+  (every item in 0..min(end, study.comparisons.size) { strata.has(study.comparisons[item].exact) })
+    and every exact, items in strata { items == items_with(study, exact, end) }
+}
+
+spec fn items_with(study: Study, exact: [Text], end: Int) -> [Int] {
+  range_list(0, end).filter(item => has_exact_fields(study, item, exact))
+}
+
+spec fn has_exact_fields(study: Study, item: Int, exact: [Text]) -> Bool {
+  0 <= item < study.comparisons.size and study.comparisons[item].exact == exact
+}
+
+// The item is eligible for the member, and is as far from it as the candidate says.
+pub spec fn is_candidate(study: Study, space: Space, member: Int, candidate: Candidate) -> Bool {
+  eligible(study, space, member, candidate.item)
+    and identical(candidate.distance, space.distance(member, candidate.item))
+}
+
+spec fn is_shortlist(study: Study, space: Space, member: Int, shortlist: Shortlist) -> Bool {
+  shortlist.total == eligible_count(study, space, member)
+    and every candidate in shortlist.nearest { is_candidate(study, space, member, candidate) }
 }
 
 pub fn Pool.new(study: Study, reserves: Size = default_reserves) -> Pool {
   proved require has_complete_items(study)
   claim identical(result.study, study) and identical(result.space, Space.of(study))
 
+  strata = strata_of(study)
+  space = Space.of(study)
+  capacity = share_of_partners(study) + reserves
+  shortlists = parallel.filled_by(study.members.size, member => {
+    shortlist_for(study, space, member, strata.get(study.members[member].exact) else [], capacity)
+  })
+
+  Pool { study, space, strata, shortlists }
+}
+
+fn strata_of(study: Study) -> Map<List<Text>, List<Size>> {
+  claim holds_strata(result, study, study.comparisons.size)
+
   var strata = Map<List<Text>, List<Size>>()
   for item, comparison in study.comparisons {
-    invariant holds_strata(strata, study.comparisons[..item])
+    invariant holds_strata(strata, study, item)
+
+    prove range_list(0, item + 1) == range_list(0, item) + [item]
+    prove if not strata.has(comparison.exact) {
+      items_with(study, comparison.exact, item).is_empty()
+    }
+
+    prove every exact: List<Text> {
+      items_with(study, exact, item + 1)
+        == items_with(study, exact, item) + if exact == comparison.exact { [item] } else { [] }
+    }
 
     strata.get_or_insert(comparison.exact, []).push(item)
   }
 
-  shortlist_size = share_of_partners(study) + reserves
-  var pool = Pool { study, space: Space.of(study), strata, shortlists: [] }
-  pool.shortlists = parallel.filled_by(study.members.size, member => {
-    Shortlist.of(
-      pool.stratum(member),
-      shortlist_size,
-      item => pool.distance_within_limits(member, item),
-    )
-  })
+  strata
+}
 
-  pool
+fn shortlist_for(
+  study: Study,
+  space: Space,
+  member: Size,
+  stratum: [Size],
+  capacity: Size,
+) -> Shortlist {
+  proved require has_complete_items(study) and space.fits(study) and member < study.members.size
+  proved require stratum == items_with(study, study.members[member].exact, study.comparisons.size)
+  claim is_shortlist(study, space, member, result)
+
+  prove every item in stratum { agree_exactly(study, member, item) }
+  prove stratum.count(item => eligible(study, space, member, item))
+    == eligible_count(study, space, member)
+  shortlist =
+    Shortlist.of(stratum, capacity, item => distance_within_limits(study, space, member, item))
+  prove shortlist.total
+    == stratum.count(item => distance_within_limits(study, space, member, item) is not none)
+  prove every item in stratum {
+    (distance_within_limits(study, space, member, item) is not none)
+      == eligible(study, space, member, item)
+  }
+
+  prove shortlist.total == stratum.count(item => eligible(study, space, member, item))
+  shortlist
 }
 
 // The most partners that every member could have at once.
@@ -82,7 +139,7 @@ pub fn Pool.is_eligible(self, member: Size, item: Size) -> Bool {
   claim result == eligible(@study, @space, member, item)
 
   @study.members[member].exact == @study.comparisons[item].exact
-    and @distance_within_limits(member, item) is not none
+    and distance_within_limits(@study, @space, member, item) is not none
 }
 
 // Returns the member's candidates that are wanted, in no particular order.
@@ -92,24 +149,32 @@ pub fn Pool.candidates(
   is_wanted: fn(Size) -> Bool,
   nearer_than: F64 = F64.infinity(),
 ) -> List<Candidate> {
+  claim every found in result {
+    is_candidate(@study, @space, member, found) and is_wanted(found.item)
+  }
+
   shortlist = @shortlists[member]
   if shortlist.covers(nearer_than) {
     nearer = shortlist.nearest.partition_point(candidate => candidate.distance < nearer_than)
     return shortlist.nearest[..nearer].filter(candidate => is_wanted(candidate.item))
   }
 
-  var found = List<Candidate>()
+  var wanted = List<Candidate>()
   for item in @stratum(member) {
     if not is_wanted(item) { continue }
-    distance = @distance_within_limits(member, item) else continue
-    if distance < nearer_than { found.push(Candidate { item, distance }) }
+    distance = distance_within_limits(@study, @space, member, item) else continue
+    if distance < nearer_than { wanted.push(Candidate { item, distance }) }
   }
 
-  found
+  wanted
 }
 
 // Returns the nearest of a member's candidates that's wanted. A tie goes to the earlier item.
 pub fn Pool.nearest(self, member: Size, is_wanted: fn(Size) -> Bool) -> Candidate? {
+  claim if result is some(found) {
+    is_candidate(@study, @space, member, found) and is_wanted(found.item)
+  }
+
   shortlist = @shortlists[member]
   if shortlist.nearest.first_where(candidate => is_wanted(candidate.item)) is some(first) {
     return first
@@ -121,7 +186,7 @@ pub fn Pool.nearest(self, member: Size, is_wanted: fn(Size) -> Bool) -> Candidat
 // The same as `nearest`, but it looks at the whole stratum.
 pub fn Pool.nearest_by_scan(self, member: Size, is_wanted: fn(Size) -> Bool) -> Candidate? {
   claim if result is some(found) {
-    eligible(@study, @space, member, found.item) and is_wanted(found.item)
+    is_candidate(@study, @space, member, found) and is_wanted(found.item)
   }
 
   claim if result is none {
@@ -140,7 +205,7 @@ pub fn Pool.nearest_by_scan(self, member: Size, is_wanted: fn(Size) -> Bool) -> 
     }
 
     if not is_wanted(item) { continue }
-    distance = @distance_within_limits(member, item) else continue
+    distance = distance_within_limits(@study, @space, member, item) else continue
     if best is some(earlier) and earlier.distance <= distance { continue }
     best = Candidate { item, distance }
   }
@@ -149,19 +214,21 @@ pub fn Pool.nearest_by_scan(self, member: Size, is_wanted: fn(Size) -> Bool) -> 
 }
 
 // Returns none if the pair breaks a limit. It doesn't look at the exact fields.
-fn Pool.distance_within_limits(self, member: Size, item: Size) -> F64? {
-  claim if agree_exactly(@study, member, item) {
-    (result is not none) == eligible(@study, @space, member, item)
+fn distance_within_limits(study: Study, space: Space, member: Size, item: Size) -> F64? {
+  claim if agree_exactly(study, member, item) {
+    (result is not none) == eligible(study, space, member, item)
   }
 
-  ours = @study.members[member].values
-  theirs = @study.comparisons[item].values
-  for at, feature in @study.features {
+  claim if result is some(distance) { identical(distance, space.distance(member, item)) }
+
+  ours = study.members[member].values
+  theirs = study.comparisons[item].values
+  for at, feature in study.features {
     if not is_within((ours[at] - theirs[at]).abs(), feature.limit) { return none }
   }
 
-  distance = @space.distance(member, item)
-  if is_within(distance, @study.max_distance) { distance } else { none }
+  distance = space.distance(member, item)
+  if is_within(distance, study.max_distance) { distance } else { none }
 }
 
 fn is_within(difference: F64, limit: F64?) -> Bool {

@@ -25,6 +25,10 @@ pub spec fn eligible(study: Study, space: Space, member: Int, item: Int) -> Bool
     and if study.max_distance is some(limit) { space.distance(member, item) <= limit } else { true }
 }
 
+pub spec fn eligible_count(study: Study, space: Space, member: Int) -> Int {
+  range_list(0, study.comparisons.size).count(item => eligible(study, space, member, item))
+}
+
 pub spec fn times_in(set: MatchedSet, item: Int) -> Int {
   set.partners.count(partner => partner.index == item)
 }

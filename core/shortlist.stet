@@ -15,9 +15,15 @@ pub type Shortlist {
 // `distance_to` returns none for an item that isn't eligible.
 pub fn Shortlist.of(items: [Size], capacity: Size, distance_to: fn(Size) -> F64?) -> Shortlist {
   require capacity > 0
+  claim result.total == items.count(item => distance_to(item) is not none)
+  claim every candidate in result.nearest {
+    items.has(candidate.item) and identical(distance_to(candidate.item), some(candidate.distance))
+  }
 
   var kept = List<Candidate>(), total = 0
-  for item in items {
+  for at, item in items {
+    invariant total == items[..at].count(earlier => distance_to(earlier) is not none)
+
     distance = distance_to(item) else continue
     total += 1
     if kept.size == capacity {
