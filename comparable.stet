@@ -8,7 +8,7 @@ import ./core/choosing { choose_pairs }
 import ./core/pool { Pool }
 import ./core/reasons
 import ./core/report
-import ./core/rules { eligible, is_sound_set, times_in, times_used }
+import ./core/rules { eligible, is_sound_set, is_true_reason, times_in, times_used }
 import ./core/sets
 import ./core/space { Space }
 import ./core/study as input
@@ -106,6 +106,11 @@ export fn match_groups(study: Study) -> Matching fails Problem {
     every left in result.left_out {
       left.index < study.members.size and left.id == study.members[left.index].id
     }
+  }
+
+  // Each of them is given a reason that's true.
+  claim if succeeds {
+    every left in result.left_out { is_true_reason(study, space, left.index, left.reason) }
   }
 
   // Nobody is lost, or counted twice.

@@ -128,6 +128,10 @@ fn share_of_partners(study: Study) -> Size {
 // The items that agree with a member on the exact fields, in the caller's order.
 pub fn Pool.stratum(self, member: Size) -> [Size] {
   claim every item in result { agree_exactly(@study, member, item) }
+  claim every later in 0..result.size {
+    every earlier in 0..later { result[earlier] < result[later] }
+  }
+
   claim every item in 0..@study.comparisons.size {
     if agree_exactly(@study, member, item) { result.has(item) }
   }
@@ -231,6 +235,6 @@ fn distance_within_limits(study: Study, space: Space, member: Size, item: Size) 
   if is_within(distance, study.max_distance) { distance } else { none }
 }
 
-fn is_within(difference: F64, limit: F64?) -> Bool {
+pub fn is_within(difference: F64, limit: F64?) -> Bool {
   if limit is some(largest) { difference <= largest } else { true }
 }

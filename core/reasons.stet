@@ -1,8 +1,12 @@
 // Explains why a member has no partner.
 
 import ./pairing { Pairing }
-import ./pool { Pool }
+import ./pool { Pool, is_within }
 import ./report { reason_text }
+import ./rules {
+  agree_exactly, describes, eligible, eligible_count, feature_excesses, is_nearest, is_true_reason,
+  within_feature_limits,
+}
 
 pub data LeftOut {
   id: Text,
@@ -42,6 +46,7 @@ pub fn left_out(pairing: Pairing) -> List<LeftOut> {
     left.index < pairing.partners.size
       and pairing.partners[left.index].is_empty()
       and left.id == pairing.pool.study.members[left.index].id
+      and is_true_reason(pairing.pool.study, pairing.pool.space, left.index, left.reason)
   }
 
   claim every member, items in pairing.partners {
@@ -65,11 +70,15 @@ pub fn left_out(pairing: Pairing) -> List<LeftOut> {
 }
 
 fn reason_for(pool: Pool, member: Size) -> Reason {
-  eligible = pool.shortlists[member].total
-  if eligible > 0 { return :partners_taken(eligible) }
+  claim is_true_reason(pool.study, pool.space, member, result)
+
+  count = pool.shortlists[member].total
+  if count > 0 { return :partners_taken(count) }
 
   nearest = pool.stratum(member).min_by(item => pool.space.distance(member, item))
   if nearest is some(item) {
+    prove not eligible(pool.study, pool.space, member, item)
+    prove is_nearest(pool.study, pool.space, member, item)
     :outside_limits(near_miss(pool, member, item))
   } else {
     :no_exact_match
@@ -77,17 +86,30 @@ fn reason_for(pool: Pool, member: Size) -> Reason {
 }
 
 fn near_miss(pool: Pool, member: Size, item: Size) -> NearMiss {
+  proved require agree_exactly(pool.study, member, item)
+  claim result.index == item and describes(pool.study, pool.space, member, result)
+  claim result.excesses.is_empty() == eligible(pool.study, pool.space, member, item)
+
   study = pool.study
+  ours = study.members[member].values
+  theirs = study.comparisons[item].values
   var excesses = List<Excess>()
   for at, feature in study.features {
-    difference = (study.members[member].values[at] - study.comparisons[item].values[at]).abs()
-    if feature.limit is some(limit) and difference > limit {
+    invariant identical(excesses, feature_excesses(study, ours, theirs, at))
+    invariant excesses.is_empty() == every earlier in 0..at {
+      if study.features[earlier].limit is some(limit) {
+        (ours[earlier] - theirs[earlier]).abs() <= limit
+      }
+    }
+
+    difference = (ours[at] - theirs[at]).abs()
+    if feature.limit is some(limit) and not is_within(difference, limit) {
       excesses.push(Excess { feature: feature.name, difference, limit })
     }
   }
 
   distance = pool.space.distance(member, item)
-  if study.max_distance is some(limit) and distance > limit {
+  if study.max_distance is some(limit) and not is_within(distance, limit) {
     excesses.push(Excess { feature: none, difference: distance, limit })
   }
 

@@ -1,5 +1,6 @@
 // The spec's terms, for claims to use. Nothing here runs, and the code has its own version of each.
 
+import ./reasons { Excess, NearMiss, Reason }
 import ./sets { MatchedSet }
 import ./space { Space }
 import ./study { Study }
@@ -48,4 +49,63 @@ pub spec fn is_sound_set(study: Study, space: Space, set: MatchedSet) -> Bool {
         and identical(partner.distance, space.distance(set.index, partner.index))
         and times_in(set, partner.index) == 1
     }
+}
+
+// All that the reason says of the study is so. That the eligible items are used up depends on the
+// other members' sets, so it's claimed apart from this.
+pub spec fn is_true_reason(study: Study, space: Space, member: Int, reason: Reason) -> Bool {
+  match reason {
+    :no_exact_match => every item in 0..study.comparisons.size {
+      not agree_exactly(study, member, item)
+    }
+    :outside_limits(miss) => eligible_count(study, space, member) == 0
+      and is_nearest(study, space, member, miss.index)
+      and describes(study, space, member, miss)
+      and not miss.excesses.is_empty()
+    :partners_taken(count) => count > 0 and count == eligible_count(study, space, member)
+  }
+}
+
+// Of the items that agree with the member, none is nearer than this one, or as near and earlier.
+pub spec fn is_nearest(study: Study, space: Space, member: Int, item: Int) -> Bool {
+  agree_exactly(study, member, item) and every other in 0..study.comparisons.size {
+    if agree_exactly(study, member, other) {
+      not (space.distance(member, other) < space.distance(member, item))
+        and if other < item {
+          space.distance(member, other) != space.distance(member, item)
+        } else {
+          true
+        }
+    }
+  }
+}
+
+// The miss names its item, and lists just the limits that the item breaks: the features' in their
+// order, and then max_distance.
+pub spec fn describes(study: Study, space: Space, member: Int, miss: NearMiss) -> Bool {
+  agree_exactly(study, member, miss.index)
+    and miss.id == study.comparisons[miss.index].id
+    and identical(
+      miss.excesses,
+      feature_excesses(
+        study,
+        study.members[member].values,
+        study.comparisons[miss.index].values,
+        study.features.size,
+      ) + excess_over(study.max_distance, none, space.distance(member, miss.index)),
+    )
+}
+
+// The limits that are broken among the first `count` features.
+pub spec fn feature_excesses(study: Study, ours: [F64], theirs: [F64], count: Int) -> [Excess] {
+  at = count - 1
+  if not 0 <= at < min(study.features.size, min(ours.size, theirs.size)) { return [] }
+  feature = study.features[at]
+  feature_excesses(study, ours, theirs, at)
+    + excess_over(feature.limit, feature.name, (ours[at] - theirs[at]).abs())
+}
+
+spec fn excess_over(given: F64?, feature: Text?, difference: F64) -> [Excess] {
+  limit = given else return []
+  if difference <= limit { [] } else { [Excess { feature, difference, limit }] }
 }
