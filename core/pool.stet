@@ -55,7 +55,9 @@ spec fn is_shortlist(study: Study, space: Space, member: Int, shortlist: Shortli
 }
 
 pub fn Pool.new(study: Study, reserves: Size = default_reserves) -> Pool {
-  proved require has_complete_items(study)
+  proved require has_complete_items(study) and study.partners_each >= 1 and study.max_uses >= 1
+  proved require 1 <= reserves <= default_reserves
+  claim never panics
   claim identical(result.study, study) and identical(result.space, Space.of(study))
 
   strata = strata_of(study)
@@ -69,6 +71,7 @@ pub fn Pool.new(study: Study, reserves: Size = default_reserves) -> Pool {
 }
 
 fn strata_of(study: Study) -> Map<List<Text>, List<Size>> {
+  claim never panics
   claim holds_strata(result, study, study.comparisons.size)
 
   var strata = Map<List<Text>, List<Size>>()
@@ -100,6 +103,8 @@ fn shortlist_for(
 ) -> Shortlist {
   proved require has_complete_items(study) and space.fits(study) and member < study.members.size
   proved require stratum == items_with(study, study.members[member].exact, study.comparisons.size)
+  proved require capacity > 0
+  claim never panics
   claim is_shortlist(study, space, member, result)
 
   prove every item in stratum { agree_exactly(study, member, item) }
@@ -120,9 +125,13 @@ fn shortlist_for(
 
 // The most partners that every member could have at once.
 fn share_of_partners(study: Study) -> Size {
+  proved require study.partners_each >= 1 and study.max_uses >= 1
+  claim never panics
+  claim result <= study.comparisons.size
+
   if study.members.is_empty() { return 0 }
-  uses = study.comparisons.size * min(study.max_uses, study.members.size)
-  min(study.partners_each, uses / study.members.size)
+  uses = i128(study.comparisons.size) * min(study.max_uses, study.members.size)
+  min(study.partners_each, Int(uses / study.members.size))
 }
 
 // The items that agree with a member on the exact fields, in the caller's order.

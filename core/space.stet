@@ -31,10 +31,14 @@ pub spec fn Space.fits(self, study: Study) -> Bool {
 }
 
 pub fn Space.of(study: Study) -> Space {
+  proved require has_complete_items(study)
+  claim never panics
   claim result.fits(study)
 
   var axes = List<List<F64>>(), redundant_features = List<Text>()
   for at, feature in study.features {
+    invariant every axis in axes { axis.size == study.members.size + study.comparisons.size }
+
     column = column_of(study.members, at) + column_of(study.comparisons, at)
     match new_axis(column, axes) {
       some(axis) => axes.push(axis)
@@ -66,6 +70,10 @@ pub fn Space.distance(self, member: Size, item: Size) -> F64 {
 // Returns the part of a column that the axes don't explain, with a standard deviation of 1, or
 // none if the column is redundant.
 fn new_axis(column: [F64], axes: [List<F64>]) -> List<F64>? {
+  proved require every axis in axes { axis.size == column.size }
+  claim never panics
+  claim if result is some(axis) { axis.size == column.size }
+
   if column.size < 2 { return none }
 
   var rest = centered(scaled_down(column, magnitude(column)))
