@@ -1,7 +1,7 @@
 // Who is paired with whom so far. Pairs change only through the methods here, so no way of
 // choosing them can break the study's limits.
 
-import ./pool { Pool }
+import ./pool { Pool, is_candidate }
 import ./rules { eligible }
 import ./shortlist { Candidate }
 
@@ -25,6 +25,14 @@ pub type Pairing {
     members.size == @partners.count(items => items.has(item))
       and members.size <= @pool.study.max_uses
   }
+  claim every members in @users {
+    every member in members { member < @partners.size }
+  }
+  claim every item, members in @users {
+    every member, items in @partners {
+      members.count_of(member) == if items.has(item) { 1 } else { 0 }
+    }
+  }
 
 // A member is settled if it has all its partners, or no eligible item is still available to it.
 pub spec fn Pairing.is_settled(self, member: Int) -> Bool {
@@ -34,6 +42,15 @@ pub spec fn Pairing.is_settled(self, member: Int) -> Bool {
         members.size == @pool.study.max_uses or @partners[member].has(item)
       }
     })
+}
+
+// These are different members, and each has room for another partner.
+pub spec fn Pairing.are_seeking(self, members: [Size]) -> Bool {
+  every at, member in members {
+    member < @partners.size
+      and @partners[member].size < @pool.study.partners_each
+      and every earlier in 0..at { members[earlier] != member }
+  }
 }
 
 pub fn Pairing.new(pool: Pool) -> Pairing {
@@ -54,6 +71,12 @@ pub fn Pairing.is_available(self, member: Size, item: Size) -> Bool {
 }
 
 pub fn Pairing.nearest_available(self, member: Size) -> Candidate? {
+  proved require member < @partners.size
+  claim never panics
+  claim if result is some(found) {
+    is_candidate(@pool.study, @pool.space, member, found) and @is_available(member, found.item)
+  }
+
   @pool.nearest(member, item => @is_available(member, item))
 }
 
@@ -63,6 +86,12 @@ pub fn Pairing.other_candidates(
   member: Size,
   nearer_than: F64 = F64.infinity(),
 ) -> List<Candidate> {
+  proved require member < @partners.size
+  claim never panics
+  claim every found in result {
+    is_candidate(@pool.study, @pool.space, member, found) and not @partners[member].has(found.item)
+  }
+
   @pool.candidates(member, item => not @partners[member].has(item), nearer_than)
 }
 
@@ -71,6 +100,20 @@ pub fn Pairing.other_candidates(
 pub fn Pairing.add(edit self, member: Size, item: Size) {
   require @pool.is_eligible(member, item), @is_available(member, item)
   require @partners[member].size < @pool.study.partners_each
+  claim never panics
+  claim identical(@pool, old @pool)
+  claim @partners[member].size == old @partners[member].size + 1
+  claim every other, items in @partners {
+    other == member or identical(items, (old @partners)[other])
+  }
+
+  claim every other in 0..@users.size {
+    @partners[member].has(other) == (other == item or (old @partners)[member].has(other))
+  }
+
+  claim every other, members in @users {
+    members.size == (old @users)[other].size + if other == item { 1 } else { 0 }
+  }
 
   @partners[member].add(item)
   @users[item].push(member)
@@ -78,6 +121,20 @@ pub fn Pairing.add(edit self, member: Size, item: Size) {
 
 pub fn Pairing.remove(edit self, member: Size, item: Size) {
   require @partners[member].has(item)
+  claim never panics
+  claim identical(@pool, old @pool)
+  claim @partners[member].size == old @partners[member].size - 1
+  claim every other, items in @partners {
+    other == member or identical(items, (old @partners)[other])
+  }
+
+  claim every other in 0..@users.size {
+    @partners[member].has(other) == (other != item and (old @partners)[member].has(other))
+  }
+
+  claim every other, members in @users {
+    members.size == (old @users)[other].size - if other == item { 1 } else { 0 }
+  }
 
   user_at = @users[item].find(member) else panic("a pair is listed on both sides")
   @partners[member].swap_remove(item)

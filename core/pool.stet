@@ -136,6 +136,8 @@ fn share_of_partners(study: Study) -> Size {
 
 // The items that agree with a member on the exact fields, in the caller's order.
 pub fn Pool.stratum(self, member: Size) -> [Size] {
+  proved require member < @study.members.size
+  claim never panics
   claim every item in result { agree_exactly(@study, member, item) }
   claim every later in 0..result.size {
     every earlier in 0..later { result[earlier] < result[later] }
@@ -162,6 +164,7 @@ pub fn Pool.candidates(
   is_wanted: fn(Size) -> Bool,
   nearer_than: F64 = F64.infinity(),
 ) -> List<Candidate> {
+  proved require member < @study.members.size
   claim every found in result {
     is_candidate(@study, @space, member, found) and is_wanted(found.item)
   }
@@ -184,6 +187,7 @@ pub fn Pool.candidates(
 
 // Returns the nearest of a member's candidates that's wanted. A tie goes to the earlier item.
 pub fn Pool.nearest(self, member: Size, is_wanted: fn(Size) -> Bool) -> Candidate? {
+  proved require member < @study.members.size
   claim if result is some(found) {
     is_candidate(@study, @space, member, found) and is_wanted(found.item)
   }
@@ -198,6 +202,7 @@ pub fn Pool.nearest(self, member: Size, is_wanted: fn(Size) -> Bool) -> Candidat
 
 // The same as `nearest`, but it looks at the whole stratum.
 pub fn Pool.nearest_by_scan(self, member: Size, is_wanted: fn(Size) -> Bool) -> Candidate? {
+  proved require member < @study.members.size
   claim if result is some(found) {
     is_candidate(@study, @space, member, found) and is_wanted(found.item)
   }
@@ -228,10 +233,11 @@ pub fn Pool.nearest_by_scan(self, member: Size, is_wanted: fn(Size) -> Bool) -> 
 
 // Returns none if the pair breaks a limit. It doesn't look at the exact fields.
 fn distance_within_limits(study: Study, space: Space, member: Size, item: Size) -> F64? {
-  claim if agree_exactly(study, member, item) {
-    (result is not none) == eligible(study, space, member, item)
-  }
-
+  proved require has_complete_items(study)
+    and space.fits(study)
+    and agree_exactly(study, member, item)
+  claim never panics
+  claim (result is not none) == eligible(study, space, member, item)
   claim if result is some(distance) { identical(distance, space.distance(member, item)) }
 
   ours = study.members[member].values
