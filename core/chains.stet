@@ -6,7 +6,6 @@
 // are followed down those depths, so the work doesn't grow with the number of chains.
 
 import ./pairing { Pair, Pairing }
-import ./rules { eligible }
 
 // Gives one more partner to as many of the seekers as any rearrangement could, trying them in
 // their order.
@@ -68,12 +67,11 @@ spec fn is_passed(depths: [Int?], member: Int) -> Bool {
 // seeker.
 spec fn is_chain(pairing: Pairing, seeker: Int, chain: [Pair]) -> Bool {
   every at, pair in chain {
-    eligible(pairing.pool.study, pairing.pool.space, pair.member, pair.item)
-      and not pairing.partners[pair.member].has(pair.item)
+    pairing.could_pair(pair.member, pair.item)
       and (if at == 0 {
         pair.member == seeker
       } else {
-        pairing.partners[pair.member].has(chain[at - 1].item)
+        pairing.has_pair(pair.member, chain[at - 1].item)
       })
       and every earlier in 0..at { chain[earlier].member != pair.member }
   }
@@ -159,7 +157,7 @@ fn find_chain(pairing: Pairing, edit depths: [Int?], seeker: Size) -> List<Pair>
     invariant is_chain(pairing, seeker, chain) and is_passed(depths, member)
     invariant every pair in chain { is_passed(depths, pair.member) and pair.member != member }
     invariant if chain.last() is some(last) {
-      pairing.partners[member].has(last.item)
+      pairing.has_pair(member, last.item)
     } else {
       member == seeker
     }
@@ -186,10 +184,8 @@ fn next_step(pairing: Pairing, depths: [Int?], member: Size, depth: Int) -> Pair
   proved require depths.size == pairing.partners.size and member < depths.size
   claim never panics
   claim if result is some(taken) {
-    eligible(pairing.pool.study, pairing.pool.space, member, taken.item)
-      and not pairing.partners[member].has(taken.item)
-      and taken.member < depths.size
-      and pairing.partners[taken.member].has(taken.item)
+    pairing.could_pair(member, taken.item)
+      and pairing.has_pair(taken.member, taken.item)
       and depths[taken.member] == depth
   }
 

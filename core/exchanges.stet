@@ -10,6 +10,7 @@
 import parallel
 
 import ./pairing { Pair, Pairing }
+import ./pool { is_candidate }
 import ./shortlist { Candidate }
 
 // A smaller saving, in standard deviations, is likely to be rounding. Since each exchange saves
@@ -18,6 +19,39 @@ const least_saving = 1e-9
 
 // A member takes `item`. If it comes from another member, that one may get a replacement.
 data Exchange { item: Size, other: Size? = none, replacement: Size? = none }
+
+// The exchange breaks no limit, if the member first gives up `freed`.
+spec fn is_allowed(pairing: Pairing, member: Int, exchange: Exchange, freed: Size?) -> Bool {
+  pairing.could_pair(member, exchange.item) and match (exchange.other, exchange.replacement) {
+    (none, none) => pairing.has_uses_left(exchange.item)
+    (none, some(_)) => false
+    (some(other), none) => pairing.has_pair(other, exchange.item)
+    (some(other), some(item)) => pairing.has_pair(other, exchange.item)
+      and pairing.could_pair(other, item)
+      and (freed == item or pairing.has_uses_left(item))
+  }
+}
+
+// A move, a swap or a bump, after which everyone has as many partners as before.
+spec fn is_trade(pairing: Pairing, given_up: Pair, exchange: Exchange) -> Bool {
+  is_allowed(pairing, given_up.member, exchange, given_up.item)
+    and (exchange.other is none) == (exchange.replacement is none)
+}
+
+spec fn is_handover(pairing: Pairing, member: Int, exchange: Exchange) -> Bool {
+  is_allowed(pairing, member, exchange, none)
+    and exchange.replacement is none
+    and exchange.other is some(other)
+    and pairing.partners[member].size < pairing.partners[other].size
+}
+
+spec fn are_spares(pairing: Pairing, spares: [Candidate?]) -> Bool {
+  spares.size == pairing.partners.size and every member, spare in spares {
+    if spare is some(found) {
+      is_candidate(pairing.pool.study, pairing.pool.space, member, found)
+    }
+  }
+}
 
 type Best { exchange: Exchange? = none, saving: F64 = least_saving }
 
@@ -29,21 +63,35 @@ fn Best.offer(edit self, exchange: Exchange, saving: F64) {
 
 // Makes exchanges until none is left that would help, trying the members in the given order.
 pub fn improve(edit pairing: Pairing, order: [Size]) {
+  proved require every member in order { member < pairing.partners.size }
+  claim never panics
+  claim identical(pairing.pool, old pairing.pool)
+
   while sweep(edit pairing, order) {}
 }
 
 // Gives each member a turn, and returns whether any exchange was made.
 fn sweep(edit pairing: Pairing, order: [Size]) -> Bool {
+  proved require every member in order { member < pairing.partners.size }
+  claim never panics
+  claim identical(pairing.pool, old pairing.pool)
+
   // Each member's nearest available item. An exchange may leave these out of date, but then
   // there's another sweep.
   spares = parallel.filled_by(pairing.partners.size, member => pairing.nearest_available(member))
 
   var has_changed = false
   for member in order {
-    for partner in pairing.partners[member].keys() {
-      exchange = best_trade(pairing, spares, Pair { member, item: partner }) else continue
-      pairing.remove(member, partner)
-      carry_out(edit pairing, member, exchange)
+    invariant identical(pairing.pool, old pairing.pool)
+
+    partners = pairing.partners[member].keys()
+    for at, partner in partners {
+      invariant identical(pairing.pool, old pairing.pool)
+      invariant every later in at..partners.size { pairing.has_pair(member, partners[later]) }
+
+      given_up = Pair { member, item: partner }
+      exchange = best_trade(pairing, spares, given_up) else continue
+      trade(edit pairing, given_up, exchange)
       has_changed = true
     }
 
@@ -56,7 +104,26 @@ fn sweep(edit pairing: Pairing, order: [Size]) -> Bool {
   has_changed
 }
 
+fn trade(edit pairing: Pairing, given_up: Pair, exchange: Exchange) {
+  proved require pairing.has_pair(given_up.member, given_up.item)
+    and is_trade(pairing, given_up, exchange)
+  claim never panics
+  claim identical(pairing.pool, old pairing.pool)
+  claim every item in (old pairing.partners)[given_up.member] {
+    item == given_up.item or pairing.has_pair(given_up.member, item)
+  }
+
+  pairing.remove(given_up.member, given_up.item)
+  carry_out(edit pairing, given_up.member, exchange)
+}
+
 fn carry_out(edit pairing: Pairing, member: Size, exchange: Exchange) {
+  proved require is_allowed(pairing, member, exchange, none)
+  proved require pairing.partners[member].size < pairing.pool.study.partners_each
+  claim never panics
+  claim identical(pairing.pool, old pairing.pool)
+  claim every item in (old pairing.partners)[member] { pairing.has_pair(member, item) }
+
   if exchange.other is some(other) {
     pairing.remove(other, exchange.item)
     if exchange.replacement is some(item) { pairing.add(other, item) }
@@ -68,16 +135,25 @@ fn carry_out(edit pairing: Pairing, member: Size, exchange: Exchange) {
 // Returns the best move, swap or bump in which a member gives up a partner for a nearer one. An
 // exchange that helps brings at least one of its members nearer, so none is missed.
 fn best_trade(pairing: Pairing, spares: [Candidate?], given_up: Pair) -> Exchange? {
+  proved require pairing.has_pair(given_up.member, given_up.item) and are_spares(pairing, spares)
+  claim never panics
+  claim if result is some(exchange) { is_trade(pairing, given_up, exchange) }
+
   Pair { member, item: partner } = given_up
   space = pairing.pool.space
   current = space.distance(member, partner)
   var best = Best {}
   for candidate in pairing.other_candidates(member, nearer_than: current) {
+    invariant if best.exchange is some(held) { is_trade(pairing, given_up, held) }
+
     item = candidate.item
     gain = current - candidate.distance
     if pairing.has_uses_left(item) { best.offer(Exchange { item }, gain) }
 
     for other in pairing.users[item] {
+      invariant if best.exchange is some(held) { is_trade(pairing, given_up, held) }
+
+      prove pairing.has_pair(other, item)
       allowance = gain + space.distance(other, item)
       if pairing.pool.is_eligible(other, partner) and not pairing.partners[other].has(partner) {
         best.offer(
@@ -96,13 +172,22 @@ fn best_trade(pairing: Pairing, spares: [Candidate?], given_up: Pair) -> Exchang
 }
 
 fn best_handover(pairing: Pairing, member: Size) -> Exchange? {
+  proved require member < pairing.partners.size
+  claim never panics
+  claim if result is some(exchange) { is_handover(pairing, member, exchange) }
+
   set_size = pairing.partners[member].size
   if set_size == pairing.pool.study.partners_each { return none }
 
   var best = Best {}
   for candidate in pairing.other_candidates(member) {
+    invariant if best.exchange is some(held) { is_handover(pairing, member, held) }
+
     item = candidate.item
     for other in pairing.users[item] {
+      invariant if best.exchange is some(held) { is_handover(pairing, member, held) }
+
+      prove pairing.has_pair(other, item)
       if pairing.partners[other].size <= set_size { continue }
       best.offer(
         Exchange { item, other },

@@ -1,7 +1,7 @@
 // Who is paired with whom so far. Pairs change only through the methods here, so no way of
 // choosing them can break the study's limits.
 
-import ./pool { Pool, is_candidate }
+import ./pool { Pool, are_members, is_candidate }
 import ./rules { eligible }
 import ./shortlist { Candidate }
 
@@ -44,13 +44,19 @@ pub spec fn Pairing.is_settled(self, member: Int) -> Bool {
     })
 }
 
+pub spec fn Pairing.has_pair(self, member: Int, item: Int) -> Bool {
+  0 <= member < @partners.size and 0 <= item < @users.size and @partners[member].has(item)
+}
+
+// The two are eligible, and aren't a pair already.
+pub spec fn Pairing.could_pair(self, member: Int, item: Int) -> Bool {
+  eligible(@pool.study, @pool.space, member, item) and not @has_pair(member, item)
+}
+
 // These are different members, and each has room for another partner.
 pub spec fn Pairing.are_seeking(self, members: [Size]) -> Bool {
-  every at, member in members {
-    member < @partners.size
-      and @partners[member].size < @pool.study.partners_each
-      and every earlier in 0..at { members[earlier] != member }
-  }
+  are_members(@pool, members)
+    and every member in members { @partners[member].size < @pool.study.partners_each }
 }
 
 pub fn Pairing.new(pool: Pool) -> Pairing {

@@ -49,6 +49,13 @@ pub spec fn is_candidate(study: Study, space: Space, member: Int, candidate: Can
     and identical(candidate.distance, space.distance(member, candidate.item))
 }
 
+// These are members of the study, and none is listed twice.
+pub spec fn are_members(pool: Pool, members: [Size]) -> Bool {
+  every at, member in members {
+    member < pool.study.members.size and every earlier in 0..at { members[earlier] != member }
+  }
+}
+
 spec fn is_shortlist(study: Study, space: Space, member: Int, shortlist: Shortlist) -> Bool {
   shortlist.total == eligible_count(study, space, member)
     and every candidate in shortlist.nearest { is_candidate(study, space, member, candidate) }
@@ -110,16 +117,17 @@ fn shortlist_for(
   prove every item in stratum { agree_exactly(study, member, item) }
   prove stratum.count(item => eligible(study, space, member, item))
     == eligible_count(study, space, member)
-  shortlist =
-    Shortlist.of(stratum, capacity, item => distance_within_limits(study, space, member, item))
-  prove shortlist.total
-    == stratum.count(item => distance_within_limits(study, space, member, item) is not none)
-  prove every item in stratum {
-    (distance_within_limits(study, space, member, item) is not none)
-      == eligible(study, space, member, item)
+  var shortlist = Shortlist.new()
+  for at, item in stratum {
+    invariant shortlist.total
+      == stratum[..at].count(earlier => eligible(study, space, member, earlier))
+    invariant shortlist.total <= at
+    invariant every candidate in shortlist.nearest { is_candidate(study, space, member, candidate) }
+
+    distance = distance_within_limits(study, space, member, item) else continue
+    shortlist.offer(Candidate { item, distance }, capacity)
   }
 
-  prove shortlist.total == stratum.count(item => eligible(study, space, member, item))
   shortlist
 }
 
@@ -233,9 +241,8 @@ pub fn Pool.nearest_by_scan(self, member: Size, is_wanted: fn(Size) -> Bool) -> 
 
 // Returns none if the pair breaks a limit. It doesn't look at the exact fields.
 fn distance_within_limits(study: Study, space: Space, member: Size, item: Size) -> F64? {
-  proved require has_complete_items(study)
-    and space.fits(study)
-    and agree_exactly(study, member, item)
+  proved require has_complete_items(study) and space.fits(study)
+  proved require agree_exactly(study, member, item)
   claim never panics
   claim (result is not none) == eligible(study, space, member, item)
   claim if result is some(distance) { identical(distance, space.distance(member, item)) }

@@ -12,32 +12,19 @@ pub type Shortlist {
   pub readonly total: Int,
 }
 
-// `distance_to` returns none for an item that isn't eligible.
-pub fn Shortlist.of(items: [Size], capacity: Size, distance_to: fn(Size) -> F64?) -> Shortlist {
+pub fn Shortlist.new() -> Shortlist { Shortlist { nearest: [], total: 0 } }
+
+// Counts the candidate, and keeps it if it's among the `capacity` nearest so far.
+pub inline fn Shortlist.offer(edit self, candidate: Candidate, capacity: Size) {
   require capacity > 0
-  claim result.total == items.count(item => distance_to(item) is not none)
-  claim every candidate in result.nearest {
-    items.has(candidate.item) and identical(distance_to(candidate.item), some(candidate.distance))
+
+  @total += 1
+  if @nearest.size == capacity {
+    if candidate.distance >= @nearest[capacity - 1].distance { return }
+    _ = @nearest.pop()
   }
 
-  var kept = List<Candidate>(), total = 0
-  for at, item in items {
-    invariant total == items[..at].count(earlier => distance_to(earlier) is not none)
-
-    distance = distance_to(item) else continue
-    total += 1
-    if kept.size == capacity {
-      if distance >= kept[capacity - 1].distance { continue }
-      _ = kept.pop()
-    }
-
-    kept.insert(kept.partition_point(other => other.distance <= distance), Candidate {
-      item,
-      distance,
-    })
-  }
-
-  Shortlist { nearest: kept, total }
+  @nearest.insert(@nearest.partition_point(kept => kept.distance <= candidate.distance), candidate)
 }
 
 // Whether it has every candidate that's nearer than the given distance.
