@@ -66,6 +66,9 @@ pub Matching is Shown {
 export fn match_groups(study: Study) -> Matching fails Problem {
   spec space = Space.of(study)
 
+  // No study, however odd, makes it panic.
+  claim never panics
+
   // Only a malformed study is refused.
   claim succeeds == input.is_well_formed(study)
 

@@ -2,9 +2,9 @@
 
 import math
 
-import ./columns { column_of, magnitude, scaled_down }
+import ./columns { Exponent, column_of, magnitude, scaled_down }
 import ./sets { MatchedSet }
-import ./study { Study }
+import ./study { Study, has_complete_items }
 
 pub data FeatureBalance {
   feature: Text,
@@ -34,12 +34,21 @@ pub data Balance {
 // The mean and variance of a group's values, once they're scaled down by 2^exponent. Each group has
 // its own exponent, since a huge value elsewhere would make its squares vanish. The variance is
 // none if the group has only one item.
-data Moments { mean: F64, variance: F64?, exponent: Int }
+data Moments { mean: F64, variance: F64?, exponent: Exponent }
 
 // A standard deviation, which is `scaled` times 2^exponent.
-data Unit { scaled: F64, exponent: Int }
+data Unit { scaled: F64, exponent: Exponent }
 
 pub fn balance_of(study: Study, sets: [MatchedSet]) -> List<FeatureBalance> {
+  proved require has_complete_items(study)
+  proved require every set in sets {
+    set.index < study.members.size
+      and not set.partners.is_empty()
+      and every partner in set.partners { partner.index < study.comparisons.size }
+  }
+
+  claim never panics
+
   var member_weights = List.filled(study.members.size, 0.0)
   var comparison_weights = List.filled(study.comparisons.size, 0.0)
   for set in sets {
@@ -61,33 +70,43 @@ fn feature_balance(
   member_weights: [F64],
   comparison_weights: [F64],
 ) -> FeatureBalance {
-  feature = study.features[at].name
-  if study.members.is_empty() or study.comparisons.is_empty() {
-    return FeatureBalance { feature, before: none, after: none }
-  }
+  proved require has_complete_items(study) and at < study.features.size
+  proved require member_weights.size == study.members.size
+    and comparison_weights.size == study.comparisons.size
+  claim never panics
 
+  feature = study.features[at].name
   members = column_of(study.members, at)
   comparisons = column_of(study.comparisons, at)
-  all_members = moments(members, members.map(_ => 1.0))
-  all_comparisons = moments(comparisons, comparisons.map(_ => 1.0))
+  (some(all_members), some(all_comparisons)) = (
+    moments(members, members.map(_ => 1.0)),
+    moments(comparisons, comparisons.map(_ => 1.0)),
+  ) else return FeatureBalance { feature, before: none, after: none }
 
   // The same unit serves afterward, so that only a change in the means can look like progress.
   unit = pooled_deviation([all_members, all_comparisons])
   before = compare(all_members, all_comparisons, unit)
-  if not member_weights.has(1.0) { return FeatureBalance { feature, before, after: none } }
+  (some(matched), some(partners)) = (
+    moments(members, member_weights),
+    moments(comparisons, comparison_weights),
+  ) else return FeatureBalance { feature, before, after: none }
 
-  after = compare(moments(members, member_weights), moments(comparisons, comparison_weights), unit)
-  FeatureBalance { feature, before, after }
+  FeatureBalance { feature, before, after: compare(matched, partners, unit) }
 }
 
-// With equal weights, the variance is the usual one of a sample.
-fn moments(column: [F64], weights: [F64]) -> Moments {
+// Returns none if no value has any weight. With equal weights, the variance is the usual one of a
+// sample.
+fn moments(column: [F64], weights: [F64]) -> Moments? {
+  proved require column.size == weights.size
+  claim never panics
+
+  first = try weights.find_where(weight => weight > 0.0)
   counted = List.filled_by(column.size, at => if weights[at] > 0.0 { column[at] } else { 0.0 })
   exponent = magnitude(counted)
   values = scaled_down(counted, exponent)
 
   // Measuring from one of the values keeps a constant's mean exact, and its variance zero.
-  origin = values[weights.find_where(weight => weight > 0.0) else panic("the group isn't empty")]
+  origin = values[first]
   total = math.sum(weights)
   mean = origin
     + math.sum_of_pairs(values, weights, (value, weight) => weight * (value - origin)) / total

@@ -42,6 +42,7 @@ pub data Excess {
 
 // Returns the members that have no partner, in their order.
 pub fn left_out(pairing: Pairing) -> List<LeftOut> {
+  claim never panics
   claim every left in result {
     left.index < pairing.partners.size
       and pairing.partners[left.index].is_empty()
@@ -70,6 +71,8 @@ pub fn left_out(pairing: Pairing) -> List<LeftOut> {
 }
 
 fn reason_for(pool: Pool, member: Size) -> Reason {
+  proved require member < pool.study.members.size
+  claim never panics
   claim is_true_reason(pool.study, pool.space, member, result)
 
   count = pool.shortlists[member].total
@@ -87,6 +90,7 @@ fn reason_for(pool: Pool, member: Size) -> Reason {
 
 fn near_miss(pool: Pool, member: Size, item: Size) -> NearMiss {
   proved require agree_exactly(pool.study, member, item)
+  claim never panics
   claim result.index == item and describes(pool.study, pool.space, member, result)
   claim result.excesses.is_empty() == eligible(pool.study, pool.space, member, item)
 

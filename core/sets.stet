@@ -26,6 +26,7 @@ pub data Partner {
 
 // Returns a set for each member that has a partner, in the members' order.
 pub fn matched_sets(pairing: Pairing) -> List<MatchedSet> {
+  claim never panics
   claim every set in result { lists_pairs(pairing, set) }
   claim every item, members in pairing.users { times_used(result, item) == members.size }
   claim every member, items in pairing.partners {
@@ -51,6 +52,7 @@ pub fn matched_sets(pairing: Pairing) -> List<MatchedSet> {
 
 fn matched_set(pairing: Pairing, member: Size) -> MatchedSet {
   proved require member < pairing.partners.size and not pairing.partners[member].is_empty()
+  claim never panics
   claim result.index == member and lists_pairs(pairing, result)
 
   pool = pairing.pool

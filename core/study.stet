@@ -100,6 +100,7 @@ spec fn are_distinct(texts: [Text]) -> Bool {
 
 // Fails with the first thing that's wrong with the study.
 pub fn validate(study: Study) fails Problem {
+  claim never panics
   claim succeeds == is_well_formed(study)
 
   names = study.features.map(feature => feature.name) + study.exact_fields
