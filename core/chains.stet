@@ -6,6 +6,7 @@
 // are followed down those depths, so the work doesn't grow with the number of chains.
 
 import ./pairing { Pair, Pairing }
+import ./totals { pair_count }
 
 // Gives one more partner to as many of the seekers as any rearrangement could, trying them in
 // their order.
@@ -17,11 +18,14 @@ pub fn make_room(edit pairing: Pairing, take seekers: List<Size>) {
   // Nobody ends up with fewer partners, and only a seeker gets one more.
   claim only_gains(old pairing, pairing, old seekers)
 
+  // It changes nothing unless that makes more pairs.
+  claim grew_if_changed(old pairing, pairing)
+
   spec start = pairing
   spec all_seekers = seekers
   while not seekers.is_empty() {
     invariant identical(pairing.pool, start.pool) and pairing.are_seeking(seekers)
-    invariant only_gains(start, pairing, all_seekers)
+    invariant only_gains(start, pairing, all_seekers) and grew_if_changed(start, pairing)
     invariant every seeker in seekers {
       all_seekers.has(seeker) and pairing.partners[seeker].size == start.partners[seeker].size
     }
@@ -29,6 +33,7 @@ pub fn make_room(edit pairing: Pairing, take seekers: List<Size>) {
     var depths = depths_from(pairing, seekers), still_seeking = List<Size>()
     for at, seeker in seekers {
       invariant identical(pairing.pool, start.pool) and only_gains(start, pairing, all_seekers)
+      invariant grew_if_changed(start, pairing)
       invariant depths.size == pairing.partners.size
         and every other in seekers { is_passed(depths, other) }
       invariant pairing.are_seeking(still_seeking) and still_seeking.size <= at
@@ -56,6 +61,10 @@ spec fn only_gains(before: Pairing, after: Pairing, seekers: [Size]) -> Bool {
     after.partners[member].size == items.size
       or (after.partners[member].size == items.size + 1 and seekers.has(member))
   }
+}
+
+spec fn grew_if_changed(before: Pairing, after: Pairing) -> Bool {
+  pair_count(after) > pair_count(before) or identical(after.partners, before.partners)
 }
 
 // No chain can step to this member, since it's a seeker or has been visited.
@@ -207,6 +216,7 @@ fn follow(edit pairing: Pairing, chain: [Pair]) {
   proved require pairing.partners[chain[0].member].size < pairing.pool.study.partners_each
   claim never panics
   claim identical(pairing.pool, old pairing.pool)
+  claim pair_count(pairing) == pair_count(old pairing) + 1
   claim every member, items in pairing.partners {
     items.size
       == (old pairing.partners)[member].size + if member == chain[0].member { 1 } else { 0 }
@@ -214,6 +224,7 @@ fn follow(edit pairing: Pairing, chain: [Pair]) {
 
   for at in reverse 1..chain.size {
     invariant identical(pairing.pool, old pairing.pool)
+    invariant pair_count(pairing) == pair_count(old pairing)
     invariant pairing.has_uses_left(chain[at - 1].item)
     invariant every earlier in 0..at {
       identical(

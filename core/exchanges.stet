@@ -12,6 +12,7 @@ import parallel
 import ./pairing { Pair, Pairing }
 import ./pool { is_candidate }
 import ./shortlist { Candidate }
+import ./totals { matched_count, pair_count }
 
 // A smaller saving, in standard deviations, is likely to be rounding. Since each exchange saves
 // more than this, they come to an end.
@@ -53,6 +54,13 @@ spec fn are_spares(pairing: Pairing, spares: [Candidate?]) -> Bool {
   }
 }
 
+// There are as many pairs, and no fewer members are matched.
+spec fn is_no_worse(before: Pairing, after: Pairing) -> Bool {
+  identical(after.pool, before.pool)
+    and pair_count(after) == pair_count(before)
+    and matched_count(after) >= matched_count(before)
+}
+
 type Best { exchange: Exchange? = none, saving: F64 = least_saving }
 
 // A tie goes to the earlier item, so the order of the candidates doesn't matter.
@@ -65,16 +73,18 @@ fn Best.offer(edit self, exchange: Exchange, saving: F64) {
 pub fn improve(edit pairing: Pairing, order: [Size]) {
   proved require every member in order { member < pairing.partners.size }
   claim never panics
-  claim identical(pairing.pool, old pairing.pool)
+  claim is_no_worse(old pairing, pairing)
 
-  while sweep(edit pairing, order) {}
+  while sweep(edit pairing, order) {
+    invariant is_no_worse(old pairing, pairing)
+  }
 }
 
 // Gives each member a turn, and returns whether any exchange was made.
 fn sweep(edit pairing: Pairing, order: [Size]) -> Bool {
   proved require every member in order { member < pairing.partners.size }
   claim never panics
-  claim identical(pairing.pool, old pairing.pool)
+  claim is_no_worse(old pairing, pairing)
 
   // Each member's nearest available item. An exchange may leave these out of date, but then
   // there's another sweep.
@@ -82,11 +92,11 @@ fn sweep(edit pairing: Pairing, order: [Size]) -> Bool {
 
   var has_changed = false
   for member in order {
-    invariant identical(pairing.pool, old pairing.pool)
+    invariant is_no_worse(old pairing, pairing)
 
     partners = pairing.partners[member].keys()
     for at, partner in partners {
-      invariant identical(pairing.pool, old pairing.pool)
+      invariant is_no_worse(old pairing, pairing)
       invariant every later in at..partners.size { pairing.has_pair(member, partners[later]) }
 
       given_up = Pair { member, item: partner }
@@ -96,7 +106,7 @@ fn sweep(edit pairing: Pairing, order: [Size]) -> Bool {
     }
 
     if best_handover(pairing, member) is some(exchange) {
-      carry_out(edit pairing, member, exchange)
+      hand_over(edit pairing, member, exchange)
       has_changed = true
     }
   }
@@ -108,27 +118,26 @@ fn trade(edit pairing: Pairing, given_up: Pair, exchange: Exchange) {
   proved require pairing.has_pair(given_up.member, given_up.item)
     and is_trade(pairing, given_up, exchange)
   claim never panics
-  claim identical(pairing.pool, old pairing.pool)
+  claim is_no_worse(old pairing, pairing)
   claim every item in (old pairing.partners)[given_up.member] {
     item == given_up.item or pairing.has_pair(given_up.member, item)
   }
 
   pairing.remove(given_up.member, given_up.item)
-  carry_out(edit pairing, given_up.member, exchange)
-}
-
-fn carry_out(edit pairing: Pairing, member: Size, exchange: Exchange) {
-  proved require is_allowed(pairing, member, exchange, none)
-  proved require pairing.partners[member].size < pairing.pool.study.partners_each
-  claim never panics
-  claim identical(pairing.pool, old pairing.pool)
-  claim every item in (old pairing.partners)[member] { pairing.has_pair(member, item) }
-
-  if exchange.other is some(other) {
+  if exchange.other is some(other) and exchange.replacement is some(replacement) {
     pairing.remove(other, exchange.item)
-    if exchange.replacement is some(item) { pairing.add(other, item) }
+    pairing.add(other, replacement)
   }
 
+  pairing.add(given_up.member, exchange.item)
+}
+
+fn hand_over(edit pairing: Pairing, member: Size, exchange: Exchange) {
+  proved require is_handover(pairing, member, exchange)
+  claim never panics
+  claim is_no_worse(old pairing, pairing)
+
+  if exchange.other is some(other) { pairing.remove(other, exchange.item) }
   pairing.add(member, exchange.item)
 }
 

@@ -4,6 +4,7 @@
 import ./pool { Pool, are_members, is_candidate }
 import ./rules { eligible }
 import ./shortlist { Candidate }
+import ./totals { matched_count, pair_count }
 
 pub data Pair { member: Size, item: Size }
 
@@ -109,6 +110,9 @@ pub fn Pairing.add(edit self, member: Size, item: Size) {
   claim never panics
   claim identical(@pool, old @pool)
   claim @partners[member].size == old @partners[member].size + 1
+  claim pair_count(self) == pair_count(old self) + 1
+  claim matched_count(self)
+    == matched_count(old self) + if @partners[member].size == 1 { 1 } else { 0 }
   claim every other, items in @partners {
     other == member or identical(items, (old @partners)[other])
   }
@@ -130,6 +134,9 @@ pub fn Pairing.remove(edit self, member: Size, item: Size) {
   claim never panics
   claim identical(@pool, old @pool)
   claim @partners[member].size == old @partners[member].size - 1
+  claim pair_count(self) == pair_count(old self) - 1
+  claim matched_count(self)
+    == matched_count(old self) - if @partners[member].size == 0 { 1 } else { 0 }
   claim every other, items in @partners {
     other == member or identical(items, (old @partners)[other])
   }
