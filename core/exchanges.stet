@@ -12,7 +12,11 @@ import parallel
 import ./pairing { Pair, Pairing }
 import ./pool { is_candidate }
 import ./shortlist { Candidate }
-import ./totals { matched_count, pair_count }
+import ./space { Space }
+import ./totals {
+  has_ordinary_distances, matched_count, nearer_by_one, nearer_by_two, pair_count, ticks,
+  total_ticks,
+}
 
 // A smaller saving, in standard deviations, is likely to be rounding. Since each exchange saves
 // more than this, they come to an end.
@@ -37,6 +41,17 @@ spec fn is_allowed(pairing: Pairing, member: Int, exchange: Exchange, freed: Siz
 spec fn is_trade(pairing: Pairing, given_up: Pair, exchange: Exchange) -> Bool {
   is_allowed(pairing, given_up.member, exchange, given_up.item)
     and (exchange.other is none) == (exchange.replacement is none)
+    and trade_saving(pairing.pool.space, given_up, exchange) > least_saving
+}
+
+spec fn trade_saving(space: Space, given_up: Pair, exchange: Exchange) -> F64 {
+  gain =
+    space.distance(given_up.member, given_up.item) - space.distance(given_up.member, exchange.item)
+  if exchange.other is some(other) and exchange.replacement is some(replacement) {
+    gain + space.distance(other, exchange.item) - space.distance(other, replacement)
+  } else {
+    gain
+  }
 }
 
 spec fn is_handover(pairing: Pairing, member: Int, exchange: Exchange) -> Bool {
@@ -44,6 +59,9 @@ spec fn is_handover(pairing: Pairing, member: Int, exchange: Exchange) -> Bool {
     and exchange.replacement is none
     and exchange.other is some(other)
     and pairing.partners[member].size < pairing.partners[other].size
+    and pairing.pool.space.distance(other, exchange.item)
+        - pairing.pool.space.distance(member, exchange.item)
+      > least_saving
 }
 
 spec fn are_spares(pairing: Pairing, spares: [Candidate?]) -> Bool {
@@ -54,11 +72,17 @@ spec fn are_spares(pairing: Pairing, spares: [Candidate?]) -> Bool {
   }
 }
 
-// There are as many pairs, and no fewer members are matched.
+// There are as many pairs, no fewer members are matched, and any change shortened the total
+// distance.
 spec fn is_no_worse(before: Pairing, after: Pairing) -> Bool {
   identical(after.pool, before.pool)
     and pair_count(after) == pair_count(before)
     and matched_count(after) >= matched_count(before)
+    and (identical(after.partners, before.partners) or is_nearer(before, after))
+}
+
+spec fn is_nearer(before: Pairing, after: Pairing) -> Bool {
+  if has_ordinary_distances(before.pool) { total_ticks(after) < total_ticks(before) }
 }
 
 type Best { exchange: Exchange? = none, saving: F64 = least_saving }
@@ -123,6 +147,28 @@ fn trade(edit pairing: Pairing, given_up: Pair, exchange: Exchange) {
     item == given_up.item or pairing.has_pair(given_up.member, item)
   }
 
+  spec space = pairing.pool.space
+  spec was = space.distance(given_up.member, given_up.item)
+  spec now = space.distance(given_up.member, exchange.item)
+  prove if has_ordinary_distances(pairing.pool) {
+    match (exchange.other, exchange.replacement) {
+      (some(other), some(replacement)) => ticks(now) + ticks(space.distance(other, replacement))
+        < ticks(was) + ticks(space.distance(other, exchange.item))
+      else => ticks(now) < ticks(was)
+    }
+  } by {
+    if exchange.other is some(other) and exchange.replacement is some(replacement) {
+      nearer_by_two(
+        was,
+        now,
+        space.distance(other, exchange.item),
+        space.distance(other, replacement),
+      )
+    } else {
+      nearer_by_one(was, now)
+    }
+  }
+
   pairing.remove(given_up.member, given_up.item)
   if exchange.other is some(other) and exchange.replacement is some(replacement) {
     pairing.remove(other, exchange.item)
@@ -136,6 +182,16 @@ fn hand_over(edit pairing: Pairing, member: Size, exchange: Exchange) {
   proved require is_handover(pairing, member, exchange)
   claim never panics
   claim is_no_worse(old pairing, pairing)
+
+  spec space = pairing.pool.space
+  prove if has_ordinary_distances(pairing.pool) and exchange.other is some(other) {
+    ticks(space.distance(member, exchange.item)) < ticks(space.distance(other, exchange.item))
+  } by {
+    nearer_by_one(
+      space.distance(exchange.other else 0, exchange.item),
+      space.distance(member, exchange.item),
+    )
+  }
 
   if exchange.other is some(other) { pairing.remove(other, exchange.item) }
   pairing.add(member, exchange.item)
@@ -153,14 +209,20 @@ fn best_trade(pairing: Pairing, spares: [Candidate?], given_up: Pair) -> Exchang
   current = space.distance(member, partner)
   var best = Best {}
   for candidate in pairing.other_candidates(member, nearer_than: current) {
-    invariant if best.exchange is some(held) { is_trade(pairing, given_up, held) }
+    invariant best.saving >= least_saving
+    invariant if best.exchange is some(held) {
+      is_trade(pairing, given_up, held) and best.saving > least_saving
+    }
 
     item = candidate.item
     gain = current - candidate.distance
     if pairing.has_uses_left(item) { best.offer(Exchange { item }, gain) }
 
     for other in pairing.users[item] {
-      invariant if best.exchange is some(held) { is_trade(pairing, given_up, held) }
+      invariant best.saving >= least_saving
+      invariant if best.exchange is some(held) {
+        is_trade(pairing, given_up, held) and best.saving > least_saving
+      }
 
       prove pairing.has_pair(other, item)
       allowance = gain + space.distance(other, item)
@@ -190,11 +252,17 @@ fn best_handover(pairing: Pairing, member: Size) -> Exchange? {
 
   var best = Best {}
   for candidate in pairing.other_candidates(member) {
-    invariant if best.exchange is some(held) { is_handover(pairing, member, held) }
+    invariant best.saving >= least_saving
+    invariant if best.exchange is some(held) {
+      is_handover(pairing, member, held) and best.saving > least_saving
+    }
 
     item = candidate.item
     for other in pairing.users[item] {
-      invariant if best.exchange is some(held) { is_handover(pairing, member, held) }
+      invariant best.saving >= least_saving
+      invariant if best.exchange is some(held) {
+        is_handover(pairing, member, held) and best.saving > least_saving
+      }
 
       prove pairing.has_pair(other, item)
       if pairing.partners[other].size <= set_size { continue }

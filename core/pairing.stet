@@ -4,7 +4,7 @@
 import ./pool { Pool, are_members, is_candidate }
 import ./rules { eligible }
 import ./shortlist { Candidate }
-import ./totals { matched_count, pair_count }
+import ./totals { matched_count, one_more_pair, pair_count, ticks_of_pair, total_ticks }
 
 pub data Pair { member: Size, item: Size }
 
@@ -111,6 +111,7 @@ pub fn Pairing.add(edit self, member: Size, item: Size) {
   claim identical(@pool, old @pool)
   claim @partners[member].size == old @partners[member].size + 1
   claim pair_count(self) == pair_count(old self) + 1
+  claim total_ticks(self) == total_ticks(old self) + ticks_of_pair(@pool, member, item)
   claim matched_count(self)
     == matched_count(old self) + if @partners[member].size == 1 { 1 } else { 0 }
   claim every other, items in @partners {
@@ -127,6 +128,7 @@ pub fn Pairing.add(edit self, member: Size, item: Size) {
 
   @partners[member].add(item)
   @users[item].push(member)
+  proof one_more_pair(@pool, old @partners, @partners, member, item)
 }
 
 pub fn Pairing.remove(edit self, member: Size, item: Size) {
@@ -135,6 +137,7 @@ pub fn Pairing.remove(edit self, member: Size, item: Size) {
   claim identical(@pool, old @pool)
   claim @partners[member].size == old @partners[member].size - 1
   claim pair_count(self) == pair_count(old self) - 1
+  claim total_ticks(self) == total_ticks(old self) - ticks_of_pair(@pool, member, item)
   claim matched_count(self)
     == matched_count(old self) - if @partners[member].size == 0 { 1 } else { 0 }
   claim every other, items in @partners {
@@ -152,4 +155,5 @@ pub fn Pairing.remove(edit self, member: Size, item: Size) {
   user_at = @users[item].find(member) else panic("a pair is listed on both sides")
   @partners[member].swap_remove(item)
   _ = @users[item].remove(user_at)
+  proof one_more_pair(@pool, @partners, old @partners, member, item)
 }

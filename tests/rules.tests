@@ -122,7 +122,7 @@ fn expect_true_balance(study: Study, matching: Matching) {
 }
 
 // Generated floats include NaN, the infinities and the ends of the range.
-test "any numbers are refused or give finite distances and no NaN" (
+test "any numbers are refused or give bounded distances and no NaN" (
   members: List<(F64, F64)>,
   comparisons: List<(F64, F64)>,
   partners_each: u8,
@@ -139,7 +139,11 @@ test "any numbers are refused or give finite distances and no NaN" (
 
   matching = match_groups(study)
   expect matching.sets.size == min(members.size, comparisons.size)
-  expect matching.sets.all(set => set.partners.all(partner => partner.distance.is_finite()))
+
+  // The proof that exchanges shorten the total takes this bound as given.
+  bound = F64(2 * (members.size + comparisons.size)).sqrt()
+  expect matching.sets.all(set => set.partners.all(partner => 0.0 <= partner.distance < bound))
+
   for row in matching.balance {
     for figures in [row.before, row.after].filter_map(balance => balance) {
       expect figures.member_mean.is_finite() and figures.comparison_mean.is_finite()
