@@ -13,6 +13,7 @@ import ./totals { pair_count }
 pub fn make_room(edit pairing: Pairing, take seekers: List<Size>) {
   proved require pairing.are_seeking(seekers)
   claim never panics
+  claim terminates
   claim identical(pairing.pool, old pairing.pool)
 
   // Nobody ends up with fewer partners, and only a seeker gets one more.
@@ -99,6 +100,7 @@ fn depths_from(pairing: Pairing, seekers: [Size]) -> List<Int?> {
 
   var layer = copy seekers, depth = 0
   while not layer.is_empty() {
+    decreases depths.size + 1 - depth
     invariant every member in layer { member < depths.size }
     invariant every seeker in seekers { depths[seeker] == 0 }
     invariant depth + depths.count_of(none) <= depths.size + if layer.is_empty() { 1 } else { 0 }
@@ -159,6 +161,7 @@ fn find_chain(pairing: Pairing, edit depths: [Int?], seeker: Size) -> List<Pair>
 
   var chain = List<Pair>(), member = seeker
   loop {
+    decreases 2 * (depths.size - depths.count_of(none)) + chain.size
     invariant every other in 0..depths.size {
       depths[other] is none or depths[other] == (old depths)[other]
     }

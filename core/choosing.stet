@@ -24,6 +24,7 @@ fn give_out(edit pairing: Pairing, take seekers: List<Size>) {
   proved require are_members(pairing.pool, seekers)
     and every member in seekers { pairing.partners[member].is_empty() }
   claim never panics
+  claim terminates
   claim identical(pairing.pool, old pairing.pool)
 
   var set_size = 0
@@ -48,6 +49,7 @@ fn give_out(edit pairing: Pairing, take seekers: List<Size>) {
 // they aren't proved to, and this one is.
 fn top_up(edit pairing: Pairing) {
   claim never panics
+  claim terminates
   claim every member in 0..pairing.partners.size { pairing.is_settled(member) }
 
   for member in 0..pairing.partners.size {

@@ -108,7 +108,11 @@ pub fn improve(edit pairing: Pairing, order: [Size]) {
 fn sweep(edit pairing: Pairing, order: [Size]) -> Bool {
   proved require every member in order { member < pairing.partners.size }
   claim never panics
+  claim terminates
   claim is_no_worse(old pairing, pairing)
+
+  // It asks for another sweep only after shortening the total, which can't go on forever.
+  claim if result { is_nearer(old pairing, pairing) }
 
   // Each member's nearest available item. An exchange may leave these out of date, but then
   // there's another sweep.
@@ -117,10 +121,12 @@ fn sweep(edit pairing: Pairing, order: [Size]) -> Bool {
   var has_changed = false
   for member in order {
     invariant is_no_worse(old pairing, pairing)
+    invariant if has_changed { is_nearer(old pairing, pairing) }
 
     partners = pairing.partners[member].keys()
     for at, partner in partners {
       invariant is_no_worse(old pairing, pairing)
+      invariant if has_changed { is_nearer(old pairing, pairing) }
       invariant every later in at..partners.size { pairing.has_pair(member, partners[later]) }
 
       given_up = Pair { member, item: partner }
@@ -142,7 +148,7 @@ fn trade(edit pairing: Pairing, given_up: Pair, exchange: Exchange) {
   proved require pairing.has_pair(given_up.member, given_up.item)
     and is_trade(pairing, given_up, exchange)
   claim never panics
-  claim is_no_worse(old pairing, pairing)
+  claim is_no_worse(old pairing, pairing) and is_nearer(old pairing, pairing)
   claim every item in (old pairing.partners)[given_up.member] {
     item == given_up.item or pairing.has_pair(given_up.member, item)
   }
@@ -181,7 +187,7 @@ fn trade(edit pairing: Pairing, given_up: Pair, exchange: Exchange) {
 fn hand_over(edit pairing: Pairing, member: Size, exchange: Exchange) {
   proved require is_handover(pairing, member, exchange)
   claim never panics
-  claim is_no_worse(old pairing, pairing)
+  claim is_no_worse(old pairing, pairing) and is_nearer(old pairing, pairing)
 
   spec space = pairing.pool.space
   prove if has_ordinary_distances(pairing.pool) and exchange.other is some(other) {

@@ -65,6 +65,7 @@ pub fn Pool.new(study: Study, reserves: Size = default_reserves) -> Pool {
   proved require has_complete_items(study) and study.partners_each >= 1 and study.max_uses >= 1
   proved require 1 <= reserves <= default_reserves
   claim never panics
+  claim terminates
   claim identical(result.study, study) and identical(result.space, Space.of(study))
 
   strata = strata_of(study)
