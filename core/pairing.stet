@@ -102,7 +102,8 @@ pub fn Pairing.other_candidates(
   @pool.candidates(member, item => not @partners[member].has(item), nearer_than)
 }
 
-// The searches that choose pairs aren't proved, so these conditions are checked for each new pair.
+// It's proved that every caller meets these conditions. The check stays to stop a bug in new code
+// at once, before its proof is written.
 // allow(slow-guard): the check only loops over the features.
 pub fn Pairing.add(edit self, member: Size, item: Size) {
   require @pool.is_eligible(member, item), @is_available(member, item)
