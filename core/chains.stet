@@ -26,15 +26,12 @@ pub fn make_room(edit pairing: Pairing, take seekers: List<Size>) {
   spec all_seekers = seekers
   while not seekers.is_empty() {
     invariant identical(pairing.pool, start.pool) and pairing.are_seeking(seekers)
-    invariant only_gains(start, pairing, all_seekers) and grew_if_changed(start, pairing)
     invariant every seeker in seekers {
       all_seekers.has(seeker) and pairing.partners[seeker].size == start.partners[seeker].size
     }
 
     var depths = depths_from(pairing, seekers), still_seeking = List<Size>()
     for at, seeker in seekers {
-      invariant identical(pairing.pool, start.pool) and only_gains(start, pairing, all_seekers)
-      invariant grew_if_changed(start, pairing)
       invariant depths.size == pairing.partners.size
         and every other in seekers { is_passed(depths, other) }
       invariant pairing.are_seeking(still_seeking) and still_seeking.size <= at
@@ -162,9 +159,6 @@ fn find_chain(pairing: Pairing, edit depths: [Int?], seeker: Size) -> List<Pair>
   var chain = List<Pair>(), member = seeker
   loop {
     decreases 2 * (depths.size - depths.count_of(none)) + chain.size
-    invariant every other in 0..depths.size {
-      depths[other] is none or depths[other] == (old depths)[other]
-    }
 
     invariant is_chain(pairing, seeker, chain) and is_passed(depths, member)
     invariant every pair in chain { is_passed(depths, pair.member) and pair.member != member }

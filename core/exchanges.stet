@@ -100,6 +100,7 @@ pub fn improve(edit pairing: Pairing, order: [Size]) {
   claim is_no_worse(old pairing, pairing)
 
   while sweep(edit pairing, order) {
+    // Each sweep is no worse than the last, so none is worse than the start.
     invariant is_no_worse(old pairing, pairing)
   }
 }
@@ -259,13 +260,14 @@ fn best_handover(pairing: Pairing, member: Size) -> Exchange? {
   var best = Best {}
   for candidate in pairing.other_candidates(member) {
     invariant best.saving >= least_saving
+
+    // As in best_trade, whatever is held is allowed, and saves enough.
     invariant if best.exchange is some(held) {
       is_handover(pairing, member, held) and best.saving > least_saving
     }
 
     item = candidate.item
     for other in pairing.users[item] {
-      invariant best.saving >= least_saving
       invariant if best.exchange is some(held) {
         is_handover(pairing, member, held) and best.saving > least_saving
       }

@@ -109,8 +109,6 @@ fn points(axes: [List<F64>], from: Int, to: Int) -> List<F64> {
 
   var coordinates = List<F64>()
   for row in from..to {
-    invariant coordinates.size == (row - from) * axes.size
-
     for axis in axes { coordinates.push(axis[row]) }
   }
 

@@ -143,7 +143,6 @@ fn first_repeat(texts: [Text]) -> Text? {
 
   var seen = Set<Text>()
   for at, text in texts {
-    invariant every earlier in texts[..at] { seen.has(earlier) }
     invariant every earlier in seen { texts[..at].has(earlier) }
 
     if seen.has(text) { return text }
