@@ -91,21 +91,43 @@ barely overlap the other group took 15 s, or up to 100 s with three partners eac
 times such studies.
 
 ## What's proved and what's tested
-**Proved** of every call of `match_groups` that returns:
-- A member is left out, or short of partners, only if every other item that's eligible for it has
-  been used `max_uses` times.
-- Every member comes back exactly once, in a set or left out, with its own id and position.
-- A study is refused only for the problems listed above, and always for those.
-
-**Checked on every call,** as each pair is made. It's proved that no result gets past this check, and
-a bug in the search would panic:
+**Proved** of `match_groups`, for every study:
+- It never panics, short of running out of memory. It refuses a study only for the problems listed
+  above, and always for those.
 - Every pair agrees on the exact fields and stays within every limit.
 - No item is used more than `max_uses` times or twice in a set, and no set is larger than
   `partners_each`.
+- A member is left out, or short of partners, only if every other item that's eligible for it has
+  been used `max_uses` times.
+- Every member comes back exactly once, in a set or left out, with its own id and position.
+- Each reason is true. `no_exact_match` means that no item agrees on the exact fields, and
+  `partners_taken` gives the number of eligible items. `outside_limits` means that none is eligible.
+  It names the nearest item that agrees, or the earliest of a tie, and lists just the limits that it
+  breaks, each with its difference.
 
-The proofs take the computed distance as given, including for `max_distance`.
+**Proved** of the steps in "How it matches":
+- The chains of step 3 never leave a member with fewer partners, and change nothing unless they make
+  more pairs.
+- The exchanges of step 4 keep the number of pairs, and never lower the number of matched members.
+  If they change anything, the total distance is shorter, with each distance cut to ten decimal
+  places.
 
-**Only tested,** by examples and on random studies against plain versions: that the distance is the
-Mahalanobis distance, the order of choosing, that as many members as possible are matched, that
-exchanges only help and none is missed, that each reason is true, the balance figures, the printed
-report, and that a call ends without a panic.
+**Where the proofs stop:**
+- They take the computed distance as given, including for `max_distance` and for which item is
+  nearest. It's proved that every pair has one, but not that it's the right number.
+- That exchanges shorten the total assumes that eligible pairs' distances are between 0 and 100,000.
+  A Mahalanobis distance is, in any study of under five billion items. That the computed one keeps
+  to its bound is only tested.
+- It isn't proved that the whole call ends. The searches for pairs are proved to, and so is each
+  sweep of step 4 over the members. There's another sweep only if the last one shortened the total,
+  on the assumption above.
+- Steps 3 and 4 would meet their claims by doing nothing. That they help is only tested.
+
+**Only tested,** by examples and on random studies against plain versions:
+- The distance is the Mahalanobis distance, and a feature counts no more for its units or for being
+  supplied twice.
+- As many members as possible are matched, and no exchange that would help is missed. Some of these
+  studies have hundreds of items, with members that must pass over their nearest 128.
+- Sets and partners come in order, and every balance figure is right, before and after.
+
+The order of choosing, `redundant_features` and the printed report are tested mostly by examples.
