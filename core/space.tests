@@ -70,6 +70,17 @@ test "a copy, a total or a constant adds nothing, and is named" (seed: u32) {
   expect space_of(rows).redundant_features.is_empty()
 }
 
+test "a feature counts if more than a millionth of its spread is new" {
+  (new, is_redundant) = each((1.1e-6, false), (0.9e-6, true))
+  rows: List<List<F64>> = [
+    [1.0, 1.0 + new],
+    [1.0, 1.0 - new],
+    [-1.0, -1.0 + new],
+    [-1.0, -1.0 - new],
+  ]
+  expect space_of(rows + rows).redundant_features.has("f1") == is_redundant
+}
+
 test "twins are exactly no distance apart" (seed: u32) {
   rows = twelve_rows(seed)
   expect Space.of(study_of([rows[5]], rows)).distance(0, 5) == 0.0

@@ -125,6 +125,25 @@ pub fn Model.available(self, member: Size) -> List<Size> {
     .filter(item => @uses[item] < @max_uses and @offer(member, item) is not none)
 }
 
+// The most that could be saved by taking an item from a member.
+pub fn Model.best_saving(self, member: Size, item: Size) -> F64 {
+  var best = 0.0
+  held = @distance(member, item)
+  spare = @available(member).map(spare => @distance(member, spare)).min() else F64.infinity()
+  best = max(best, held - spare)
+
+  for taker, partners in @partners {
+    offered = @offer(taker, item) else continue
+    if partners.size < @partners[member].size { best = max(best, held - offered) }
+    for given_up in partners {
+      replacement = min(spare, @offer(member, given_up) else F64.infinity())
+      best = max(best, held + @distance(taker, given_up) - offered - replacement)
+    }
+  }
+
+  best
+}
+
 // The reason that a member should be given if it's left out.
 pub fn Model.reason(self, study: Study, member: Size) -> Reason {
   eligible = @distances[member].count(distance => distance is not none)

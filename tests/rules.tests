@@ -88,28 +88,8 @@ fn expect_most_pairs(study: Study, model: Model) {
 // No exchange between one or two members is left that would help.
 fn expect_no_helpful_exchange(model: Model) {
   for member, items in model.partners {
-    for item in items { expect best_saving(model, member, item) < 1e-8 }
+    for item in items { expect model.best_saving(member, item) < 1e-8 }
   }
-}
-
-// The most that could be saved by taking an item from a member.
-fn best_saving(model: Model, member: Size, item: Size) -> F64 {
-  var best = 0.0
-  held = model.distance(member, item)
-  spare =
-    model.available(member).map(spare => model.distance(member, spare)).min() else F64.infinity()
-  best = max(best, held - spare)
-
-  for taker, partners in model.partners {
-    offered = model.offer(taker, item) else continue
-    if partners.size < model.partners[member].size { best = max(best, held - offered) }
-    for given_up in partners {
-      replacement = min(spare, model.offer(member, given_up) else F64.infinity())
-      best = max(best, held + model.distance(taker, given_up) - offered - replacement)
-    }
-  }
-
-  best
 }
 
 // The balance is that of the sets, on the scale of the whole groups.
