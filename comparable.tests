@@ -61,6 +61,17 @@ test "redundant features are named" {
   expect match_groups(study_of([[1.0, 7.0]], [[2.0, 7.0]])).redundant_features == ["f1"]
 }
 
+test "a constant that varies only by rounding doesn't choose the pairs" {
+  (rate, summed) = (0.3, F64(0.1) + F64(0.2))
+  study = study_of(
+    [[10.0, rate], [20.0, summed]],
+    [[11.0, summed], [19.0, rate], [30.0, rate], [0.0, summed]],
+  )
+
+  expect pairs(study) == "m0:c0 m1:c1"
+  expect match_groups(study).redundant_features == ["f1"]
+}
+
 test "a malformed study is refused" {
   expect match_groups(Study { ..line_study([1.0], [1.0]), max_uses: 0 }) fails :bad_max_uses
 }
