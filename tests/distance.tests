@@ -4,7 +4,7 @@ import math
 import random
 
 import comparable { Feature, Study, match_groups }
-import ../core/samples { study_of }
+import ../core/samples { correlated_rows, study_of }
 import ./model { random_study }
 
 test "every distance agrees with the textbook's, for up to six features" (seed: Int) {
@@ -75,4 +75,27 @@ test "a feature that's supplied twice gives the same sets, and is named" (seed: 
   (once, twice) = (match_groups(study), match_groups(changed))
   expect twice.sets == once.sets
   expect twice.redundant_features == once.redundant_features + ["again"]
+}
+
+// It's a constant, a copy or a weighted total, by a sum that rounds differently for each item.
+test "a feature that adds nothing on paper gives the same sets, however it's rounded" (seed: u32) {
+  var rng = random.new(seed)
+  rows = correlated_rows(edit rng, 30)
+  origin = F64(10).powi(rng.between(-3, 15))
+  weights = rows[0].map(_ => if rng.chance(0.5) { 0.0 } else { rng.normal() })
+  padded = rows.map(row => {
+    share = rng.float()
+    row + [origin * share / 3.0 + origin * (1.0 - share) / 3.0 + math.dot(row, weights)]
+  })
+
+  matching = match_groups(study_of(padded[..10], padded[10..]))
+  expect matching.redundant_features == ["f2"]
+  expect matching.sets == match_groups(study_of(rows[..10], rows[10..])).sets
+}
+
+test "a feature is redundant after a copy of it that lost digits to a far origin" (seed: u32) {
+  var rng = random.new(seed)
+  origin = F64(10).powi(rng.between(0, 13))
+  rows: List<List<F64>> = correlated_rows(edit rng, 30).map(row => [origin + row[1], row[1]])
+  expect match_groups(study_of(rows[..10], rows[10..])).redundant_features == ["f1"]
 }
