@@ -13,6 +13,18 @@ import ./study { Study, has_complete_items }
 // likely to be rounding, which scaling up would turn into a feature of its own.
 const least_new_spread = 1e-6
 
+// The caller's own arithmetic may have left errors of this size in a feature's values, once they're
+// scaled down to near 1. That's some dozens of roundings, and may be all the spread that it has.
+const input_rounding = 1e-14
+
+data Axis {
+  // One for each item, members first, with a mean of 0 and a standard deviation of 1.
+  values: List<F64>,
+
+  // How much of that standard deviation may be rounding.
+  rounding: F64,
+}
+
 pub type Space {
   dimensions: Size,
 
@@ -35,9 +47,11 @@ pub fn Space.of(study: Study) -> Space {
   claim never panics
   claim result.fits(study)
 
-  var axes = List<List<F64>>(), redundant_features = List<Text>()
+  var axes = List<Axis>(), redundant_features = List<Text>()
   for at, feature in study.features {
-    invariant every axis in axes { axis.size == study.members.size + study.comparisons.size }
+    invariant every axis in axes {
+      axis.values.size == study.members.size + study.comparisons.size
+    }
 
     column = column_of(study.members, at) + column_of(study.comparisons, at)
     match new_axis(column, axes) {
@@ -67,12 +81,11 @@ pub fn Space.distance(self, member: Size, item: Size) -> F64 {
   squares.sqrt()
 }
 
-// Returns the part of a column that the axes don't explain, with a standard deviation of 1, or
-// none if the column is redundant.
-fn new_axis(column: [F64], axes: [List<F64>]) -> List<F64>? {
-  proved require every axis in axes { axis.size == column.size }
+// Returns the part of a column that the axes don't explain, or none if the column is redundant.
+fn new_axis(column: [F64], axes: [Axis]) -> Axis? {
+  proved require every axis in axes { axis.values.size == column.size }
   claim never panics
-  claim if result is some(axis) { axis.size == column.size }
+  claim if result is some(axis) { axis.values.size == column.size }
 
   if column.size < 2 { return none }
 
@@ -80,16 +93,18 @@ fn new_axis(column: [F64], axes: [List<F64>]) -> List<F64>? {
   whole_spread = spread(rest)
 
   // The second pass removes what rounding left behind in the first.
+  var rounding = input_rounding
   for _ in 0..2 {
     for axis in axes {
-      share = math.dot(rest, axis) / math.dot(axis, axis)
-      for at in 0..rest.size { rest[at] -= share * axis[at] }
+      share = math.dot(rest, axis.values) / math.dot(axis.values, axis.values)
+      for at in 0..rest.size { rest[at] -= share * axis.values[at] }
+      rounding = max(rounding, share.abs() * axis.rounding)
     }
   }
 
   new_spread = spread(rest)
-  if new_spread <= least_new_spread * whole_spread { return none }
-  rest.map(value => value / new_spread)
+  if new_spread <= max(least_new_spread * whole_spread, rounding) { return none }
+  Axis { values: rest.map(value => value / new_spread), rounding: input_rounding / new_spread }
 }
 
 // Measuring from the first value makes a constant column exactly zero, which a rounded mean
@@ -103,13 +118,13 @@ fn centered(column: [F64]) -> List<F64> {
 // The sample standard deviation of a column whose mean is 0.
 fn spread(column: [F64]) -> F64 { (math.dot(column, column) / F64(column.size - 1)).sqrt() }
 
-fn points(axes: [List<F64>], from: Int, to: Int) -> List<F64> {
+fn points(axes: [Axis], from: Int, to: Int) -> List<F64> {
   proved require from <= to
   claim result.size == (to - from) * axes.size
 
   var coordinates = List<F64>()
   for row in from..to {
-    for axis in axes { coordinates.push(axis[row]) }
+    for axis in axes { coordinates.push(axis.values[row]) }
   }
 
   coordinates

@@ -81,6 +81,11 @@ test "a feature counts if more than a millionth of its spread is new" {
   expect space_of(rows + rows).redundant_features.has("f1") == is_redundant
 }
 
+test "a feature counts if it varies only in its thirteenth digit" {
+  space = Space.of(study_of([[1e12]], [[1e12 + 1.0], [1e12 + 2.0]]))
+  expect space.distance(0, 1).is_near(2.0, 1e-12)
+}
+
 test "twins are exactly no distance apart" (seed: u32) {
   rows = twelve_rows(seed)
   expect Space.of(study_of([rows[5]], rows)).distance(0, 5) == 0.0
