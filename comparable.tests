@@ -72,6 +72,14 @@ test "a constant that varies only by rounding doesn't choose the pairs" {
   expect match_groups(study).redundant_features == ["f1"]
 }
 
+test "a near twin is found, though there are nearly as many features as items" {
+  study =
+    study_of([[50.0, 52.0, 51.0], [90.0, 95.0, 88.0]], [[91.0, 95.0, 89.0], [50.0, 53.0, 51.0]])
+
+  expect pairs(study) == "m0:c1 m1:c0"
+  expect pairs(Study { ..study, max_distance: 0.5 }) == "m0:c1 m1:c0"
+}
+
 test "a malformed study is refused" {
   expect match_groups(Study { ..line_study([1.0], [1.0]), max_uses: 0 }) fails :bad_max_uses
 }
