@@ -99,3 +99,18 @@ test "a feature is redundant after a copy of it that lost digits to a far origin
   rows: List<List<F64>> = correlated_rows(edit rng, 30).map(row => [origin + row[1], row[1]])
   expect match_groups(study_of(rows[..10], rows[10..])).redundant_features == ["f1"]
 }
+
+test "every member gets its near twin, for any number of features and items" (seed: u32) {
+  var rng = random.new(seed)
+  (weeks, member_count) = (rng.between(1, 52), rng.between(1, 15))
+  stores = List.filled_by(member_count + rng.between(5, 20), size => {
+    List.filled_by(weeks, _ => 10.0 * F64(size) + 5.0 * rng.float())
+  })
+
+  members = stores[..member_count]
+  others = stores[member_count..] + stores.last_items(rng.between(0, 2))
+  twins = members.map(sales => sales.map(week => week + 0.001 * rng.float()))
+  sets = match_groups(study_of(members, others + twins)).sets
+  expect sets.size == member_count
+  for set in sets { expect set.partners[0].index == others.size + set.index }
+}
