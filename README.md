@@ -76,7 +76,10 @@ negative or NaN, or a count is under 1.
 ## How it matches
 1. **Distance** is the Mahalanobis distance, by the covariance of both groups together. Units don't
    matter, and correlated features don't count twice. With one feature, it's a number of standard
-   deviations.
+   deviations. It needs more than two items for each feature that isn't redundant, or all pairs
+   come out about equally far apart. So in a smaller study, each feature counts only for the part
+   that the earlier ones don't explain, in standard deviations of the whole feature. There, list the
+   most important features first.
 2. **The hardest cases choose first:** those with the fewest eligible partners, and then those whose
    nearest one is farthest. Everyone gets a first partner before anyone gets a second.
 3. **Chains of exchanges make room** for members whose partners were taken, so that as many are
@@ -124,10 +127,12 @@ times such studies.
 - Steps 3 and 4 would meet their claims by doing nothing. That they help is only tested.
 
 **Only tested,** by examples and on random studies against plain versions:
-- The distance is the Mahalanobis distance, and a feature counts no more for its units or for being
-  supplied twice.
+- The distance is as step 1 says, and a feature counts no more for its units or for being supplied
+  twice. Rounding in a float's last digits isn't taken for a feature, and near twins are matched
+  even when features outnumber items.
+- The hardest cases choose first, and each takes its nearest available item.
 - As many members as possible are matched, and no exchange that would help is missed. Some of these
   studies have hundreds of items, with members that must pass over their nearest 128.
 - Sets and partners come in order, and every balance figure is right, before and after.
 
-The order of choosing, `redundant_features` and the printed report are tested mostly by examples.
+The printed report is tested by examples.

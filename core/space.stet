@@ -3,6 +3,10 @@
 // Each feature is stripped of whatever the earlier ones already say about it (Gram-Schmidt), and
 // what remains is scaled to a standard deviation of 1 over both groups together. The straight-line
 // distance along those axes is the Mahalanobis distance, with no matrix to invert.
+//
+// A study with no more than two items for each axis is the exception. Scaling up what remains would
+// push all its items toward the same distance apart, and exactly there if n items have n - 1 axes.
+// So there, what remains is measured in standard deviations of the whole feature.
 
 import math
 
@@ -23,6 +27,9 @@ data Axis {
 
   // How much of that standard deviation may be rounding.
   rounding: F64,
+
+  // The share of its feature's standard deviation that the earlier features don't explain.
+  new_share: F64,
 }
 
 pub type Space {
@@ -104,7 +111,11 @@ fn new_axis(column: [F64], axes: [Axis]) -> Axis? {
 
   new_spread = spread(rest)
   if new_spread <= max(least_new_spread * whole_spread, rounding) { return none }
-  Axis { values: rest.map(value => value / new_spread), rounding: input_rounding / new_spread }
+  Axis {
+    values: rest.map(value => value / new_spread),
+    rounding: input_rounding / new_spread,
+    new_share: new_spread / whole_spread,
+  }
 }
 
 // Measuring from the first value makes a constant column exactly zero, which a rounded mean
@@ -124,7 +135,10 @@ fn points(axes: [Axis], from: Int, to: Int) -> List<F64> {
 
   var coordinates = List<F64>()
   for row in from..to {
-    for axis in axes { coordinates.push(axis.values[row]) }
+    for axis in axes {
+      has_few_items = axis.values.size <= 2 * axes.size
+      coordinates.push(axis.values[row] * if has_few_items { axis.new_share } else { 1.0 })
+    }
   }
 
   coordinates

@@ -10,11 +10,7 @@ import ./model { random_study }
 test "every distance agrees with the textbook's, for up to six features" (seed: Int) {
   var rng = random.new(seed)
   feature_count = rng.between(1, 6)
-  rows = List.filled_by(20, _ => {
-    common = rng.normal()
-    List.filled_by(feature_count, at => F64(at + 1) * (10.0 + common + 0.5 * rng.normal()))
-  })
-
+  rows = random_rows(edit rng, 20, feature_count)
   all = Int.max_value()
   study = Study { ..study_of(rows[..5], rows[5..]), partners_each: all, max_uses: all }
   sets = match_groups(study).sets
@@ -27,6 +23,28 @@ test "every distance agrees with the textbook's, for up to six features" (seed: 
       expect partner.distance.is_near(math.dot(gaps, solve(matrix, gaps)).sqrt(), 1e-9)
     }
   }
+}
+
+test "with two items for each feature or fewer, what's new in one isn't scaled up" (seed: u32) {
+  var rng = random.new(seed)
+  rows = random_rows(edit rng, each(9, 10, 11), 5)
+  partner = match_groups(study_of(rows[..1], rows[1..])).sets[0].partners[0]
+  gaps = List.filled_by(5, at => rows[0][at] - rows[1 + partner.index][at])
+  matrix = covariances(rows)
+  unscaled = List.filled_by(5, at => {
+    slopes = solve(matrix[..at].map(row => copy row[..at]), matrix[at][..at])
+    (gaps[at] - math.dot(slopes, gaps[..at])).powi(2) / matrix[at][at]
+  })
+
+  squared = if rows.size <= 10 { math.sum(unscaled) } else { math.dot(gaps, solve(matrix, gaps)) }
+  expect partner.distance.is_near(squared.sqrt(), 1e-9)
+}
+
+fn random_rows(edit rng: random.Rng, count: Size, feature_count: Size) -> List<List<F64>> {
+  List.filled_by(count, _ => {
+    common = rng.normal()
+    List.filled_by(feature_count, at => F64(at + 1) * (10.0 + common + 0.5 * rng.normal()))
+  })
 }
 
 fn covariances(rows: [List<F64>]) -> List<List<F64>> {
