@@ -72,6 +72,20 @@ test "a constant that varies only by rounding doesn't choose the pairs" {
   expect match_groups(study).redundant_features == ["f1"]
 }
 
+test "an area that's supplied again in whole square feet doesn't change the pairs" {
+  rows: List<List<F64>> = [902.0, 903.0, 860.0, 500.0, 700.0, 1100.0, 1300.0].map(area => [
+    area,
+    (10.7639 * area).round(),
+  ])
+  expect pairs(study_of(rows[..1], rows[1..])) == "m0:c0"
+}
+
+test "one item's huge values don't make a feature redundant" {
+  study = study_of([[10.0, 10.0]], [[10.0, 90.0], [11.0, 11.0], [40.0, 30.0], [1e8, 1e8]])
+  expect match_groups(study).redundant_features == []
+  expect pairs(study) == "m0:c1"
+}
+
 test "a near twin is found, though there are nearly as many features as items" {
   study =
     study_of([[50.0, 52.0, 51.0], [90.0, 95.0, 88.0]], [[91.0, 95.0, 89.0], [50.0, 53.0, 51.0]])
