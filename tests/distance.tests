@@ -118,6 +118,16 @@ test "a feature is redundant after a copy of it that lost digits to a far origin
   expect match_groups(study_of(rows[..10], rows[10..])).redundant_features == ["f1"]
 }
 
+test "only a rounded copy is redundant, however far out one item is" (seed: u32) {
+  var rng = random.new(seed)
+  var rows = correlated_rows(edit rng, 60)
+  rows[rng.below(60)] = List.filled(2, F64(10).powi(rng.between(0, 11)))
+  (factor, step) = (1.0 + 10.0 * rng.float(), F64(10).powi(rng.between(-8, -1)))
+  for edit row in rows { row.push((factor * row[0] / step).round() * step) }
+
+  expect match_groups(study_of(rows[..10], rows[10..])).redundant_features == ["f2"]
+}
+
 test "every member gets its near twin, for any number of features and items" (seed: u32) {
   var rng = random.new(seed)
   (weeks, member_count) = (rng.between(1, 52), rng.between(1, 15))
