@@ -30,9 +30,9 @@
 - The same study always gives the same result. Ties go by the order of the lists, so reordering them
   may change the pairs.
 - Only members get reasons. An unused comparison item is simply in no set.
-- A feature is redundant if the earlier ones explain all but a millionth of its standard deviation,
-  or if what's left could be rounding: about 1e-14 of its largest value, or of an earlier feature's
-  that it follows from.
+- A feature is redundant if the earlier ones explain all but a thousandth of its spread. That's the
+  lesser of its standard deviation and its median nonzero gap from its median. It's also redundant
+  if what's left is under about 1e-14 of its largest value, or of a feature's that it follows from.
 - An exchange has to save more than 1e-9 standard deviations.
 - A standardized difference is divided by the root of the mean of the two whole groups' variances,
   leaving out a group of one. If nothing varies, it's 0 for equal means and infinite otherwise.
