@@ -32,6 +32,12 @@ test "a member gets different partners, nearest first, up to partners_each" {
   expect pairs(Study { ..study, partners_each: Int.max_value() }) == "m0:c1+c2+c0"
 }
 
+test "a member can have hundreds of thousands of partners" {
+  study = line_study([0.0], List.filled_by(300_000, at => F64(at)))
+  sets = match_groups(Study { ..study, partners_each: Int.max_value() }).sets
+  expect sets[0].partners.size == 300_000
+}
+
 test "everyone gets a first partner before anyone gets a second" {
   study = Study { ..line_study([0.0, 9.0], [1.0, 2.0]), partners_each: 2 }
   expect match_groups(study).sets.map(set => set.partners.size) == [1, 1]
