@@ -1,16 +1,18 @@
 import collections
 import random
+import time
 import unittest
 
 from stet_comparable import Feature, Item, Study, match_groups
 
 
-def stores(rng, prefix, count, shift):
+def stores(rng, prefix, count, shift, regions=10):
     items = []
     for number in range(count):
         size = rng.gauss(shift, 1)
         values = [50 + 10 * size + rng.gauss(0, 3), 800 + 150 * size + rng.gauss(0, 60)]
-        items.append(Item(id=f"{prefix}{number}", values=values, exact=[str(rng.randrange(10))]))
+        region = str(rng.randrange(regions))
+        items.append(Item(id=f"{prefix}{number}", values=values, exact=[region]))
     return items
 
 
@@ -55,6 +57,25 @@ class Matching(unittest.TestCase):
         for row in matching.balance:
             self.assertGreater(row.before.standardized_difference, 0.5)
             self.assertLess(abs(row.after.standardized_difference), 0.02)
+
+    def test_listing_all_eligible_pairs_is_quick_for_groups_of_any_shape(self):
+        rng = random.Random(1)
+        pair_count = 300_000
+        for member_count in [30_000, 500, 10, 1]:
+            study = Study(
+                features=[Feature(name="sales"), Feature(name="area")],
+                members=stores(rng, "changed ", member_count, 0.6, regions=1),
+                comparisons=stores(rng, "untouched ", pair_count // member_count, 0, regions=1),
+                exact_fields=["region"],
+                partners_each=pair_count,
+                max_uses=pair_count,
+            )
+            start = time.process_time()
+            sets = match_groups(study).sets
+
+            # Each takes about a second.
+            self.assertLess(time.process_time() - start, 15, f"{member_count} members")
+            self.assertEqual(sum(len(matched.partners) for matched in sets), pair_count)
 
 
 unittest.main()
