@@ -196,8 +196,8 @@ fn next_step(pairing: Pairing, depths: [Int?], member: Size, depth: Int) -> Pair
   }
 
   nearest = try pairing.pool.nearest(member, item => {
-    pairing.users[item].any(user => depths[user] == depth)
-      and not pairing.partners[member].has(item)
+    not pairing.partners[member].has(item)
+      and pairing.users[item].any(user => depths[user] == depth)
   })
 
   prove nearest.item < pairing.users.size

@@ -37,7 +37,9 @@ fn give_out(edit pairing: Pairing, take seekers: List<Size>) {
       invariant identical(pairing.pool, old pairing.pool)
       invariant every later in at..seekers.size { pairing.partners[seekers[later]].size < set_size }
 
-      if pairing.nearest_available(member) is some(nearest) { pairing.add(member, nearest.item) }
+      // Each earlier round used up its nearest available item, and no chain frees one.
+      nearest = pairing.nearest_available(member, skip: set_size - 1) else continue
+      pairing.add(member, nearest.item)
     }
 
     make_room(edit pairing, seekers.filter(member => pairing.partners[member].size < set_size))

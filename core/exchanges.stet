@@ -124,7 +124,7 @@ fn sweep(edit pairing: Pairing, order: [Size]) -> Bool {
     invariant is_no_worse(old pairing, pairing)
     invariant if has_changed { is_nearer(old pairing, pairing) }
 
-    partners = pairing.partners[member].keys()
+    partners = tradable_partners(pairing, member)
     for at, partner in partners {
       invariant is_no_worse(old pairing, pairing)
       invariant if has_changed { is_nearer(old pairing, pairing) }
@@ -143,6 +143,20 @@ fn sweep(edit pairing: Pairing, order: [Size]) -> Bool {
   }
 
   has_changed
+}
+
+// Returns the member's partners that are farther from it than some other candidate is.
+fn tradable_partners(pairing: Pairing, member: Size) -> List<Size> {
+  proved require member < pairing.partners.size
+  claim never panics
+  claim every at, item in result {
+    pairing.has_pair(member, item) and every earlier in 0..at { result[earlier] != item }
+  }
+
+  partners = pairing.partners[member]
+  other = pairing.pool.nearest(member, item => not partners.has(item)) else return []
+  prove every item in partners.keys() { pairing.has_pair(member, item) }
+  partners.keys().filter(item => pairing.pool.space.distance(member, item) > other.distance)
 }
 
 fn trade(edit pairing: Pairing, given_up: Pair, exchange: Exchange) {

@@ -77,14 +77,15 @@ pub fn Pairing.is_available(self, member: Size, item: Size) -> Bool {
   @has_uses_left(item) and not @partners[member].has(item)
 }
 
-pub fn Pairing.nearest_available(self, member: Size) -> Candidate? {
+// `skip` is how many of the member's nearest candidates are known not to be available.
+pub fn Pairing.nearest_available(self, member: Size, skip: Size = 0) -> Candidate? {
   proved require member < @partners.size
   claim never panics
   claim if result is some(found) {
     is_candidate(@pool.study, @pool.space, member, found) and @is_available(member, found.item)
   }
 
-  @pool.nearest(member, item => @is_available(member, item))
+  @pool.nearest(member, item => @is_available(member, item), skip)
 }
 
 // The member's candidates that aren't its partners already, in no particular order.

@@ -129,6 +129,7 @@ fn shortlist_for(
     shortlist.offer(Candidate { item, distance }, capacity)
   }
 
+  shortlist.finish(capacity)
   shortlist
 }
 
@@ -194,17 +195,17 @@ pub fn Pool.candidates(
   wanted
 }
 
-// Returns the nearest of a member's candidates that's wanted. A tie goes to the earlier item.
-pub fn Pool.nearest(self, member: Size, is_wanted: fn(Size) -> Bool) -> Candidate? {
+// Returns the nearest of a member's candidates that's wanted. A tie goes to the earlier item. A
+// caller that knows that it wants none of the first few may `skip` them.
+pub fn Pool.nearest(self, member: Size, is_wanted: fn(Size) -> Bool, skip: Size = 0) -> Candidate? {
   proved require member < @study.members.size
   claim if result is some(found) {
     is_candidate(@study, @space, member, found) and is_wanted(found.item)
   }
 
   shortlist = @shortlists[member]
-  if shortlist.nearest.first_where(candidate => is_wanted(candidate.item)) is some(first) {
-    return first
-  }
+  rest = shortlist.nearest[min(skip, shortlist.nearest.size)..]
+  if rest.first_where(candidate => is_wanted(candidate.item)) is some(first) { return first }
 
   if shortlist.covers(F64.infinity()) { none } else { @nearest_by_scan(member, is_wanted) }
 }

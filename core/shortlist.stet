@@ -5,7 +5,7 @@
 pub data Candidate { item: Size, distance: F64 }
 
 pub type Shortlist {
-  // Nearest first. A tie goes to the earlier item.
+  // Nearest first, once it's finished. A tie goes to the earlier item.
   pub readonly nearest: List<Candidate>,
 
   // The number of candidates, including those that weren't kept.
@@ -14,17 +14,32 @@ pub type Shortlist {
 
 pub fn Shortlist.new() -> Shortlist { Shortlist { nearest: [], total: 0 } }
 
-// Counts the candidate, and keeps it if it's among the `capacity` nearest so far.
+// Counts the candidate, and keeps it if it may be among the `capacity` nearest. Candidates are
+// sorted in batches, so call `finish` after the last one.
 pub inline fn Shortlist.offer(edit self, candidate: Candidate, capacity: Size) {
   require capacity > 0
 
+  has_cutoff = capacity <= @nearest.size < @total
   @total += 1
-  if @nearest.size == capacity {
-    if candidate.distance >= @nearest[capacity - 1].distance { return }
-    _ = @nearest.pop()
+  if has_cutoff and candidate.distance >= @nearest[capacity - 1].distance { return }
+
+  @nearest.push(candidate)
+  if @nearest.size == 2 * capacity { @trim(capacity) }
+}
+
+pub inline fn Shortlist.finish(edit self, capacity: Size) {
+  @trim(capacity)
+  @nearest.shrink_to_fit()
+}
+
+// Puts the candidates in order, and keeps the `capacity` nearest.
+fn Shortlist.trim(edit self, capacity: Size) {
+  claim every kept in @nearest {
+    any offered in old @nearest { identical(kept, offered) }
   }
 
-  @nearest.insert(@nearest.partition_point(kept => kept.distance <= candidate.distance), candidate)
+  @nearest.sort_by(candidate => candidate.distance)
+  @nearest.truncate(capacity)
 }
 
 // Whether it has every candidate that's nearer than the given distance.

@@ -8,6 +8,7 @@ test "it keeps what a stable sort would put first" (distances: List<u8?>, size: 
 
   var shortlist = Shortlist.new()
   for candidate in all { shortlist.offer(candidate, capacity) }
+  shortlist.finish(capacity)
 
   expect shortlist.total == all.size
   expect shortlist.nearest == all.sorted_by(candidate => candidate.distance).first_items(capacity)

@@ -61,7 +61,7 @@ class Matching(unittest.TestCase):
     def test_listing_all_eligible_pairs_is_quick_for_groups_of_any_shape(self):
         rng = random.Random(1)
         pair_count = 300_000
-        for member_count in [30_000, 500, 10, 1]:
+        for member_count in [100_000, 30_000, 500, 10, 1]:
             study = Study(
                 features=[Feature(name="sales"), Feature(name="area")],
                 members=stores(rng, "changed ", member_count, 0.6, regions=1),
