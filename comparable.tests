@@ -140,3 +140,15 @@ test "a report has dashes for what can't be worked out, and names redundant feat
     These add nothing to the distance: f0
     """
 }
+
+test "no name can put a control character in a report" {
+  study = Study {
+    features: [Feature { name: "a\nb\u{1b}[2J" }],
+    members: [Item { id: "m\u{1b}", values: [1.0] }, Item { id: "n\u{1b}", values: [1.0] }],
+    comparisons: [Item { id: "c\u{1b}", values: [1.0] }],
+  }
+
+  printed = "{match_groups(study)}"
+  expect not printed.contains("\u{1b}")
+  expect printed.ends_with("distance: a\u{fffd}b\u{fffd}[2J")
+}
