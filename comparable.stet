@@ -3,6 +3,8 @@
 
 pub module
 
+import printf
+
 import ./core/balance
 import ./core/choosing { choose_pairs }
 import ./core/pool { Pool }
@@ -54,7 +56,8 @@ pub Matching is Shown {
     if not @left_out.is_empty() { parts.push(report.left_out_table(@left_out)) }
     if not @balance.is_empty() { parts.push(report.balance_table(@balance)) }
     if not @redundant_features.is_empty() {
-      parts.push("These add nothing to the distance: {@redundant_features.join(", ")}\n")
+      names = printf.replace_control_chars(@redundant_features.join(", "))
+      parts.push("These add nothing to the distance: {names}\n")
     }
 
     parts.join("\n").trim_end()
