@@ -1,12 +1,22 @@
 # Notes
 
 ## Open questions
+- **Should the distance and the balance resist outliers?** They use ordinary standard deviations.
+  One unmatched value 10,000 deviations out, among 1,100, left the pairs 14 times as far apart on
+  that feature, while its standardized difference read 0.002. Ranks or a robust spread would prevent
+  that, but wouldn't give the textbook's figures.
+- **How coarsely may a copy of a feature be rounded?** It's dropped if it's new by under a
+  thousandth of its spread. Beyond that, as with whole square meters that vary by 200, its rounding
+  counts as a whole feature. A higher threshold would drop real features too.
+- **Should a study with two items or fewer for each feature be refused?** It's matched by the
+  distance that README.md gives for it, which depends on the features' order.
 - **Is a difference that equals a limit on paper within it?** Differences are worked out in floating
   point, with no tolerance, since no pair may pass a limit. So 1.1 and 1.0 are just outside a limit
-  of 0.1, while 11 and 10 are within a limit of 1.
+  of 0.1, while 11 and 10 are within a limit of 1. Of the 100 steps of a tenth from 0 to 10, 44 are
+  refused. A tolerance would admit them, but a caller's own check of those pairs would then fail.
 - **When there aren't enough partners, who is left out?** The hardest cases choose first, but an
   exchange may then hand a partner to a left-out member that's nearer to it. That gives closer
-  pairs, at the price of dropping unusual members.
+  pairs, at the price of dropping unusual members, such as Elgin in the demo.
 - **May a member keep fewer partners than were asked for?** It does, since the spec leaves a member
   unmatched only when it has no partner available at all.
 
@@ -18,7 +28,8 @@
 4. Every member comes back exactly once: in a matched set, or left out with a reason that's true.
 5. Exchanges never make my study worse: no fewer members are matched, and the same number of pairs
    is never farther apart in total.
-6. A feature doesn't count for more because of its units, or because I supplied it twice.
+6. A feature doesn't count for more because of its units, or because I supplied it twice, even if
+   the copy is rounded by up to a thousandth of its spread.
 7. The balance that I'm shown is that of the sets that I was given, on the same scale before and
    after.
 
@@ -27,8 +38,9 @@
 - Exact fields are compared letter for letter, so "North" and "north" are different strata.
 - A difference may equal its limit. A limit may be 0 or infinite.
 - Either group may be empty, and a study may have exact fields and no features.
-- The same study always gives the same result. Ties go by the order of the lists, so reordering them
-  may change the pairs.
+- The same study always gives the same result. Equal computed distances go by the order of the
+  lists, but two that are equal on paper often differ in their last digit. So reordering the lists,
+  or changing units, may settle a tie another way and change the pairs.
 - Only members get reasons. An unused comparison item is simply in no set.
 - A feature is redundant if the earlier ones explain all but a thousandth of its spread. That's the
   lesser of its standard deviation and its median nonzero gap from its median. It's also redundant

@@ -58,8 +58,14 @@ writes a wheel, and hosts/test_python.py shows the same call from there.
 | `max_uses` | How many members one comparison item may serve. `Int.max_value()` matches with replacement | 1 |
 
 A pair is *eligible* if it agrees on the exact fields and is within every limit. `match_groups` fails
-with a `Problem` if a value is missing or isn't finite, an id or a name is repeated, a limit is
-negative or NaN, or a count is under 1.
+with a `Problem` if an item has the wrong number of values or texts, a value isn't finite, an id or a
+name is repeated, a limit is negative or NaN, or a count is under 1.
+
+Two things to watch:
+- Differences are worked out in floating point, so 1.1 and 1.0 are just outside a limit of 0.1. For
+  values in tenths, give a limit such as 0.15.
+- Remove placeholders such as 99999999 first. One huge value inflates its feature's standard
+  deviation, so that the feature barely counts in the distance, and still looks balanced.
 
 ## The result
 - `sets` has each matched member with its `partners`, nearest first. Both have an `id`, and an
@@ -85,13 +91,16 @@ negative or NaN, or a count is under 1.
 3. **Chains of exchanges make room** for members whose partners were taken, so that as many are
    matched as the limits allow.
 4. **Exchanges between one or two members shorten the total distance,** until none helps. That isn't
-   always the least possible total. On the benchmark's shapes with 500 members, it was within 5%.
+   always the least possible total. On the benchmark's shapes with 500 members, it was within 5%,
+   and on two like groups of 500 with limits, it was 8% over.
 
 Time grows with the two groups' sizes multiplied, within each stratum. On four cores, 5,000 members
 and 50,000 comparison items take about a second in one stratum, and ten times as many of each take
 40 s and 400 MB in 20 strata. Members that compete for the same few items take longer: 5,000 that
 barely overlap the other group took 15 s, or up to 100 s with three partners each. bench/main.stet
-times such studies.
+times such studies. When they compete, it's the number of pairs that counts, and time grows faster
+than its square: 10,000 members that shared ten items, with 1,000 uses each, took 3 s, and 20,000
+with 2,000 uses took 37 s.
 
 ## What's proved and what's tested
 **Proved** of `match_groups`, for every study:
@@ -117,7 +126,9 @@ times such studies.
 
 **Where the proofs stop:**
 - They take the computed distance as given, including for `max_distance` and for which item is
-  nearest. It's proved that every pair has one, but not that it's the right number.
+  nearest. It's proved that every pair has one, but not that it's the right number. A tie means
+  equal computed distances, and a feature's difference is the computed one too.
+- They say when a study is refused. That the `Problem` names the right fault is only tested.
 - That exchanges shorten the total assumes that eligible pairs' distances are between 0 and 100,000.
   A Mahalanobis distance is, in any study of under five billion items. That the computed one keeps
   to its bound is only tested.
