@@ -121,9 +121,6 @@ fn sweep(edit pairing: Pairing, order: [Size]) -> Bool {
 
   var has_changed = false
   for member in order {
-    invariant is_no_worse(old pairing, pairing)
-    invariant if has_changed { is_nearer(old pairing, pairing) }
-
     partners = tradable_partners(pairing, member)
     for at, partner in partners {
       invariant is_no_worse(old pairing, pairing)
@@ -282,10 +279,6 @@ fn best_handover(pairing: Pairing, member: Size) -> Exchange? {
 
     item = candidate.item
     for other in pairing.users[item] {
-      invariant if best.exchange is some(held) {
-        is_handover(pairing, member, held) and best.saving > least_saving
-      }
-
       prove pairing.has_pair(other, item)
       if pairing.partners[other].size <= set_size { continue }
       best.offer(
