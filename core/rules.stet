@@ -3,7 +3,7 @@
 import ./reasons { Excess, NearMiss, Reason }
 import ./sets { MatchedSet }
 import ./space { Space }
-import ./study { Study }
+import ./study { Feature, Study }
 
 pub spec fn agree_exactly(study: Study, member: Int, item: Int) -> Bool {
   0 <= member < study.members.size
@@ -11,10 +11,24 @@ pub spec fn agree_exactly(study: Study, member: Int, item: Int) -> Bool {
     and study.members[member].exact == study.comparisons[item].exact
 }
 
+// The values' difference passes the limit by no more than 1e-15 of the larger value, ignoring their
+// signs. A limit of 0 needs equal values.
+pub spec fn within_limit(ours: F64, theirs: F64, limit: F64) -> Bool {
+  (ours - theirs).abs() <= limit
+    or (limit > 0.0 and passes_by(ours, theirs, limit) <= 1e-15 * max(ours.abs(), theirs.abs()))
+}
+
+// A difference that's too large for a float is the sum of the two values, ignoring their signs.
+spec fn passes_by(ours: F64, theirs: F64, limit: F64) -> F64 {
+  difference = (ours - theirs).abs()
+  if difference.is_finite() { return difference - limit }
+  max(ours.abs(), theirs.abs()) - limit + min(ours.abs(), theirs.abs())
+}
+
 pub spec fn within_feature_limits(study: Study, ours: [F64], theirs: [F64]) -> Bool {
   every at, feature in study.features {
     if feature.limit is some(limit) {
-      at < ours.size and at < theirs.size and (ours[at] - theirs[at]).abs() <= limit
+      at < ours.size and at < theirs.size and within_limit(ours[at], theirs[at], limit)
     }
   }
 }
@@ -92,7 +106,7 @@ pub spec fn describes(study: Study, space: Space, member: Int, miss: NearMiss) -
         study.members[member].values,
         study.comparisons[miss.index].values,
         study.features.size,
-      ) + excess_over(study.max_distance, none, space.distance(member, miss.index)),
+      ) + distance_excess(study.max_distance, space.distance(member, miss.index)),
     )
 }
 
@@ -100,12 +114,17 @@ pub spec fn describes(study: Study, space: Space, member: Int, miss: NearMiss) -
 pub spec fn feature_excesses(study: Study, ours: [F64], theirs: [F64], count: Int) -> [Excess] {
   at = count - 1
   if not 0 <= at < min(study.features.size, min(ours.size, theirs.size)) { return [] }
-  feature = study.features[at]
   feature_excesses(study, ours, theirs, at)
-    + excess_over(feature.limit, feature.name, (ours[at] - theirs[at]).abs())
+    + feature_excess(study.features[at], ours[at], theirs[at])
 }
 
-spec fn excess_over(given: F64?, feature: Text?, difference: F64) -> [Excess] {
-  limit = given else return []
-  if difference <= limit { [] } else { [Excess { feature, difference, limit }] }
+spec fn feature_excess(feature: Feature, ours: F64, theirs: F64) -> [Excess] {
+  limit = feature.limit else return []
+  if within_limit(ours, theirs, limit) { return [] }
+  [Excess { feature: feature.name, difference: (ours - theirs).abs(), limit }]
+}
+
+spec fn distance_excess(max_distance: F64?, distance: F64) -> [Excess] {
+  limit = max_distance else return []
+  if distance <= limit { [] } else { [Excess { feature: none, difference: distance, limit }] }
 }

@@ -11,7 +11,7 @@ import ../core/space { Space }
 pub fn random_study(seed: Int, max_members: Size, max_comparisons: Size) -> Study {
   var rng = random.new(seed)
   regions = rng.between(1, 2)
-  grain = if rng.chance(0.5) { 1.0 } else { 0.001 }
+  grain = [1.0, 0.1, 0.001][rng.below(3)]
   features = List.filled_by(rng.between(1, 3), at => Feature {
     name: "f{at}",
     limit: if rng.chance(0.5) { F64(rng.below(5)) } else { none },
@@ -102,11 +102,19 @@ pub fn Model.of(study: Study, matching: Matching) -> Model {
 fn is_acceptable(study: Study, member: Size, item: Size, distance: F64) -> Bool {
   (ours, theirs) = (study.members[member], study.comparisons[item])
   for at, feature in study.features {
-    gap = max(ours.values[at], theirs.values[at]) - min(ours.values[at], theirs.values[at])
-    if gap > (feature.limit else F64.infinity()) { return false }
+    if excess(feature, ours.values[at], theirs.values[at]) is not none { return false }
   }
 
   ours.exact == theirs.exact and distance <= (study.max_distance else F64.infinity())
+}
+
+// It's none if the values are within the feature's limit.
+fn excess(feature: Feature, ours: F64, theirs: F64) -> Excess? {
+  limit = try feature.limit
+  (low, high) = (min(ours, theirs), max(ours, theirs))
+  allowance = if limit == 0.0 { 0.0 } else { 1e-15 * max(high, -low) }
+  if high - low - limit <= allowance { return none }
+  Excess { feature: feature.name, difference: high - low, limit }
 }
 
 pub fn Model.distance(self, member: Size, item: Size) -> F64 {
@@ -157,19 +165,15 @@ pub fn Model.reason(self, study: Study, member: Size) -> Reason {
 
   (distance, item) = agreeing.min() else return :no_exact_match
   (ours, theirs) = (study.members[member], study.comparisons[item])
-  var gaps = List.filled_by(study.features.size, at => Excess {
-    feature: study.features[at].name,
-    difference: max(ours.values[at], theirs.values[at]) - min(ours.values[at], theirs.values[at]),
-    limit: study.features[at].limit else F64.infinity(),
-  })
+  var excesses = List<Excess>()
+  for at, feature in study.features {
+    if excess(feature, ours.values[at], theirs.values[at]) is some(found) { excesses.push(found) }
+  }
 
-  gaps.push(Excess {
-    feature: none,
-    difference: distance,
-    limit: study.max_distance else F64.infinity(),
-  })
+  if study.max_distance is some(limit) and distance > limit {
+    excesses.push(Excess { feature: none, difference: distance, limit })
+  }
 
-  excesses = gaps.filter(gap => gap.difference > gap.limit)
   :outside_limits(NearMiss { id: theirs.id, index: item, excesses })
 }
 
