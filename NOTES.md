@@ -10,10 +10,6 @@
   counts as a whole feature. A higher threshold would drop real features too.
 - **Should a study with two items or fewer for each feature be refused?** It's matched by the
   distance that README.md gives for it, which depends on the features' order.
-- **Is a difference that equals a limit on paper within it?** Differences are worked out in floating
-  point, with no tolerance, since no pair may pass a limit. So 1.1 and 1.0 are just outside a limit
-  of 0.1, while 11 and 10 are within a limit of 1. Of the 100 steps of a tenth from 0 to 10, 44 are
-  refused. A tolerance would admit them, but a caller's own check of those pairs would then fail.
 - **When there aren't enough partners, who is left out?** The hardest cases choose first, but an
   exchange may then hand a partner to a left-out member that's nearer to it. That gives closer
   pairs, at the price of dropping unusual members, such as Elgin in the demo.
@@ -21,7 +17,9 @@
   unmatched only when it has no partner available at all.
 
 ## Rules that must always hold
-1. Every pair agrees on the exact fields and stays within every limit.
+1. Every pair agrees on the exact fields and stays within every limit. A feature's difference that
+   equals its limit on paper is never refused, and none passes its limit by more than the allowance
+   in README.md. That's what "within a limit" means in every rule and reason.
 2. No comparison item is used more often than I allowed, or twice for the same member.
 3. A member is left unmatched, or short of partners, only when it has no eligible partner still
    available.
@@ -36,7 +34,8 @@
 ## Other rules
 - Ids are unique across both groups, so that no store is its own comparison.
 - Exact fields are compared letter for letter, so "North" and "north" are different strata.
-- A difference may equal its limit. A limit may be 0 or infinite.
+- A limit may be 0 or infinite.
+- Floats under about 1e-308 have fewer digits, so the allowance may not cover their rounding.
 - Either group may be empty, and a study may have exact fields and no features.
 - The same study always gives the same result. Equal computed distances go by the order of the
   lists, but two that are equal on paper often differ in their last digit. So reordering the lists,

@@ -57,15 +57,17 @@ writes a wheel, and hosts/test_python.py shows the same call from there.
 | `partners_each` | How many partners a member should get | 1 |
 | `max_uses` | How many members one comparison item may serve. `Int.max_value()` matches with replacement | 1 |
 
+A feature's difference is *within* its limit if it passes the limit by no more than 1e-15 times the
+larger of the two values, ignoring their signs. That allowance covers floating point's rounding, so
+4.3 and 4.4 are within a limit of 0.1. A limit of 0 needs equal values, and `max_distance` gets no
+allowance.
+
 A pair is *eligible* if it agrees on the exact fields and is within every limit. `match_groups` fails
 with a `Problem` if an item has the wrong number of values or texts, a value isn't finite, an id or a
 name is repeated, a limit is negative or NaN, or a count is under 1.
 
-Two things to watch:
-- Differences are worked out in floating point, so 1.1 and 1.0 are just outside a limit of 0.1. For
-  values in tenths, give a limit such as 0.15.
-- Remove placeholders such as 99999999 first. One huge value inflates its feature's standard
-  deviation, so that the feature barely counts in the distance, and still looks balanced.
+Remove placeholders such as 99999999 first. One huge value inflates its feature's standard
+deviation, so that the feature barely counts in the distance, and still looks balanced.
 
 ## The result
 - `sets` has each matched member with its `partners`, nearest first. Both have an `id`, and an
@@ -138,6 +140,8 @@ with 2,000 uses took 37 s.
 - Steps 3 and 4 would meet their claims by doing nothing. That they help is only tested.
 
 **Only tested,** by examples and on random studies against plain versions:
+- The allowance is enough for any difference that equals its limit on paper, with decimals from
+  1e-307 up.
 - The distance is as step 1 says, and a feature counts no more for its units or for being supplied
   twice. Rounding in a float's last digits isn't taken for a feature, and near twins are matched
   even when features outnumber items.

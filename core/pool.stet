@@ -5,7 +5,7 @@
 
 import parallel
 
-import ./rules { agree_exactly, eligible, eligible_count }
+import ./rules { agree_exactly, eligible, eligible_count, within_limit }
 import ./shortlist { Candidate, Shortlist }
 import ./space { Space }
 import ./study { Study, has_complete_items }
@@ -13,6 +13,10 @@ import ./study { Study, has_complete_items }
 // How many candidates a shortlist has beyond a member's share of partners. This only trades memory
 // for time, and the pairs are the same for any number.
 const default_reserves = 128
+
+// A difference may pass its limit by this share of the larger value. Rounding two values, their
+// difference and a limit to floats adds under 7e-16, so what's equal on paper is always within it.
+const limit_allowance = 1e-15
 
 pub type Pool {
   pub readonly study: read Study,
@@ -252,13 +256,33 @@ fn distance_within_limits(study: Study, space: Space, member: Size, item: Size) 
   ours = study.members[member].values
   theirs = study.comparisons[item].values
   for at, feature in study.features {
-    if not is_within((ours[at] - theirs[at]).abs(), feature.limit) { return none }
+    if feature.limit is some(limit) and not is_within_limit(ours[at], theirs[at], limit) {
+      return none
+    }
   }
 
   distance = space.distance(member, item)
-  if is_within(distance, study.max_distance) { distance } else { none }
+  if is_within_max_distance(distance, study.max_distance) { distance } else { none }
 }
 
-pub fn is_within(difference: F64, limit: F64?) -> Bool {
-  if limit is some(largest) { difference <= largest } else { true }
+pub fn is_within_limit(ours: F64, theirs: F64, limit: F64) -> Bool {
+  claim result == within_limit(ours, theirs, limit)
+
+  difference = (ours - theirs).abs()
+  if difference <= limit { return true }
+
+  // The limit is subtracted, since adding the allowance to it could round up or overflow.
+  excess = if difference < F64.infinity() {
+    difference - limit
+  } else {
+    max(ours.abs(), theirs.abs()) - limit + min(ours.abs(), theirs.abs())
+  }
+
+  // Most pairs end here, where two comparisons are faster than `max`.
+  (excess <= limit_allowance * ours.abs() or excess <= limit_allowance * theirs.abs())
+    and limit > 0.0
+}
+
+pub fn is_within_max_distance(distance: F64, max_distance: F64?) -> Bool {
+  if max_distance is some(largest) { distance <= largest } else { true }
 }

@@ -1,11 +1,11 @@
 // Explains why a member has no partner.
 
 import ./pairing { Pairing }
-import ./pool { Pool, is_within }
+import ./pool { Pool, is_within_limit, is_within_max_distance }
 import ./report { reason_text }
 import ./rules {
   agree_exactly, describes, eligible, eligible_count, feature_excesses, is_nearest, is_true_reason,
-  within_feature_limits,
+  within_limit,
 }
 
 pub data LeftOut {
@@ -102,18 +102,18 @@ fn near_miss(pool: Pool, member: Size, item: Size) -> NearMiss {
     invariant identical(excesses, feature_excesses(study, ours, theirs, at))
     invariant excesses.is_empty() == every earlier in 0..at {
       if study.features[earlier].limit is some(limit) {
-        (ours[earlier] - theirs[earlier]).abs() <= limit
+        within_limit(ours[earlier], theirs[earlier], limit)
       }
     }
 
-    difference = (ours[at] - theirs[at]).abs()
-    if feature.limit is some(limit) and not is_within(difference, limit) {
+    if feature.limit is some(limit) and not is_within_limit(ours[at], theirs[at], limit) {
+      difference = (ours[at] - theirs[at]).abs()
       excesses.push(Excess { feature: feature.name, difference, limit })
     }
   }
 
   distance = pool.space.distance(member, item)
-  if study.max_distance is some(limit) and not is_within(distance, limit) {
+  if study.max_distance is some(limit) and not is_within_max_distance(distance, limit) {
     excesses.push(Excess { feature: none, difference: distance, limit })
   }
 
