@@ -70,8 +70,8 @@ test "a copy, a total or a constant adds nothing, and is named" (seed: u32) {
   expect space_of(rows).redundant_features.is_empty()
 }
 
-test "a feature counts if more than a thousandth of its spread is new" {
-  (new, is_redundant) = each((1.1e-3, false), (0.9e-3, true))
+test "a feature counts if more than a hundredth of its spread is new" {
+  (new, is_redundant) = each((1.1e-2, false), (0.9e-2, true))
   rows: List<List<F64>> = [
     [1.0, 1.0 + new],
     [1.0, 1.0 - new],

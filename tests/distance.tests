@@ -128,6 +128,47 @@ test "only a rounded copy is redundant, however far out one item is" (seed: u32)
   expect match_groups(study_of(rows[..10], rows[10..])).redundant_features == ["f2"]
 }
 
+// The third feature is new by up to two hundredths, so some of the originals are redundant too.
+test "a copy that's rounded by under a hundredth of its spread changes no set" (seed: u32) {
+  var rng = random.new(seed)
+  novelty = 0.02 * rng.float()
+  rows = correlated_rows(edit rng, rng.between(4, 60))
+    .map(row => row + [row[0] + 600.0 * novelty * rng.normal(), rng.normal()])
+  study = study_of(rows[..rows.size / 3], rows[rows.size / 3..])
+  once = match_groups(study)
+
+  for original in 0..4 {
+    factor = 10.0 * rng.normal()
+    values = rows.map(row => factor * row[original])
+
+    // Rounding moves a value by up to half a step.
+    step = 0.0199 * plain_spread(values)
+    place = rng.between(original + 1, 4)
+    twice =
+      match_groups(with_copy(study, place, values.map(value => (value / step).round() * step)))
+    expect twice.sets == once.sets
+    expect twice.redundant_features.sorted() == ["copy"] + once.redundant_features
+  }
+}
+
+// The lesser of the standard deviation and the median nonzero gap from the median.
+fn plain_spread(values: [F64]) -> F64 {
+  median = values.sorted()[(values.size - 1) / 2]
+  gaps = values.filter(value => value != median).map(value => (value - median).abs()).sorted()
+  min(covariances(values.map(value => [value]))[0][0].sqrt(), gaps[(gaps.size - 1) / 2])
+}
+
+fn with_copy(take study: Study, place: Size, values: [F64]) -> Study {
+  boundary = study.members.size
+  study.features.insert(place, Feature { name: "copy" })
+  for at in 0..values.size {
+    edit item = if at < boundary { study.members[at] } else { study.comparisons[at - boundary] }
+    item.values.insert(place, values[at])
+  }
+
+  study
+}
+
 test "every member gets its near twin, for any number of features and items" (seed: u32) {
   var rng = random.new(seed)
   (weeks, member_count) = (rng.between(1, 52), rng.between(1, 15))
