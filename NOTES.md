@@ -5,9 +5,6 @@
   One unmatched value 10,000 deviations out, among 1,100, left the pairs 14 times as far apart on
   that feature, while its standardized difference read 0.002. Ranks or a robust spread would prevent
   that, but wouldn't give the textbook's figures.
-- **How coarsely may a copy of a feature be rounded?** It's dropped if it's new by under a
-  thousandth of its spread. Beyond that, as with whole square meters that vary by 200, its rounding
-  counts as a whole feature. A higher threshold would drop real features too.
 - **Should a study with two items or fewer for each feature be refused?** It's matched by the
   distance that README.md gives for it, which depends on the features' order.
 - **When there aren't enough partners, who is left out?** The hardest cases choose first, but an
@@ -26,8 +23,8 @@
 4. Every member comes back exactly once: in a matched set, or left out with a reason that's true.
 5. Exchanges never make my study worse: no fewer members are matched, and the same number of pairs
    is never farther apart in total.
-6. A feature doesn't count for more because of its units, or because I supplied it twice, even if
-   the copy is rounded by up to a thousandth of its spread.
+6. A feature doesn't count for more because of its units, or because I supplied it twice. Listing a
+   copy after it, rounded by under a hundredth of its spread and with no limit, changes no pair.
 7. The balance that I'm shown is that of the sets that I was given, on the same scale before and
    after.
 
@@ -41,9 +38,13 @@
   lists, but two that are equal on paper often differ in their last digit. So reordering the lists,
   or changing units, may settle a tie another way and change the pairs.
 - Only members get reasons. An unused comparison item is simply in no set.
-- A feature is redundant if the earlier ones explain all but a thousandth of its spread. That's the
+- A feature is redundant if the earlier ones explain all but a hundredth of its spread. That's the
   lesser of its standard deviation and its median nonzero gap from its median. It's also redundant
   if what's left is under about 1e-14 of its largest value, or of a feature's that it follows from.
+- The earlier features that count explain a feature together, and a redundant one only by itself. So
+  a small part of a redundant total still counts if it's listed. But a copy of a copy never does,
+  even one that's too far from the original to be redundant without the copy in between.
+- In rule 6, a copy's rounding is measured as a sample standard deviation, against its own spread.
 - An exchange has to save more than 1e-9 standard deviations.
 - A standardized difference is divided by the root of the mean of the two whole groups' variances,
   leaving out a group of one. If nothing varies, it's 0 for equal means and infinite otherwise.

@@ -79,7 +79,9 @@ deviation, so that the feature barely counts in the distance, and still looks ba
   `after`. A standardized difference under 0.1 is usually called balanced. Afterward, a member's
   partners share one member's weight, so weigh outcomes in the same way.
 - `redundant_features` names those that add nothing to the distance, being constant or following
-  from earlier ones. Their limits still apply.
+  from earlier ones. A feature follows from them if they explain all but a hundredth of its spread,
+  as with a rounded copy in other units, or a real feature with that little to add. Their limits
+  still apply.
 
 ## How it matches
 1. **Distance** is the Mahalanobis distance, by the covariance of both groups together. Units don't
@@ -143,8 +145,9 @@ with 2,000 uses took 37 s.
 - The allowance is enough for any difference that equals its limit on paper, with decimals from
   1e-307 up.
 - The distance is as step 1 says, and a feature counts no more for its units or for being supplied
-  twice. Rounding in a float's last digits isn't taken for a feature, and near twins are matched
-  even when features outnumber items.
+  twice, even in a copy that's rounded by under a hundredth of its spread. Rounding in a float's
+  last digits isn't taken for a feature, and near twins are matched even when features outnumber
+  items.
 - The hardest cases choose first, and each takes its nearest available item.
 - As many members as possible are matched, and no exchange that would help is missed. Some of these
   studies have hundreds of items, with members that must pass over their nearest 128.

@@ -16,7 +16,7 @@ import ./study { Study, has_complete_items }
 // A feature is redundant if less than this share of its usual spread remains. What remains is then
 // likely to be rounding, as in a copy in other units that's cut to a few places, and scaling up
 // would turn that into a feature of its own.
-const least_new_spread = 1e-3
+const least_new_spread = 1e-2
 
 // The caller's own arithmetic may have left errors of this size in a feature's values, once they're
 // scaled down to near 1. That's some dozens of roundings, and may be all the spread that it has.
@@ -56,15 +56,24 @@ pub fn Space.of(study: Study) -> Space {
   claim result.fits(study)
 
   var axes = List<Axis>(), redundant_features = List<Text>()
+
+  // The axis that each redundant feature would have by itself, unless it's constant.
+  var unused_axes = List<Axis>()
   for at, feature in study.features {
     invariant every axis in axes {
       axis.values.size == study.members.size + study.comparisons.size
     }
 
+    invariant every axis in unused_axes {
+      axis.values.size == study.members.size + study.comparisons.size
+    }
+
     column = column_of(study.members, at) + column_of(study.comparisons, at)
-    match new_axis(column, axes) {
-      some(axis) => axes.push(axis)
-      none => redundant_features.push(feature.name)
+    if new_axis(column, axes, unused_axes) is some(axis) {
+      axes.push(axis)
+    } else {
+      redundant_features.push(feature.name)
+      if new_axis(column, [], []) is some(alone) { unused_axes.push(alone) }
     }
   }
 
@@ -90,35 +99,50 @@ pub fn Space.distance(self, member: Size, item: Size) -> F64 {
 }
 
 // Returns the part of a column that the axes don't explain, or none if the column is redundant.
-fn new_axis(column: [F64], axes: [Axis]) -> Axis? {
+fn new_axis(column: [F64], axes: [Axis], unused_axes: [Axis]) -> Axis? {
   proved require every axis in axes { axis.values.size == column.size }
+  proved require every axis in unused_axes { axis.values.size == column.size }
   claim never panics
   claim if result is some(axis) { axis.values.size == column.size }
 
   if column.size < 2 { return none }
 
   scaled = scaled_down(column, magnitude(column))
-  var rest = centered(scaled)
-  whole_spread = spread(rest)
-  usual_spread = min(whole_spread, try median_deviation(scaled))
+  whole = centered(scaled)
+  whole_spread = spread(whole)
+  least_spread = least_new_spread * min(whole_spread, try median_deviation(scaled))
 
   // The second pass removes what rounding left behind in the first.
-  var rounding = input_rounding
+  var rest = copy whole, rounding = input_rounding
   for _ in 0..2 {
     for axis in axes {
-      share = math.dot(rest, axis.values) / math.dot(axis.values, axis.values)
+      share = axis.share_in(rest)
       for at in 0..rest.size { rest[at] -= share * axis.values[at] }
       rounding = max(rounding, share.abs() * axis.rounding)
     }
   }
 
   new_spread = spread(rest)
-  if new_spread <= max(least_new_spread * usual_spread, rounding) { return none }
+  if new_spread <= max(least_spread, rounding) { return none }
+
+  // A copy of a redundant feature is redundant too. Those are tried one at a time, since together
+  // with the axes, their rounding could explain a real feature away.
+  for axis in unused_axes {
+    share = axis.share_in(whole)
+    unexplained = List.filled_by(whole.size, at => whole[at] - share * axis.values[at])
+    if spread(unexplained) <= least_spread { return none }
+  }
+
   Axis {
     values: rest.map(value => value / new_spread),
     rounding: input_rounding / new_spread,
     new_share: new_spread / whole_spread,
   }
+}
+
+// The multiple of the axis that comes nearest to the column.
+fn Axis.share_in(self, column: [F64]) -> F64 {
+  math.dot(column, @values) / math.dot(@values, @values)
 }
 
 // Measuring from the first value makes a constant column exactly zero, which a rounded mean

@@ -128,14 +128,20 @@ test "only a rounded copy is redundant, however far out one item is" (seed: u32)
   expect match_groups(study_of(rows[..10], rows[10..])).redundant_features == ["f2"]
 }
 
-// The third feature is new by up to two hundredths, so some of the originals are redundant too.
 test "a copy that's rounded by under a hundredth of its spread changes no set" (seed: u32) {
+  expect_harmless_copies(seed)
+}
+
+test "a feature that would count doesn't if it's a copy of an earlier copy" {
+  expect_harmless_copies(2675213593)
+}
+
+// The third feature is new by up to two hundredths, so some of the originals are redundant too.
+fn expect_harmless_copies(seed: u32) {
   var rng = random.new(seed)
   novelty = 0.02 * rng.float()
   rows = correlated_rows(edit rng, rng.between(4, 60))
     .map(row => row + [row[0] + 600.0 * novelty * rng.normal(), rng.normal()])
-  study = study_of(rows[..rows.size / 3], rows[rows.size / 3..])
-  once = match_groups(study)
 
   for original in 0..4 {
     factor = 10.0 * rng.normal()
@@ -143,12 +149,33 @@ test "a copy that's rounded by under a hundredth of its spread changes no set" (
 
     // Rounding moves a value by up to half a step.
     step = 0.0199 * plain_spread(values)
+    rounded = values.map(value => (value / step).round() * step)
     place = rng.between(original + 1, 4)
-    twice =
-      match_groups(with_copy(study, place, values.map(value => (value / step).round() * step)))
+    study = split_study(rows)
+    twice = match_groups(with_copy(study, place, rounded))
+
+    // If the third feature is in turn a copy of the copy, it has to add nothing, like a constant.
+    is_copied_again = place <= 2 and is_copy(rows.map(row => row[2]), rounded)
+    once = match_groups(
+      if is_copied_again {
+        split_study(rows.map(row => [row[0], row[1], 0.0, row[3]]))
+      } else {
+        study
+      }
+    )
+
     expect twice.sets == once.sets
     expect twice.redundant_features.sorted() == ["copy"] + once.redundant_features
   }
+}
+
+fn split_study(rows: [List<F64>]) -> Study {
+  study_of(rows[..rows.size / 3], rows[rows.size / 3..])
+}
+
+fn is_copy(values: [F64], original: [F64]) -> Bool {
+  matrix = covariances(List.filled_by(values.size, at => [values[at], original[at]]))
+  matrix[0][0] - matrix[0][1].powi(2) / matrix[1][1] <= (0.01 * plain_spread(values)).powi(2)
 }
 
 // The lesser of the standard deviation and the median nonzero gap from the median.
