@@ -1,6 +1,9 @@
 // Tries the warnings of far values through the public call.
 
+import random
+
 import comparable { Feature, Item, Study, match_groups }
+import ../core/samples { line_study, study_of }
 
 fn items(values: [(Str, F64)]) -> List<Item> {
   values.map(((id, value)) => Item { id, values: [value] })
@@ -42,4 +45,72 @@ test "of two values that are equally far, a warning names the member's" {
   }
 
   expect warning_lines(study) == [warning_line("change", "q", 1000.0)]
+}
+
+test "a standard deviation of exactly five usual gaps gets no warning" {
+  expect warning_lines(line_study([0.0], [5.0, 4.0, 4.0, 5.0, 5.0, 4.0, 3.0, 18.0])) == []
+}
+
+test "a constant gets no warning, even if it varies by rounding" {
+  expect warning_lines(line_study([0.3], [0.3, 0.3])) == []
+  expect warning_lines(line_study([0.3], [0.3, 0.30000000000000004, 0.300000000000001])) == []
+}
+
+test "the largest and smallest floats are warned of together" {
+  largest = F64.max_value()
+  expect warning_lines(line_study([0.0], [5e-324, 1e-323, largest]))
+    == [warning_line("f0", "c2", largest)]
+
+  // The last two are both too far from the median for a float.
+  study = line_study([-1.01e308], [-1.02e308, -1.03e308, -1.04e308, 1e308, largest])
+  expect warning_lines(study) == [warning_line("f0", "c4", largest)]
+}
+
+// The values are whole numbers of a unit that's a power of two, so integers can say what's right.
+test "just the features with far values are warned of, in any units" (seed: u32) {
+  var rng = random.new(seed)
+  count = rng.between(1, 30)
+  var columns = List.filled_by(rng.between(1, 6), _ => random_column(edit rng, count))
+  columns.push(columns[0].map(value => -value))  // This one is redundant.
+  units = columns.map(_ => F64(1).ldexp(rng.between(-1074, 990)))
+  rows = List.filled_by(count, row => {
+    List.filled_by(columns.size, at => F64(columns[at][row]) * units[at])
+  })
+
+  boundary = rng.between(0, count)
+  study = study_of(rows[..boundary], rows[boundary..])
+  var expected = List<Text>()
+  for at, column in columns {
+    row = far_row(column) else continue
+    item = (study.members + study.comparisons)[row]
+    expected.push(warning_line("f{at}", item.id, item.values[at]))
+  }
+
+  expect warning_lines(study) == expected
+  expect "{match_groups(study)}".ends_with(expected.join("\n"))
+}
+
+// It has plenty of ties, and up to three values that may be far out on either side.
+fn random_column(edit rng: random.Rng, count: Size) -> List<Int> {
+  (width, far) = (rng.between(0, 4), rng.between(1, Int(10).pow(rng.between(1, 7))))
+  var column = List.filled_by(count, _ => rng.between(-width, width))
+  for _ in 0..rng.between(0, 3) {
+    column[rng.below(count)] = if rng.chance(0.5) { far } else { -far }
+  }
+
+  column
+}
+
+// The position of the value to warn of, if there is one.
+fn far_row(column: [Int]) -> Int? {
+  count = column.size
+  median = column.sorted()[(count - 1) / 2]
+  gaps = column.map(value => (value - median).abs())
+  nonzero = gaps.filter(gap => gap > 0).sorted()
+  widest = try nonzero.last()
+  usual = nonzero[(nonzero.size - 1) / 2]
+
+  // A variance is half the mean squared difference between two items.
+  squares = column.sum(a => column.sum(b => (a - b).pow(2)))
+  if squares > 2 * count * (count - 1) * (5 * usual).pow(2) { gaps.find(widest) } else { none }
 }
