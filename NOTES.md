@@ -1,10 +1,6 @@
 # Notes
 
 ## Open questions
-- **Should the distance and the balance resist outliers?** They use ordinary standard deviations.
-  One unmatched value 10,000 deviations out, among 1,100, left the pairs 14 times as far apart on
-  that feature, while its standardized difference read 0.002. Ranks or a robust spread would prevent
-  that, but wouldn't give the textbook's figures.
 - **Should a study with two items or fewer for each feature be refused?** It's matched by the
   distance that README.md gives for it, which depends on the features' order.
 - **When there aren't enough partners, who is left out?** The hardest cases choose first, but an
@@ -27,8 +23,16 @@
    copy after it, rounded by under a hundredth of its spread and with no limit, changes no pair.
 7. The balance that I'm shown is that of the sets that I was given, on the same scale before and
    after.
+8. A warning changes no pair, reason or balance figure, and a study without one prints no extra
+   line.
 
 ## Other rules
+- The distance and the balance are the textbook's, and don't resist outliers. A feature with far
+  values gets a warning instead, by the test in README.md, even if it's redundant.
+- A constant gets no warning. That includes a feature that varies only by rounding, with a standard
+  deviation under about 1e-14 of its largest value.
+- Warnings come in the features' order. Of items whose computed gaps from the median are equal, the
+  earliest is named, with members first. The report prints its value in full.
 - Ids are unique across both groups, so that no store is its own comparison.
 - Exact fields are compared letter for letter, so "North" and "north" are different strata.
 - A limit may be 0 or infinite.

@@ -66,9 +66,6 @@ A pair is *eligible* if it agrees on the exact fields and is within every limit.
 with a `Problem` if an item has the wrong number of values or texts, a value isn't finite, an id or a
 name is repeated, a limit is negative or NaN, or a count is under 1.
 
-Remove placeholders such as 99999999 first. One huge value inflates its feature's standard
-deviation, so that the feature barely counts in the distance, and still looks balanced.
-
 ## The result
 - `sets` has each matched member with its `partners`, nearest first. Both have an `id`, and an
   `index` into the list that you passed. A set may have fewer than `partners_each`.
@@ -80,8 +77,18 @@ deviation, so that the feature barely counts in the distance, and still looks ba
   partners share one member's weight, so weigh outcomes in the same way.
 - `redundant_features` names those that add nothing to the distance, being constant or following
   from earlier ones. A feature follows from them if they explain all but a hundredth of its spread,
-  as with a rounded copy in other units, or a real feature with that little to add. Their limits
-  still apply.
+  as with a rounded copy in other units, or a real feature with that little to add. The spread is
+  the lesser of its standard deviation and its usual gap (see below). Their limits still apply.
+- `warnings` lists the features that have far values, such as a placeholder of 99999999. Each has
+  the `feature`, and the `id` and `value` of the item that's farthest from its median. The report
+  ends with a line for each.
+
+A far value inflates its feature's standard deviation, so that the feature barely counts in the
+distance, and still looks balanced. A warning changes no pair or figure, so mend or remove the item
+and match again. A feature gets one if its sample standard deviation is more than five times its
+*usual gap*, which is the median of its nonzero gaps from its median. Both are over the two groups
+together, and of two middle values, the median is the lower. Milder outliers pass this test, and can
+still make a feature count for less.
 
 ## How it matches
 1. **Distance** is the Mahalanobis distance, by the covariance of both groups together. Units don't
@@ -152,5 +159,6 @@ with 2,000 uses took 37 s.
 - As many members as possible are matched, and no exchange that would help is missed. Some of these
   studies have hundreds of items, with members that must pass over their nearest 128.
 - Sets and partners come in order, and every balance figure is right, before and after.
+- The right features get warnings, each names the right item, and they change nothing else.
 
 The printed report is tested by examples.

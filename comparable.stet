@@ -14,6 +14,7 @@ import ./core/rules { eligible, is_sound_set, is_true_reason, times_in, times_us
 import ./core/sets
 import ./core/space { Space }
 import ./core/study as input
+import ./core/warnings
 
 pub type Study = input.Study
 pub type Feature = input.Feature
@@ -32,6 +33,8 @@ pub type Excess = reasons.Excess
 pub type FeatureBalance = balance.FeatureBalance
 pub type Balance = balance.Balance
 
+pub type FarValue = warnings.FarValue
+
 pub data Matching {
   // A set for each member that has a partner, in the members' order.
   sets: List<MatchedSet>,
@@ -45,6 +48,9 @@ pub data Matching {
   // The features that add nothing to a distance, because they're constant or follow from the ones
   // before them. Their limits still apply.
   redundant_features: List<Text>,
+
+  // One for each feature whose far values make it look better balanced than it is, in their order.
+  warnings: List<FarValue>,
 }
 
 // A matching prints as a report for people to read.
@@ -59,6 +65,8 @@ pub Matching is Shown {
       names = printf.replace_control_chars(@redundant_features.join(", "))
       parts.push("These add nothing to the distance: {names}\n")
     }
+
+    if not @warnings.is_empty() { parts.push(@warnings.map(report.warning_line).join("\n")) }
 
     parts.join("\n").trim_end()
   }
@@ -137,5 +145,6 @@ export fn match_groups(study: Study) -> Matching fails Problem {
     left_out: reasons.left_out(pairing),
     balance: balance.balance_of(study, matched),
     redundant_features: pool.space.redundant_features,
+    warnings: warnings.far_values(study),
   }
 }

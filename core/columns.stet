@@ -1,6 +1,12 @@
 // One feature's values across a group, as a list of numbers.
 
+import sorted
+
 import ./study { Item }
+
+// The caller's own arithmetic may have left errors of this size in a feature's values, once they're
+// scaled down to near 1. That's some dozens of roundings, and may be all the spread that it has.
+pub const input_rounding = 1e-14
 
 // A power of two, within the range that floats have.
 pub type Exponent = Int where -1100 <= it <= 1100
@@ -19,4 +25,18 @@ pub fn magnitude(values: [F64]) -> Exponent {
 
 pub fn scaled_down(values: [F64], exponent: Exponent) -> List<F64> {
   values.map(value => value.ldexp(-exponent))
+}
+
+// A spread that one huge value can't inflate: the median gap from the values' `middle`, among those
+// that differ from it. It's none for a constant.
+pub fn usual_gap(values: [F64], middle: F64) -> F64? {
+  median(values.map(value => (value - middle).abs()).filter(gap => gap > 0.0))
+}
+
+// Of two values in the middle, it returns the lower.
+pub fn median(take values: List<F64>) -> F64? {
+  if values.is_empty() { return none }
+  middle = (values.size - 1) / 2
+  sorted.select_nth(edit values, middle, (a, b) => a < b)
+  values[middle]
 }

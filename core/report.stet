@@ -1,4 +1,4 @@
-// Writes the parts of a result as plain-text tables.
+// Writes the parts of a result as plain text.
 
 import printf
 import unicode
@@ -6,6 +6,7 @@ import unicode
 import ./balance { Balance, FeatureBalance }
 import ./reasons { Excess, LeftOut, Reason }
 import ./sets { MatchedSet }
+import ./warnings { FarValue }
 
 pub fn sets_table(sets: [MatchedSet]) -> Text {
   var rows: List<List<Text>> = [["Member", "Partner", "Distance"]]
@@ -66,6 +67,14 @@ fn balance_row(feature: Str, when: Str, balance: Balance?) -> List<Text> {
     figures.standardized_difference.to_fixed(2),
     figures.variance_ratio.map(ratio => ratio.to_fixed(2)) else "-",
   ]
+}
+
+// The value isn't rounded, so that the caller can search their data for it.
+pub fn warning_line(far: FarValue) -> Text {
+  example = "such as {far.value} for {far.id}"
+  printf.replace_control_chars(
+    "Check {far.feature}: far values, {example}, make it look better balanced than it is."
+  )
 }
 
 // Keeps four digits, or all those before the point if there are more.

@@ -10,17 +10,13 @@
 
 import math
 
-import ./columns { column_of, magnitude, scaled_down }
+import ./columns { column_of, input_rounding, magnitude, median, scaled_down, usual_gap }
 import ./study { Study, has_complete_items }
 
 // A feature is redundant if less than this share of its usual spread remains. What remains is then
 // likely to be rounding, as in a copy in other units that's cut to a few places, and scaling up
 // would turn that into a feature of its own.
 const least_new_spread = 1e-2
-
-// The caller's own arithmetic may have left errors of this size in a feature's values, once they're
-// scaled down to near 1. That's some dozens of roundings, and may be all the spread that it has.
-const input_rounding = 1e-14
 
 data Axis {
   // One for each item, members first, with a mean of 0 and a standard deviation of 1.
@@ -110,7 +106,7 @@ fn new_axis(column: [F64], axes: [Axis], unused_axes: [Axis]) -> Axis? {
   scaled = scaled_down(column, magnitude(column))
   whole = centered(scaled)
   whole_spread = spread(whole)
-  least_spread = least_new_spread * min(whole_spread, try median_deviation(scaled))
+  least_spread = least_new_spread * min(whole_spread, try usual_gap(scaled, try median(scaled)))
 
   // The second pass removes what rounding left behind in the first.
   var rest = copy whole, rounding = input_rounding
@@ -155,16 +151,6 @@ fn centered(column: [F64]) -> List<F64> {
 
 // The sample standard deviation of a column whose mean is 0.
 fn spread(column: [F64]) -> F64 { (math.dot(column, column) / F64(column.size - 1)).sqrt() }
-
-// A spread that one huge value can't inflate: the median gap from the median, among the values that
-// differ from it. It's none for a constant.
-fn median_deviation(column: [F64]) -> F64? {
-  middle = try median(column)
-  median(column.map(value => (value - middle).abs()).filter(gap => gap > 0.0))
-}
-
-// Of two values in the middle, it returns the lower.
-fn median(values: [F64]) -> F64? { values.sorted().get((values.size - 1) / 2) }
 
 fn points(axes: [Axis], from: Int, to: Int) -> List<F64> {
   proved require from <= to

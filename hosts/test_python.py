@@ -29,6 +29,15 @@ class Matching(unittest.TestCase):
         with self.assertRaisesRegex(Exception, "max_uses has to be 1 or more"):
             match_groups(Study(features=[], members=[], comparisons=[], max_uses=0))
 
+    def test_a_far_value_is_warned_of(self):
+        sales = {"a": 48, "b": 52, "c": 55, "web": 5000}
+        [warning] = match_groups(Study(
+            features=[Feature(name="sales")],
+            members=[Item(id="m", values=[50])],
+            comparisons=[Item(id=name, values=[value]) for name, value in sales.items()],
+        )).warnings
+        self.assertEqual((warning.feature, warning.id, warning.value), ("sales", "web", 5000))
+
     def test_a_large_chain_is_matched_and_balanced(self):
         rng = random.Random(1)
         members = stores(rng, "changed ", 5_000, 0.6)

@@ -1,6 +1,6 @@
 // Tries the rules in NOTES.md on random studies, through the public call.
 
-import comparable { Matching, Study, match_groups }
+import comparable { Item, Matching, Study, match_groups }
 import ../core/pool { Pool }
 import ../core/samples { study_of }
 import ./plain_balance { balance_after, balance_before, is_close }
@@ -14,6 +14,23 @@ test "small studies keep every rule" (seed: Int) {
 test "middling studies keep every rule" (seed: Int) {
   study = random_study(seed, 40, 50)
   expect_every_rule(study, match_groups(study))
+}
+
+// The model knows nothing of warnings, so they can't have changed a pair, a reason or a figure.
+test "studies with a warning keep every rule" (seed: Int, is_member: Bool) {
+  var study = random_study(seed, 20, 30)
+  edit group = if is_member { study.members } else { study.comparisons }
+  for value in [1.0, 2.0, 5000.0] {
+    group.push(Item {
+      id: "at {value}",
+      values: study.features.map(_ => value),
+      exact: ["region 0"],
+    })
+  }
+
+  matching = match_groups(study)
+  expect matching.warnings.size == study.features.size
+  expect_every_rule(study, matching)
 }
 
 test "studies that outgrow their shortlists keep every rule" (seed: Int) {

@@ -2,7 +2,7 @@
 
 import random
 
-import comparable { Feature, Item, Study, match_groups }
+import comparable { FarValue, Feature, Item, Study, match_groups }
 import ../core/samples { line_study, study_of }
 
 fn items(values: [(Str, F64)]) -> List<Item> {
@@ -24,6 +24,18 @@ fn warning_line(feature: Str, id: Str, value: F64) -> Text {
 fn warning_lines(study: Study) -> List<Text> {
   report = "{match_groups(study)}"
   report.lines().filter(line => line.starts_with("Check ")).map(line => copy line)
+}
+
+test "a warning gives the feature, and the farthest item's id and value" {
+  expect match_groups(sales_study(5000.0)).warnings
+    == [FarValue { feature: "sales", id: "web", value: 5000.0 }]
+}
+
+test "no name can put a control character in a warning" {
+  var study = sales_study(5000.25)
+  study.features[0].name = "a\nb"
+  study.comparisons[3].id = "\u{1b}[2J"
+  expect warning_lines(study) == [warning_line("a\u{fffd}b", "\u{fffd}[2J", 5000.25)]
 }
 
 test "a report ends with a warning of a far value" {
