@@ -1,14 +1,5 @@
 # Notes
 
-## Open questions
-- **Should a study with two items or fewer for each feature be refused?** It's matched by the
-  distance that README.md gives for it, which depends on the features' order.
-- **When there aren't enough partners, who is left out?** The hardest cases choose first, but an
-  exchange may then hand a partner to a left-out member that's nearer to it. That gives closer
-  pairs, at the price of dropping unusual members, such as Elgin in the demo.
-- **May a member keep fewer partners than were asked for?** It does, since the spec leaves a member
-  unmatched only when it has no partner available at all.
-
 ## Rules that must always hold
 1. Every pair agrees on the exact fields and stays within every limit. A feature's difference that
    equals its limit on paper is never refused, and none passes its limit by more than the allowance
@@ -38,6 +29,11 @@
 - A limit may be 0 or infinite.
 - Floats under about 1e-308 have fewer digits, so the allowance may not cover their rounding.
 - Either group may be empty, and a study may have exact fields and no features.
+- A study with few items for its features is matched, not refused, by the distance that README.md
+  gives for it.
+- The hardest cases choose first, but an exchange may then hand a scarce partner to a nearer member,
+  and leave out an unusual one, such as Elgin in the demo.
+- A member may keep fewer partners than were asked for.
 - The same study always gives the same result. Equal computed distances go by the order of the
   lists, but two that are equal on paper often differ in their last digit. So reordering the lists,
   or changing units, may settle a tie another way and change the pairs.

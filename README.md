@@ -117,7 +117,8 @@ with 2,000 uses took 37 s.
 **Proved** of `match_groups`, for every study:
 - It never panics, short of running out of memory. It refuses a study only for the problems listed
   above, and always for those.
-- Every pair agrees on the exact fields and stays within every limit.
+- Every pair agrees on the exact fields and stays within every limit. So none passes a feature's
+  limit by more than the allowance, or `max_distance` at all.
 - No item is used more than `max_uses` times or twice in a set, and no set is larger than
   `partners_each`.
 - A member is left out, or short of partners, only if every other item that's eligible for it has
@@ -138,7 +139,7 @@ with 2,000 uses took 37 s.
 **Where the proofs stop:**
 - They take the computed distance as given, including for `max_distance` and for which item is
   nearest. It's proved that every pair has one, but not that it's the right number. A tie means
-  equal computed distances, and a feature's difference is the computed one too.
+  equal computed distances, and a feature's difference and allowance are the computed ones too.
 - They say when a study is refused. That the `Problem` names the right fault is only tested.
 - That exchanges shorten the total assumes that eligible pairs' distances are between 0 and 100,000.
   A Mahalanobis distance is, in any study of under five billion items. That the computed one keeps
