@@ -136,6 +136,10 @@ test "a feature that would count doesn't if it's a copy of an earlier copy" {
   expect_harmless_copies(2675213593)
 }
 
+test "a copy's rounding is measured as a sample standard deviation" {
+  expect_harmless_copies(3722172566)
+}
+
 // The third feature is new by up to two hundredths, so some of the originals are redundant too.
 fn expect_harmless_copies(seed: u32) {
   var rng = random.new(seed)
@@ -153,6 +157,16 @@ fn expect_harmless_copies(seed: u32) {
     place = rng.between(original + 1, 4)
     study = split_study(rows)
     twice = match_groups(with_copy(study, place, rounded))
+
+    // Among a few items, the rounding's sample standard deviation can be more than half a step.
+    errors = List.filled_by(rows.size, at => rounded[at] - values[at])
+    if deviation(errors) >= 0.01 * plain_spread(rounded) {
+      if place == 1 {
+        expect twice.redundant_features.has("copy") == is_copy(rounded, values)
+      }
+
+      continue
+    }
 
     // If the third feature is in turn a copy of the copy, it has to add nothing, like a constant.
     is_copied_again = place <= 2 and is_copy(rows.map(row => row[2]), rounded)
@@ -182,8 +196,10 @@ fn is_copy(values: [F64], original: [F64]) -> Bool {
 fn plain_spread(values: [F64]) -> F64 {
   median = values.sorted()[(values.size - 1) / 2]
   gaps = values.filter(value => value != median).map(value => (value - median).abs()).sorted()
-  min(covariances(values.map(value => [value]))[0][0].sqrt(), gaps[(gaps.size - 1) / 2])
+  min(deviation(values), gaps[(gaps.size - 1) / 2])
 }
+
+fn deviation(values: [F64]) -> F64 { covariances(values.map(value => [value]))[0][0].sqrt() }
 
 fn with_copy(take study: Study, place: Size, values: [F64]) -> Study {
   boundary = study.members.size
