@@ -9,13 +9,22 @@
    available.
 4. Every member comes back exactly once: in a matched set, or left out with a reason that's true.
 5. Exchanges never make my study worse: no fewer members are matched, and the same number of pairs
-   is never farther apart in total.
+   is never farther apart in total, unless that makes the total miss of my targets smaller.
 6. A feature doesn't count for more because of its units, or because I supplied it twice. Listing a
-   copy after it, rounded by under a hundredth of its spread and with no limit, changes no pair.
+   copy after it, rounded by under a hundredth of its spread and with no limit or target, changes no
+   pair.
 7. The balance that I'm shown is that of the sets that I was given, on the same scale before and
    after.
 8. A warning changes no pair, reason or balance figure, and a study without one prints no extra
    line.
+9. A target never costs me a member or a partner. The same members are matched as in the plain
+   result, which is that of the study without targets, each with as many partners. Rules 1 to 4
+   outrank targets.
+10. Targets never make the total miss larger than the plain result's, and the sets differ from its
+    sets only if the total miss is smaller.
+11. A target is called met exactly when the balance that I'm shown meets it.
+12. With targets, no swap is left that would lower the total miss by more than 1e-9. No swap or trade
+    is left that would shorten the total distance by more than 1e-9 without making some miss larger.
 
 ## Other rules
 - The distance and the balance are the textbook's, and don't resist outliers. A feature with far
@@ -49,3 +58,7 @@
 - A standardized difference is divided by the root of the mean of the two whole groups' variances,
   leaving out a group of one. If nothing varies, it's 0 for equal means and infinite otherwise.
 - A variance after matching is weighted as the mean is, and corrected as a sample's is.
+- An infinite target is met by any difference, even an infinite one, as long as somebody is matched.
+- The report gives a missed target's difference to the fewest decimals, from two up, at which the
+  printed number itself misses the target by more than 1e-9.
+- A study without targets has both total distances too, and they're equal.
