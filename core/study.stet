@@ -6,6 +6,9 @@ pub data Feature {
 
   // The largest acceptable difference within a pair, in the feature's own units.
   limit: F64? = none,
+
+  // The largest acceptable standardized difference after matching, ignoring its sign.
+  target: F64? = none,
 }
 
 // One of the things in a group, such as a store.
@@ -52,6 +55,7 @@ pub type Problem =
   | wrong_value_count(Text)
   | wrong_exact_count(Text)
   | not_finite(BadValue)
+  | bad_target(Text)
 
 pub data BadValue { id: Text, feature: Text }
 
@@ -67,6 +71,7 @@ pub Problem is Shown {
       :wrong_value_count(id) => "{id} needs exactly one value for each feature"
       :wrong_exact_count(id) => "{id} needs exactly one text for each exact field"
       :not_finite(bad) => "{bad.id} has no finite value for {bad.feature}"
+      :bad_target(feature) => "the target for {feature} has to be 0 or more"
     }
   }
 }
@@ -75,6 +80,7 @@ pub spec fn is_well_formed(study: Study) -> Bool {
   are_distinct(study.features.map(feature => feature.name) + study.exact_fields)
     and are_distinct(study.members.map(item => item.id) + study.comparisons.map(item => item.id))
     and (every feature in study.features { (feature.limit else 0.0) >= 0.0 })
+    and (every feature in study.features { (feature.target else 0.0) >= 0.0 })
     and (study.max_distance else 0.0) >= 0.0
     and study.partners_each >= 1
     and study.max_uses >= 1
@@ -108,6 +114,7 @@ pub fn validate(study: Study) fails Problem {
 
   for feature in study.features {
     if not is_valid_limit(feature.limit) { fail :bad_limit(feature.name) }
+    if not is_valid_limit(feature.target) { fail :bad_target(feature.name) }
   }
 
   if not is_valid_limit(study.max_distance) { fail :bad_max_distance }

@@ -34,6 +34,18 @@ test "a limit can't be negative or NaN" {
   expect validate(Study { ..sample(), max_distance: limit }) fails :bad_max_distance
 }
 
+test "a target may be zero or infinite" {
+  var study = sample()
+  study.features[1].target = each(0.0, F64.infinity())
+  expect validate(study) succeeds
+}
+
+test "a target can't be negative or NaN" {
+  var study = sample()
+  study.features[1].target = each(-0.1, -F64.infinity(), F64.nan())
+  expect validate(study) fails :bad_target("area")
+}
+
 test "counts start at one" {
   count = each(0, -1)
   expect validate(Study { ..sample(), partners_each: count }) fails :bad_partners_each
@@ -75,6 +87,7 @@ test "a problem says what to mend" {
     :wrong_value_count("b"),
     :wrong_exact_count("b"),
     :not_finite(BadValue { id: "b", feature: "area" }),
+    :bad_target("area"),
   ]
 
   expect problems.map(problem => "{problem}") == [
@@ -87,5 +100,6 @@ test "a problem says what to mend" {
     "b needs exactly one value for each feature",
     "b needs exactly one text for each exact field",
     "b has no finite value for area",
+    "the target for area has to be 0 or more",
   ]
 }
