@@ -14,6 +14,7 @@ import ./core/rules { eligible, is_sound_set, is_true_reason, times_in, times_us
 import ./core/sets
 import ./core/space { Space }
 import ./core/study as input
+import ./core/targets
 import ./core/warnings
 
 pub type Study = input.Study
@@ -32,6 +33,7 @@ pub type Excess = reasons.Excess
 
 pub type FeatureBalance = balance.FeatureBalance
 pub type Balance = balance.Balance
+pub type Target = targets.Target
 
 pub type FarValue = warnings.FarValue
 
@@ -46,7 +48,7 @@ pub data Matching {
   balance: List<FeatureBalance>,
 
   // The features that add nothing to a distance, because they're constant or follow from the ones
-  // before them. Their limits still apply.
+  // before them. Their limits and targets still apply.
   redundant_features: List<Text>,
 
   // One for each feature whose far values make it look better balanced than it is, in their order.

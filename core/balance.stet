@@ -4,7 +4,8 @@ import math
 
 import ./columns { Exponent, column_of, magnitude, scaled_down }
 import ./sets { MatchedSet }
-import ./study { Study, has_complete_items }
+import ./study { Feature, Study, has_complete_items }
+import ./targets { Target, meets }
 
 pub data FeatureBalance {
   feature: Text,
@@ -15,6 +16,9 @@ pub data FeatureBalance {
   // The matched members against their partners, or none if nobody was matched. A member's partners
   // share one member's weight, and an item counts again for each member that it serves.
   after: Balance?,
+
+  // The feature's balance target, if it has one.
+  target: Target?,
 }
 
 pub data Balance {
@@ -75,13 +79,13 @@ fn feature_balance(
     and comparison_weights.size == study.comparisons.size
   claim never panics
 
-  feature = study.features[at].name
+  feature = study.features[at]
   members = column_of(study.members, at)
   comparisons = column_of(study.comparisons, at)
   (some(all_members), some(all_comparisons)) = (
     moments(members, members.map(_ => 1.0)),
     moments(comparisons, comparisons.map(_ => 1.0)),
-  ) else return FeatureBalance { feature, before: none, after: none }
+  ) else return judged(feature, before: none, after: none)
 
   // The same unit serves afterward, so that only a change in the means can look like progress.
   unit = pooled_deviation([all_members, all_comparisons])
@@ -89,9 +93,18 @@ fn feature_balance(
   (some(matched), some(partners)) = (
     moments(members, member_weights),
     moments(comparisons, comparison_weights),
-  ) else return FeatureBalance { feature, before, after: none }
+  ) else return judged(feature, before, after: none)
 
-  FeatureBalance { feature, before, after: compare(matched, partners, unit) }
+  judged(feature, before, after: compare(matched, partners, unit))
+}
+
+fn judged(feature: Feature, before: Balance?, after: Balance?) -> FeatureBalance {
+  target = feature.target.map(value => Target {
+    value,
+    is_met: after is some(figures) and meets(figures.standardized_difference, value),
+  })
+
+  FeatureBalance { feature: feature.name, before, after, target }
 }
 
 // Returns none if no value has any weight. With equal weights, the variance is the usual one of a
