@@ -53,6 +53,12 @@ pub data Matching {
 
   // One for each feature whose far values make it look better balanced than it is, in their order.
   warnings: List<FarValue>,
+
+  // The sum of the distances of all the pairs.
+  total_distance: F64,
+
+  // What that would be if the study had no targets.
+  plain_total_distance: F64,
 }
 
 // A matching prints as a report for people to read.
@@ -63,6 +69,10 @@ pub Matching is Shown {
     if not @sets.is_empty() { parts.push(report.sets_table(@sets)) }
     if not @left_out.is_empty() { parts.push(report.left_out_table(@left_out)) }
     if not @balance.is_empty() { parts.push(report.balance_table(@balance)) }
+    if @balance.any(row => row.target is not none) {
+      parts.push(report.targets_paragraph(@balance, @total_distance, @plain_total_distance))
+    }
+
     if not @redundant_features.is_empty() {
       names = printf.replace_control_chars(@redundant_features.join(", "))
       parts.push("These add nothing to the distance: {names}\n")
@@ -148,5 +158,7 @@ export fn match_groups(study: Study) -> Matching fails Problem {
     balance: balance.balance_of(study, matched),
     redundant_features: pool.space.redundant_features,
     warnings: warnings.far_values(study),
+    total_distance: pairing.total_distance(),
+    plain_total_distance: pairing.total_distance(),
   }
 }

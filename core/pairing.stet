@@ -103,6 +103,17 @@ pub fn Pairing.other_candidates(
   @pool.candidates(member, item => not @partners[member].has(item), nearer_than)
 }
 
+pub fn Pairing.total_distance(self) -> F64 {
+  claim never panics
+
+  var total = 0.0
+  for member, items in @partners {
+    for item in items { total += @pool.space.distance(member, item) }
+  }
+
+  total
+}
+
 // It's proved that every caller meets these conditions. The check stays to stop a bug in new code
 // at once, before its proof is written.
 // allow(slow-guard): the check only loops over the features.

@@ -6,6 +6,7 @@ import unicode
 import ./balance { Balance, FeatureBalance }
 import ./reasons { Excess, LeftOut, Reason }
 import ./sets { MatchedSet }
+import ./targets { meets }
 import ./warnings { FarValue }
 
 pub fn sets_table(sets: [MatchedSet]) -> Text {
@@ -67,6 +68,39 @@ fn balance_row(feature: Str, when: Str, balance: Balance?) -> List<Text> {
     figures.standardized_difference.to_fixed(2),
     figures.variance_ratio.map(ratio => ratio.to_fixed(2)) else "-",
   ]
+}
+
+pub fn targets_paragraph(balance: [FeatureBalance], distance: F64, plain_distance: F64) -> Text {
+  targets = balance.filter_map(row => row.target)
+  met = targets.count(target => target.is_met).with_commas()
+  all = targets.size.with_noun("target", "targets")
+  distances = "{distance.to_fixed(2)} ({plain_distance.to_fixed(2)} without targets)"
+  var paragraph = "Met {met} of {all}, for a total distance of {distances}.\n"
+  for row in balance {
+    if row.target is some(target) and not target.is_met {
+      feature = printf.replace_control_chars(row.feature)
+      paragraph.add("Missed {feature}: {miss_text(row.after, target.value)}.\n")
+    }
+  }
+
+  paragraph
+}
+
+fn miss_text(after: Balance?, target: F64) -> Text {
+  difference = after?.standardized_difference else return "nobody was matched"
+  "its standardized difference is {shown_as_missed(difference, target)} (target {target})"
+}
+
+// Keeps two decimals, or the fewest more at which the difference doesn't seem to meet its target.
+fn shown_as_missed(difference: F64, target: F64) -> Text {
+  // A missed difference is over 1e-9, so this many give all of its 17 digits.
+  all_places = 25
+  for places in 2..all_places {
+    short = difference.to_fixed(places)
+    if short.to_float() is some(shown) and not meets(shown, target) { return short }
+  }
+
+  difference.to_fixed(all_places)
 }
 
 // The value isn't rounded, so that the caller can search their data for it.

@@ -24,3 +24,14 @@ test "a difference that's barely over its limit is shown in full" {
   excess = Excess { feature: "rate", difference: F64(1.1) - F64(1.0), limit: 0.1 }
   expect excess_text(excess) == "rate differs by 0.10000000000000009 (limit 0.1)"
 }
+
+test shown_as_missed {
+  0.4949, 0.1          => "0.49"
+  -0.0809, 0.08        => "-0.081"
+  0.0849, 0.081        => "0.085"
+  0.0761, 0.076        => "0.08"
+  0.100000004, 0.1     => "0.100000004"
+  -3e-7, 0.0           => "-0.0000003"
+  1.2e-9, 0.0          => "0.0000000012"
+  -F64.infinity(), 0.1 => "-Infinity"
+}

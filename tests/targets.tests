@@ -43,7 +43,16 @@ fn outcome(study: Study) -> Text {
     .join(", ")
 }
 
-test "a feature without a target has none in the result" {
+// The part of the report that comes straight after the balance table.
+fn paragraph(study: Study) -> Text? {
+  report = "{match_groups(study)}"
+  parts = report.split_text("\n\n").list()
+  table_at = parts.find_where(part => part.starts_with("Feature")) else panic("there are features")
+  copy try parts.get(table_at + 1)
+}
+
+test "a feature without a target has none in the result or the report" {
+  expect paragraph(sales_study(none)) is none
   expect pairs(sales_study(none)) == "p:a q:c" and outcome(sales_study(none)) == "0.49"
 }
 
@@ -51,6 +60,8 @@ test "a target that the plain result meets changes nothing" {
   value = each(0.5, F64.infinity())
   expect pairs(sales_study(value)) == "p:a q:c"
   expect match_groups(sales_study(value)).balance[0].target == Target { value, is_met: true }
+  expect paragraph(sales_study(value))
+    == "Met 1 of 1 target, for a total distance of 1.15 (1.15 without targets)."
 }
 
 test "a negative or NaN target is refused" {
@@ -67,4 +78,14 @@ test "every target is missed if nobody is matched" {
   expect outcome(study) == "none missed"
   expect outcome(Study { ..study, members: [] }) == "none missed"
   expect outcome(Study { ..study, comparisons: [] }) == "none missed"
+  expect paragraph(study) == """
+    Met 0 of 1 target, for a total distance of 0.00 (0.00 without targets).
+    Missed sales: nobody was matched.
+    """
+}
+
+test "a missed target's name can't put a control character in a report" {
+  var study = sales_study(0.1, limit: 1.0)
+  study.features[0].name = "a\nb\u{1b}"
+  expect "{match_groups(study)}".ends_with("Missed a\u{fffd}b\u{fffd}: nobody was matched.")
 }
