@@ -107,6 +107,17 @@ fn judged(feature: Feature, before: Balance?, after: Balance?) -> FeatureBalance
   FeatureBalance { feature: feature.name, before, after, target }
 }
 
+// Each comparison item's gap from its group's mean, in the unit of the standardized difference.
+// It's none if either group is empty.
+pub fn standard_scores(study: Study, at: Size) -> List<F64>? {
+  members = column_of(study.members, at)
+  comparisons = column_of(study.comparisons, at)
+  group = try moments(comparisons, comparisons.map(_ => 1.0))
+  unit = pooled_deviation([try moments(members, members.map(_ => 1.0)), group])
+  scaled_down(comparisons, group.exponent)
+    .map(value => standardized_difference(Moments { ..group, mean: value }, group, unit))
+}
+
 // Returns none if no value has any weight. With equal weights, the variance is the usual one of a
 // sample.
 fn moments(column: [F64], weights: [F64]) -> Moments? {

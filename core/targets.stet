@@ -15,3 +15,9 @@ pub fn meets(difference: F64, target: F64) -> Bool {
   // The first test is for two infinities, which can't be subtracted.
   difference.abs() <= target or difference.abs() - target <= target_allowance
 }
+
+// What the difference adds to the total miss. An infinite one would hide all the others.
+pub fn miss(difference: F64, target: F64) -> F64 {
+  excess = difference.abs() - target
+  if target_allowance < excess < F64.infinity() { excess } else { 0.0 }
+}

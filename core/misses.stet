@@ -1,0 +1,71 @@
+// Follows the targets' misses as partners change, so that a search can judge a change without
+// working out the whole balance again.
+
+import ./balance { FeatureBalance, standard_scores }
+import ./pairing { Pairing }
+import ./targets { miss }
+
+// A member gets the item `taken`, in place of its partner `given_up`.
+pub data Swap { member: Size, given_up: Size, taken: Size }
+
+// A feature that has a target.
+data Goal {
+  target: F64,
+
+  // Each comparison item's value, in the unit of the standardized difference.
+  scores: List<F64>,
+
+  // The standardized difference is their sum. They're kept apart so that a huge start can't round
+  // each step, which would let a search gain by going in circles.
+  start: F64,
+  shift: F64 = 0.0,
+}
+
+pub type Misses {
+  goals: List<Goal>,
+
+  // For each member, the share that one of its partners has in the comparisons' mean.
+  weights: List<F64>,
+}
+
+// `balance` is that of the pairing.
+pub fn Misses.of(pairing: Pairing, balance: [FeatureBalance]) -> Misses {
+  var goals = List<Goal>()
+  for at, row in balance {
+    target = row.target?.value else continue
+    start = row.after?.standardized_difference else continue
+    scores = standard_scores(pairing.pool.study, at) else continue
+    goals.push(Goal { target, scores, start })
+  }
+
+  matched = F64(pairing.partners.count(items => not items.is_empty()))
+  Misses { goals, weights: pairing.partners.map(items => 1.0 / (matched * F64(items.size))) }
+}
+
+pub fn Misses.total(self) -> F64 {
+  var total = 0.0
+  for goal in @goals { total += miss(goal.difference_after(0.0), goal.target) }
+  total
+}
+
+// How much the swap would lower the total miss.
+pub fn Misses.gain(self, swap: Swap) -> F64 {
+  var gain = 0.0
+  for goal in @goals {
+    after = goal.difference_after(goal.step(swap, @weights))
+    gain += miss(goal.difference_after(0.0), goal.target) - miss(after, goal.target)
+  }
+
+  gain
+}
+
+pub fn Misses.record(edit self, swap: Swap) {
+  for edit goal in @goals { goal.shift += goal.step(swap, @weights) }
+}
+
+// How much the swap would add to the standardized difference.
+fn Goal.step(self, swap: Swap, weights: [F64]) -> F64 {
+  weights[swap.member] * (@scores[swap.given_up] - @scores[swap.taken])
+}
+
+fn Goal.difference_after(self, step: F64) -> F64 { @start + (@shift + step) }
