@@ -6,6 +6,7 @@ pub module
 import printf
 
 import ./core/balance
+import ./core/balancing { meet_targets }
 import ./core/choosing { choose_pairs }
 import ./core/pool { Pool }
 import ./core/reasons
@@ -150,7 +151,9 @@ export fn match_groups(study: Study) -> Matching fails Problem {
 
   input.validate(study)
   pool = Pool.new(study)
-  pairing = choose_pairs(pool)
+  plain = choose_pairs(pool)
+  plain_total_distance = plain.total_distance()
+  pairing = meet_targets(plain)
   matched = sets.matched_sets(pairing)
   Matching {
     sets: matched,
@@ -159,6 +162,6 @@ export fn match_groups(study: Study) -> Matching fails Problem {
     redundant_features: pool.space.redundant_features,
     warnings: warnings.far_values(study),
     total_distance: pairing.total_distance(),
-    plain_total_distance: pairing.total_distance(),
+    plain_total_distance,
   }
 }

@@ -5,7 +5,7 @@ import math
 import ./columns { Exponent, column_of, magnitude, scaled_down }
 import ./sets { MatchedSet }
 import ./study { Feature, Study, has_complete_items }
-import ./targets { Target, meets }
+import ./targets { Target, meets, miss }
 
 pub data FeatureBalance {
   feature: Text,
@@ -105,6 +105,17 @@ fn judged(feature: Feature, before: Balance?, after: Balance?) -> FeatureBalance
   })
 
   FeatureBalance { feature: feature.name, before, after, target }
+}
+
+// Whether the first has the smaller total miss. They're compared feature by feature, since a huge
+// miss that both have would round the others out of their totals.
+pub fn misses_less(first: [FeatureBalance], second: [FeatureBalance]) -> Bool {
+  math.sum_of_pairs(first, second, (ours, theirs) => miss_of(ours) - miss_of(theirs)) < 0.0
+}
+
+fn miss_of(row: FeatureBalance) -> F64 {
+  (some(target), some(after)) = (row.target, row.after) else return 0.0
+  miss(after.standardized_difference, target.value)
 }
 
 // Each comparison item's gap from its group's mean, in the unit of the standardized difference.

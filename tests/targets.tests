@@ -1,6 +1,6 @@
 // Balance targets on small studies whose answers are known, through the public call.
 
-import comparable { Feature, Item, Study, Target, match_groups }
+import comparable { Feature, Item, LeftOut, Study, Target, match_groups }
 
 // The members are p, q and r, the comparison items a, b, c and d, and the features sales and area.
 fn stores(members: [List<F64>], comparisons: [List<F64>], targets: [F64?]) -> Study {
@@ -88,4 +88,101 @@ test "a missed target's name can't put a control character in a report" {
   var study = sales_study(0.1, limit: 1.0)
   study.features[0].name = "a\nb\u{1b}"
   expect "{match_groups(study)}".ends_with("Missed a\u{fffd}b\u{fffd}: nobody was matched.")
+}
+
+test "a farther partner is chosen to meet a target" {
+  study = sales_study(0.1)
+  expect pairs(study) == "p:b q:c"
+  expect paragraph(study)
+    == "Met 1 of 1 target, for a total distance of 1.34 (1.15 without targets)."
+}
+
+test "a target that's out of reach is neared, and reported to enough decimals to show the miss" {
+  (target, shown) = each((0.05, "-0.08 (target 0.05)"), (0.08, "-0.081 (target 0.08)"))
+  expect pairs(sales_study(target)) == "p:b q:c"
+  expect paragraph(sales_study(target)) == """
+    Met 0 of 1 target, for a total distance of 1.34 (1.15 without targets).
+    Missed sales: its standardized difference is {shown}.
+    """
+}
+
+test "no distance is spent on more balance than was asked for" {
+  (target, sets) = each((0.1, "p:b q:c"), (0.05, "p:b q:d"), (0.0, "p:b q:d"))
+  study = stores([[10.0], [20.0]], [[7.0], [14.0], [17.0], [16.0]], [target])
+  expect pairs(study) == sets and outcome(study).ends_with(" met")
+}
+
+test "an item is used again to meet a target only if that's allowed" {
+  var study = stores([[10.0], [20.0]], [[7.0], [15.0]], [0.1])
+  expect pairs(study) == "p:a q:b" and outcome(study) == "0.62 missed"
+
+  study.max_uses = 2
+  expect pairs(study) == "p:b q:b" and outcome(study) == "0.00 met"
+}
+
+fn sales_and_area(sales_target: F64?, area_target: F64?) -> Study {
+  stores(
+    [[10.0, 5.0], [20.0, 9.0]],
+    [[23.0, 10.0], [13.0, 2.0], [17.0, 12.0], [12.0, 7.0]],
+    [sales_target, area_target],
+  )
+}
+
+test "a feature without a target may lose its balance to one that has a target" {
+  expect pairs(sales_and_area(none, none)) == "p:d q:a"
+
+  study = sales_and_area(0.1, none)
+  expect pairs(study) == "p:d q:c" and outcome(study) == "0.08 met, -0.68"
+}
+
+test "two targets are met together" {
+  study = sales_and_area(0.1, 0.1)
+  expect pairs(study) == "p:b q:c" and outcome(study) == "0.00 met, 0.00 met"
+}
+
+test "each member keeps its number of partners, or its reason for having none" {
+  var study = stores([[10.0], [20.0], [30.0]], [[9.0], [8.0], [15.0], [18.0]], [none])
+  study.partners_each = 2
+  study.exact_fields = ["region"]
+  for at, region in ["north", "south", "west"] { study.members[at].exact = [region] }
+  for at, region in ["north", "north", "north", "south"] { study.comparisons[at].exact = [region] }
+
+  left_out: List<LeftOut> = [LeftOut { id: "r", index: 2, reason: :no_exact_match }]
+  expect pairs(study) == "p:a+b q:d" and outcome(study) == "0.22"
+  expect match_groups(study).left_out == left_out
+
+  study.features[0].target = 0.1
+  expect pairs(study) == "p:a+c q:d" and outcome(study) == "0.00 met"
+  expect match_groups(study).left_out == left_out
+}
+
+fn refit_study() -> Study {
+  var study = stores([[10.0, 1.0], [20.0, 1.0]], [[7.0, 0.0], [14.0, 0.0], [17.0, 0.0]], [0.1, 0.1])
+  study.features[1].name = "refit"
+  study
+}
+
+test "an infinite difference doesn't stop the other features from being balanced" {
+  expect pairs(refit_study()) == "p:b q:c"
+  expect paragraph(refit_study()) == """
+    Met 1 of 2 targets, for a total distance of 4.04 (3.66 without targets).
+    Missed refit: its standardized difference is Infinity (target 0.1).
+    """
+}
+
+test "nor does a huge one" {
+  var study = refit_study()
+  study.comparisons[0].values[1] = each(1e-20, 1e-300)
+  expect pairs(study) == "p:b q:c" and outcome(study).starts_with("-0.08 met")
+}
+
+test "a redundant feature's target applies" {
+  study =
+    stores([[10.0, 20.0], [20.0, 40.0]], [[7.0, 14.0], [14.0, 28.0], [17.0, 34.0]], [none, 0.1])
+  expect pairs(study) == "p:b q:c"
+  expect "{match_groups(study)}".ends_with("""
+    Met 1 of 1 target, for a total distance of 1.34 (1.15 without targets).
+
+    These add nothing to the distance: area
+    """)
 }
