@@ -2,13 +2,17 @@
 //
 // A swap's *price* is the distance that it adds for each unit of miss that it removes. The search
 // starts by paying very little, and pays more in each round, so that cheap swaps come first and
-// dear ones are made only if a target is still missed. Every member keeps its number of partners.
+// dear ones are made only if a target is still missed. Then exchanges win back what distance they
+// can without making any miss larger. Every member keeps its number of partners.
+//
+// A *swap* here is what exchanges.stet calls a move: one member takes an item that's available.
 
 import parallel
 
 import ./balance { FeatureBalance, balance_of, misses_less }
+import ./exchanges { Exchange, best_trade, tradable_partners, trade }
 import ./misses { Misses, Swap }
-import ./pairing { Pairing }
+import ./pairing { Pair, Pairing }
 import ./sets { matched_sets }
 import ./shortlist { Candidate }
 
@@ -31,23 +35,29 @@ pub fn meet_targets(take plain: Pairing) -> Pairing {
 
   plain_balance = balance_of(study, matched_sets(plain))
   var pairing = copy plain, misses = Misses.of(plain, plain_balance)
-  lower_misses(edit pairing, edit misses)
+
+  // Each kind of change can open the way for the other.
+  while lower_misses(edit pairing, edit misses) and shorten(edit pairing, edit misses) {}
+
   if misses_less(balance_of(study, matched_sets(pairing)), plain_balance) { pairing } else { plain }
 }
 
-// Makes swaps until none is left that would lower the total miss.
-fn lower_misses(edit pairing: Pairing, edit misses: Misses) {
-  var price = opening_price * F64(pairing.partners.size)
+// Makes swaps until none is left that would lower the total miss, and returns whether it made any.
+fn lower_misses(edit pairing: Pairing, edit misses: Misses) -> Bool {
+  var price = opening_price * F64(pairing.partners.size), has_changed = false
   while misses.total() > 0.0 {
     bids = lowest_prices(pairing, misses)
-    (lowest, _) = bids.first() else return
+    (lowest, _) = bids.first() else break
     price = max(price, lowest)
     for (asked, member) in bids {
       if asked <= price { swap_partners(edit pairing, edit misses, member, price) }
     }
 
     price *= price_growth
+    has_changed = true
   }
+
+  has_changed
 }
 
 // Lists the members that have a swap to offer, each after the price of its cheapest, in that order.
@@ -108,4 +118,40 @@ fn offer_of(
   gain = misses.gain(swap)
   if gain <= least_gain { return none }
   Offer { swap, gain, cost: candidate.distance - pairing.pool.space.distance(member, partner) }
+}
+
+// Makes exchanges until none is left that would shorten the total distance without making some miss
+// larger, and returns whether it made any.
+fn shorten(edit pairing: Pairing, edit misses: Misses) -> Bool {
+  var has_changed = false
+  while shortening_sweep(edit pairing, edit misses) { has_changed = true }
+  has_changed
+}
+
+fn shortening_sweep(edit pairing: Pairing, edit misses: Misses) -> Bool {
+  spares = parallel.filled_by(pairing.partners.size, member => pairing.nearest_available(member))
+  var has_changed = false
+  for member in 0..pairing.partners.size {
+    for partner in tradable_partners(pairing, member) {
+      given_up = Pair { member, item: partner }
+      exchange = best_trade(pairing, spares, given_up, offered => {
+        not misses.would_grow(own_swap(given_up, offered), others_swap(offered))
+      }) else continue
+
+      trade(edit pairing, given_up, exchange)
+      misses.record(own_swap(given_up, exchange))
+      if others_swap(exchange) is some(swap) { misses.record(swap) }
+      has_changed = true
+    }
+  }
+
+  has_changed
+}
+
+fn own_swap(given_up: Pair, exchange: Exchange) -> Swap {
+  Swap { member: given_up.member, given_up: given_up.item, taken: exchange.item }
+}
+
+fn others_swap(exchange: Exchange) -> Swap? {
+  Swap { member: try exchange.other, given_up: exchange.item, taken: try exchange.replacement }
 }

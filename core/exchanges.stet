@@ -23,7 +23,7 @@ import ./totals {
 const least_saving = 1e-9
 
 // A member takes `item`. If it comes from another member, that one may get a replacement.
-data Exchange { item: Size, other: Size? = none, replacement: Size? = none }
+pub data Exchange { item: Size, other: Size? = none, replacement: Size? = none }
 
 // The exchange breaks no limit, if the member first gives up `freed`.
 spec fn is_allowed(pairing: Pairing, member: Int, exchange: Exchange, freed: Size?) -> Bool {
@@ -88,9 +88,9 @@ spec fn is_nearer(before: Pairing, after: Pairing) -> Bool {
 type Best { exchange: Exchange? = none, saving: F64 = least_saving }
 
 // A tie goes to the earlier item, so the order of the candidates doesn't matter.
-fn Best.offer(edit self, exchange: Exchange, saving: F64) {
+fn Best.offer(edit self, exchange: Exchange, saving: F64, is_wanted: fn(Exchange) -> Bool) {
   wins_tie = saving == @saving and @exchange is some(held) and exchange.item < held.item
-  if saving > @saving or wins_tie { self = Best { exchange, saving } }
+  if (saving > @saving or wins_tie) and is_wanted(exchange) { self = Best { exchange, saving } }
 }
 
 // Makes exchanges until none is left that would help, trying the members in the given order.
@@ -128,7 +128,7 @@ fn sweep(edit pairing: Pairing, order: [Size]) -> Bool {
       invariant every later in at..partners.size { pairing.has_pair(member, partners[later]) }
 
       given_up = Pair { member, item: partner }
-      exchange = best_trade(pairing, spares, given_up) else continue
+      exchange = best_trade(pairing, spares, given_up, _ => true) else continue
       trade(edit pairing, given_up, exchange)
       has_changed = true
     }
@@ -143,7 +143,7 @@ fn sweep(edit pairing: Pairing, order: [Size]) -> Bool {
 }
 
 // Returns the member's partners that are farther from it than some other candidate is.
-fn tradable_partners(pairing: Pairing, member: Size) -> List<Size> {
+pub fn tradable_partners(pairing: Pairing, member: Size) -> List<Size> {
   proved require member < pairing.partners.size
   claim never panics
   claim every at, item in result {
@@ -156,7 +156,7 @@ fn tradable_partners(pairing: Pairing, member: Size) -> List<Size> {
   partners.keys().filter(item => pairing.pool.space.distance(member, item) > other.distance)
 }
 
-fn trade(edit pairing: Pairing, given_up: Pair, exchange: Exchange) {
+pub fn trade(edit pairing: Pairing, given_up: Pair, exchange: Exchange) {
   proved require pairing.has_pair(given_up.member, given_up.item)
     and is_trade(pairing, given_up, exchange)
   claim never panics
@@ -215,9 +215,14 @@ fn hand_over(edit pairing: Pairing, member: Size, exchange: Exchange) {
   pairing.add(member, exchange.item)
 }
 
-// Returns the best move, swap or bump in which a member gives up a partner for a nearer one. An
-// exchange that helps brings at least one of its members nearer, so none is missed.
-fn best_trade(pairing: Pairing, spares: [Candidate?], given_up: Pair) -> Exchange? {
+// Returns the best wanted move, swap or bump in which a member gives up a partner for a nearer one.
+// An exchange that helps brings at least one of its members nearer, so none is missed.
+pub fn best_trade(
+  pairing: Pairing,
+  spares: [Candidate?],
+  given_up: Pair,
+  is_wanted: fn(Exchange) -> Bool,
+) -> Exchange? {
   proved require pairing.has_pair(given_up.member, given_up.item) and are_spares(pairing, spares)
   claim never panics
   claim if result is some(exchange) { is_trade(pairing, given_up, exchange) }
@@ -234,7 +239,7 @@ fn best_trade(pairing: Pairing, spares: [Candidate?], given_up: Pair) -> Exchang
 
     item = candidate.item
     gain = current - candidate.distance
-    if pairing.has_uses_left(item) { best.offer(Exchange { item }, gain) }
+    if pairing.has_uses_left(item) { best.offer(Exchange { item }, gain, is_wanted) }
 
     for other in pairing.users[item] {
       invariant best.saving >= least_saving
@@ -248,11 +253,16 @@ fn best_trade(pairing: Pairing, spares: [Candidate?], given_up: Pair) -> Exchang
         best.offer(
           Exchange { item, other, replacement: partner },
           allowance - space.distance(other, partner),
+          is_wanted,
         )
       }
 
       if spares[other] is some(spare) and pairing.is_available(other, spare.item) {
-        best.offer(Exchange { item, other, replacement: spare.item }, allowance - spare.distance)
+        best.offer(
+          Exchange { item, other, replacement: spare.item },
+          allowance - spare.distance,
+          is_wanted,
+        )
       }
     }
   }
@@ -284,6 +294,7 @@ fn best_handover(pairing: Pairing, member: Size) -> Exchange? {
       best.offer(
         Exchange { item, other },
         pairing.pool.space.distance(other, item) - candidate.distance,
+        _ => true,
       )
     }
   }

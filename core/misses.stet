@@ -5,6 +5,9 @@ import ./balance { FeatureBalance, standard_scores }
 import ./pairing { Pairing }
 import ./targets { miss }
 
+// Two differences that cancel to within this are opposites on paper, and so miss equally.
+const opposites_rounding = 1e-13
+
 // A member gets the item `taken`, in place of its partner `given_up`.
 pub data Swap { member: Size, given_up: Size, taken: Size }
 
@@ -57,6 +60,15 @@ pub fn Misses.gain(self, swap: Swap) -> F64 {
   }
 
   gain
+}
+
+// Whether the swaps together would make some miss larger.
+pub fn Misses.would_grow(self, first: Swap, second: Swap?) -> Bool {
+  @goals.any(goal => {
+    step = goal.step(first, @weights) + (second.map(swap => goal.step(swap, @weights)) else 0.0)
+    (now, after) = (goal.difference_after(0.0), goal.difference_after(step))
+    miss(after, goal.target) > miss(now, goal.target) and (now + after).abs() > opposites_rounding
+  })
 }
 
 pub fn Misses.record(edit self, swap: Swap) {

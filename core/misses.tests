@@ -3,7 +3,7 @@ import random
 
 import ./balance { balance_of }
 import ./pool { Pool }
-import ./samples { correlated_rows, study_of }
+import ./samples { correlated_rows, line_study, study_of }
 import ./sets { matched_sets }
 
 fn balance_now(pairing: Pairing) -> List<FeatureBalance> {
@@ -40,4 +40,17 @@ test "the misses follow the balance through swaps, in any units" (seed: Int) {
     expect shown_miss(pairing, 0.2).is_near(expected, 1e-12)
     expect misses.total().is_near(expected, 1e-12)
   }
+}
+
+test "a miss doesn't grow if the difference only changes its sign" {
+  middle = F64(each(0..50)) / 7.0
+  var study = line_study([middle], [middle - 0.3, middle + 0.3, middle + 0.3000001])
+  study.features[0].target = 0.0
+  pool = Pool.new(study)
+  var pairing = Pairing.new(pool)
+  pairing.add(0, 0)
+
+  misses = Misses.of(pairing, balance_now(pairing))
+  expect not misses.would_grow(Swap { member: 0, given_up: 0, taken: 1 }, none)
+  expect misses.would_grow(Swap { member: 0, given_up: 0, taken: 2 }, none)
 }

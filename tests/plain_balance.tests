@@ -49,8 +49,7 @@ fn whole(items: [Item], feature: Size) -> List<Weighted> {
 fn compare(study: Study, feature: Size, ours: [Weighted], theirs: [Weighted]) -> Balance? {
   if ours.is_empty() or theirs.is_empty() { return none }
 
-  spreads = [study.members, study.comparisons].filter_map(group => variance(whole(group, feature)))
-  unit = (math.sum(spreads) / F64(max(spreads.size, 1))).sqrt()
+  unit = unit_of(study, feature)
   is_constant = (ours + theirs).all(entry => entry.value == ours[0].value)
   Balance {
     member_mean: mean(ours),
@@ -61,6 +60,12 @@ fn compare(study: Study, feature: Size, ours: [Weighted], theirs: [Weighted]) ->
       else => none
     },
   }
+}
+
+// What a feature's standardized difference is measured in.
+pub fn unit_of(study: Study, feature: Size) -> F64 {
+  spreads = [study.members, study.comparisons].filter_map(group => variance(whole(group, feature)))
+  (math.sum(spreads) / F64(max(spreads.size, 1))).sqrt()
 }
 
 fn mean(group: [Weighted]) -> F64 {

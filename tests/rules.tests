@@ -48,12 +48,17 @@ test "studies that outgrow their shortlists keep every rule" (seed: Int) {
 
 fn expect_every_rule(study: Study, matching: Matching) {
   model = Model.of(study, matching)
+  expect_common_rules(study, matching, model)
+  expect_no_helpful_exchange(model)
+}
+
+// The rules that hold with targets or without.
+pub fn expect_common_rules(study: Study, matching: Matching, model: Model) {
   expect_eligible_pairs(study, matching, model)
   expect_none_short_needlessly(study, model)
   expect_every_member_once(study, matching)
   expect_true_reasons(study, matching, model)
   expect_most_pairs(study, model)
-  expect_no_helpful_exchange(model)
   expect_true_balance(study, matching)
 }
 

@@ -1,0 +1,145 @@
+// Tries the rules for balance targets on random studies, through the public call.
+
+import math
+import random
+
+import comparable { Feature, Matching, Study, match_groups }
+import ./model { Model, crowded_study, random_study }
+import ./plain_balance { unit_of }
+import ./rules { expect_common_rules }
+
+test "small studies with targets keep every rule" (seed: Int) {
+  expect_target_rules(random_study(seed, 6, 14), seed)
+}
+
+test "middling studies with targets keep every rule" (seed: Int) {
+  expect_target_rules(random_study(seed, 25, 60), seed)
+}
+
+test "studies with targets that outgrow their shortlists keep every rule" {
+  set_time_limit(120s)
+  seed = each(0..8)
+  var study = crowded_study(seed)
+  study.members.truncate(study.members.size * 4 / 5)
+
+  // The nearest items already balance the first features best, so another has to compete with them.
+  var rng = random.new(seed)
+  study.features.push(Feature { name: "extra" })
+  for edit member in study.members { member.values.push(rng.float()) }
+  for edit item in study.comparisons { item.values.push(rng.float() - 0.2) }
+  expect_target_rules(study, seed)
+}
+
+// Gives most of the study's features a target, and compares the result with the plain one.
+fn expect_target_rules(take study: Study, seed: Int) {
+  plain = match_groups(study)
+  var rng = random.new(~seed)
+  for edit feature in study.features {
+    if rng.chance(0.8) {
+      feature.target = [0.0, 0.01, 0.05, 0.2, F64.infinity()][rng.below(5)]
+    }
+  }
+
+  matching = match_groups(study)
+  model = Model.of(study, matching)
+  expect_common_rules(study, matching, model)
+  expect_true_verdicts(study, matching)
+  expect set_sizes(matching) == set_sizes(plain) and matching.left_out == plain.left_out
+  expect matching.sets == plain.sets or total_miss(study, matching) < total_miss(study, plain)
+
+  distances = matching.sets.flat_map(set => set.partners.map(partner => partner.distance))
+  expect matching.total_distance.is_near(math.sum(distances), 1e-9)
+  expect matching.plain_total_distance == plain.total_distance
+  expect plain.plain_total_distance == plain.total_distance
+
+  judge = Judge {
+    study,
+    matching,
+    units: List.filled_by(study.features.size, at => unit_of(study, at)),
+  }
+
+  expect_no_helpful_swap(model, judge)
+  expect_no_helpful_trade(model, judge)
+}
+
+fn set_sizes(matching: Matching) -> List<(Size, Int)> {
+  matching.sets.map(set => (set.index, Int(set.partners.size)))
+}
+
+fn expect_true_verdicts(study: Study, matching: Matching) {
+  for at, row in matching.balance {
+    expect row.target?.value == study.features[at].target
+    target = row.target else continue
+    expect target.is_met
+      == (row.after is some(after) and after.standardized_difference.abs() <= target.value + 1e-9)
+  }
+}
+
+fn miss(difference: F64?, target: F64?) -> F64 {
+  (some(shown), some(largest)) = (difference, target) else return 0.0
+  if shown.abs() <= largest + 1e-9 or not shown.is_finite() { 0.0 } else { shown.abs() - largest }
+}
+
+fn total_miss(study: Study, matching: Matching) -> F64 {
+  math.sum_of_pairs(matching.balance, study.features, (row, feature) => {
+    miss(row.after?.standardized_difference, feature.target)
+  })
+}
+
+// In a set of this size, the item `to` takes the place of `from`.
+data Change { set_size: Int, from: Size, to: Size }
+
+data Judge { study: Study, matching: Matching, units: List<F64> }
+
+// How much each feature's miss would grow.
+fn Judge.growths(self, changes: [Change]) -> List<F64> {
+  List.filled_by(@units.size, at => {
+    now = @matching.balance[at].after?.standardized_difference else panic("there's a set to change")
+    added = math.sum_of(changes, change => {
+      (@study.comparisons[change.to].values[at] - @study.comparisons[change.from].values[at])
+        / F64(change.set_size)
+    })
+
+    if added == 0.0 { return 0.0 }
+    target = @study.features[at].target
+    miss(now - added / F64(@matching.sets.size) / @units[at], target) - miss(now, target)
+  })
+}
+
+// No swap would lower the total miss, or shorten the distance without making a miss larger.
+fn expect_no_helpful_swap(model: Model, judge: Judge) {
+  for member, items in model.partners {
+    for to in model.available(member) {
+      for from in items {
+        growths = judge.growths([Change { set_size: items.size, from, to }])
+        expect math.sum(growths) >= -1e-9
+        saving = model.distance(member, from) - model.distance(member, to)
+        expect saving <= 1e-9 or growths.any(is_more_than_rounding)
+      }
+    }
+  }
+}
+
+// No trade would shorten the distance without making a miss larger.
+fn expect_no_helpful_trade(model: Model, judge: Judge) {
+  for member, items in model.partners {
+    for other, other_items in model.partners[..member] {
+      for ours in items {
+        for theirs in other_items {
+          (some(our_new), some(their_new)) =
+            (model.offer(member, theirs), model.offer(other, ours)) else continue
+          held = model.distance(member, ours) + model.distance(other, theirs)
+          if held - our_new - their_new <= 1e-9 { continue }
+
+          growths = judge.growths([
+            Change { set_size: items.size, from: ours, to: theirs },
+            Change { set_size: other_items.size, from: theirs, to: ours },
+          ])
+          expect growths.any(is_more_than_rounding)
+        }
+      }
+    }
+  }
+}
+
+fn is_more_than_rounding(growth: F64) -> Bool { growth > 1e-14 }
