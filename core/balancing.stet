@@ -7,6 +7,7 @@
 //
 // A *swap* here is what exchanges.stet calls a move: one member takes an item that's available.
 
+import math
 import parallel
 
 import ./balance { FeatureBalance, balance_of, misses_less }
@@ -19,7 +20,7 @@ import ./shortlist { Candidate }
 // A swap has to lower the total miss by more than this, so they come to an end.
 const least_gain = 1e-9
 
-// The first round's price, for each member that there is, and what each round multiplies it by.
+// The first round's price, for each pair that there is, and what each round multiplies it by.
 const opening_price = 0.01
 const price_growth = 1.5
 
@@ -44,7 +45,8 @@ pub fn meet_targets(take plain: Pairing) -> Pairing {
 
 // Makes swaps until none is left that would lower the total miss, and returns whether it made any.
 fn lower_misses(edit pairing: Pairing, edit misses: Misses) -> Bool {
-  var price = opening_price * F64(pairing.partners.size), has_changed = false
+  pair_count = math.sum_of(pairing.partners, items => F64(items.size))
+  var price = opening_price * pair_count, has_changed = false
   while misses.total() > 0.0 {
     bids = lowest_prices(pairing, misses)
     (lowest, _) = bids.first() else break
