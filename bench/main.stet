@@ -60,6 +60,9 @@ fn main() -> u8 {
     study = study_of(shape, member_count)
     time("{shape.name}", study)
     time("{shape.name}, three each", Study { ..study, partners_each: 3, max_uses: 2 })
+
+    features = study.features.map(feature => Feature { ..feature, target: 0.005 })
+    time("{shape.name}, with targets", Study { ..study, features, max_uses: 2 })
   }
 
   all = Int.max_value()

@@ -1,4 +1,5 @@
 import collections
+import math
 import random
 import time
 import unittest
@@ -13,6 +14,21 @@ def stores(rng, prefix, count, shift, regions=10):
         values = [50 + 10 * size + rng.gauss(0, 3), 800 + 150 * size + rng.gauss(0, 60)]
         region = str(rng.randrange(regions))
         items.append(Item(id=f"{prefix}{number}", values=values, exact=[region]))
+    return items
+
+
+def six_feature_stores(rng, prefix, count, shift):
+    items = []
+    for number in range(count):
+        size = rng.gauss(shift, 1)
+        items.append(Item(id=f"{prefix}{number}", values=[
+            50 * math.exp(0.35 * size + rng.gauss(0, 0.12)),
+            800 + 150 * size + rng.gauss(0, 70),
+            3000 * math.exp(0.3 * size + rng.gauss(0, 0.2)),
+            2 + shift + rng.gauss(0, 3),
+            rng.randint(0, 6),
+            40 + 6 * shift + rng.gauss(0, 9),
+        ]))
     return items
 
 
@@ -37,6 +53,32 @@ class Matching(unittest.TestCase):
             comparisons=[Item(id=name, values=[value]) for name, value in sales.items()],
         )).warnings
         self.assertEqual((warning.feature, warning.id, warning.value), ("sales", "web", 5000))
+
+    def test_a_target_is_met_or_said_to_be_missed(self):
+        for target, is_met in [(0.1, True), (0.05, False)]:
+            matching = match_groups(Study(
+                features=[Feature(name="sales", target=target)],
+                members=[Item(id="p", values=[10]), Item(id="q", values=[20])],
+                comparisons=[Item(id=name, values=[x]) for name, x in zip("abc", [7, 14, 17])],
+            ))
+            [row] = matching.balance
+            self.assertEqual([matched.partners[0].id for matched in matching.sets], ["b", "c"])
+            self.assertEqual((row.target.value, row.target.is_met), (target, is_met))
+            self.assertAlmostEqual(matching.total_distance, 1.34, places=2)
+            self.assertAlmostEqual(matching.plain_total_distance, 1.15, places=2)
+
+    def test_a_large_chain_meets_tight_targets(self):
+        rng = random.Random(1)
+        names = ["sales", "area", "footfall", "growth", "rivals", "income"]
+        matching = match_groups(Study(
+            features=[Feature(name=name, target=0.02) for name in names],
+            members=six_feature_stores(rng, "changed ", 5_000, 0.7),
+            comparisons=six_feature_stores(rng, "untouched ", 50_000, 0),
+        ))
+
+        self.assertEqual(len(matching.sets), 5_000)
+        self.assertTrue(all(row.target.is_met for row in matching.balance))
+        self.assertTrue(1 < matching.total_distance / matching.plain_total_distance < 1.01)
 
     def test_a_large_chain_is_matched_and_balanced(self):
         rng = random.Random(1)
