@@ -11,7 +11,9 @@ import ./core/choosing { choose_pairs }
 import ./core/pool { Pool }
 import ./core/reasons
 import ./core/report
-import ./core/rules { eligible, is_sound_set, is_true_reason, times_in, times_used }
+import ./core/rules {
+  eligible, is_sound_set, is_true_reason, is_true_verdict, miss_growth, times_in, times_used,
+}
 import ./core/sets
 import ./core/space { Space }
 import ./core/study as input
@@ -147,6 +149,28 @@ export fn match_groups(study: Study) -> Matching fails Problem {
           + result.left_out.count(left => left.index == member)
         == 1
     }
+  }
+
+  // A target never costs a member or a partner.
+  claim if succeeds {
+    plain_partners = choose_pairs(Pool.new(study)).partners
+    (every set in result.sets { set.partners.size == plain_partners[set.index].size })
+      and every left in result.left_out { plain_partners[left.index].is_empty() }
+  }
+
+  // The sets differ from the plain result's only if the total miss is smaller.
+  claim if succeeds {
+    plain_sets = sets.matched_sets(choose_pairs(Pool.new(study)))
+    identical(result.sets, plain_sets)
+      or miss_growth(balance.balance_of(study, plain_sets), result.balance, study.features.size)
+        < 0.0
+  }
+
+  // The balance is that of the sets, and a target is called met exactly when that balance meets it.
+  claim if succeeds {
+    identical(result.balance, balance.balance_of(study, result.sets))
+      and result.balance.size == study.features.size
+      and every at, row in result.balance { is_true_verdict(study.features[at], row) }
   }
 
   input.validate(study)

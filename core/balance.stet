@@ -3,6 +3,7 @@
 import math
 
 import ./columns { Exponent, column_of, magnitude, scaled_down }
+import ./rules { counted_miss, is_true_verdict, miss_growth }
 import ./sets { MatchedSet }
 import ./study { Feature, Study, has_complete_items }
 import ./targets { Target, meets, miss }
@@ -52,6 +53,8 @@ pub fn balance_of(study: Study, sets: [MatchedSet]) -> List<FeatureBalance> {
   }
 
   claim never panics
+  claim result.size == study.features.size
+  claim every at, row in result { is_true_verdict(study.features[at], row) }
 
   var member_weights = List.filled(study.members.size, 0.0)
   var comparison_weights = List.filled(study.comparisons.size, 0.0)
@@ -78,6 +81,7 @@ fn feature_balance(
   proved require member_weights.size == study.members.size
     and comparison_weights.size == study.comparisons.size
   claim never panics
+  claim is_true_verdict(study.features[at], result)
 
   feature = study.features[at]
   members = column_of(study.members, at)
@@ -99,6 +103,8 @@ fn feature_balance(
 }
 
 fn judged(feature: Feature, before: Balance?, after: Balance?) -> FeatureBalance {
+  claim is_true_verdict(feature, result)
+
   target = feature.target.map(value => Target {
     value,
     is_met: after is some(figures) and meets(figures.standardized_difference, value),
@@ -110,10 +116,23 @@ fn judged(feature: Feature, before: Balance?, after: Balance?) -> FeatureBalance
 // Whether the first has the smaller total miss. They're compared feature by feature, since a huge
 // miss that both have would round the others out of their totals.
 pub fn misses_less(first: [FeatureBalance], second: [FeatureBalance]) -> Bool {
-  math.sum_of_pairs(first, second, (ours, theirs) => miss_of(ours) - miss_of(theirs)) < 0.0
+  proved require first.size == second.size
+  claim never panics
+  claim result == (miss_growth(second, first, first.size) < 0.0)
+
+  var growth = 0.0
+  for at, row in first {
+    invariant identical(growth, miss_growth(second, first, at))
+
+    growth += miss_of(row) - miss_of(second[at])
+  }
+
+  growth < 0.0
 }
 
 fn miss_of(row: FeatureBalance) -> F64 {
+  claim identical(result, counted_miss(row))
+
   (some(target), some(after)) = (row.target, row.after) else return 0.0
   miss(after.standardized_difference, target.value)
 }
@@ -121,6 +140,10 @@ fn miss_of(row: FeatureBalance) -> F64 {
 // Each comparison item's gap from its group's mean, in the unit of the standardized difference.
 // It's none if either group is empty.
 pub fn standard_scores(study: Study, at: Size) -> List<F64>? {
+  proved require has_complete_items(study) and at < study.features.size
+  claim never panics
+  claim if result is some(scores) { scores.size == study.comparisons.size }
+
   members = column_of(study.members, at)
   comparisons = column_of(study.comparisons, at)
   group = try moments(comparisons, comparisons.map(_ => 1.0))

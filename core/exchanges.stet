@@ -9,13 +9,14 @@
 
 import parallel
 
+import ./misses { Misses, Swap }
 import ./pairing { Pair, Pairing }
 import ./pool { is_candidate }
 import ./shortlist { Candidate }
 import ./space { Space }
 import ./totals {
-  has_ordinary_distances, matched_count, nearer_by_one, nearer_by_two, pair_count, ticks,
-  total_ticks,
+  has_ordinary_distances, has_same_sizes, matched_count, nearer_by_one, nearer_by_two, pair_count,
+  ticks, total_ticks,
 }
 
 // A smaller saving, in standard deviations, is likely to be rounding. Since each exchange saves
@@ -24,6 +25,14 @@ const least_saving = 1e-9
 
 // A member takes `item`. If it comes from another member, that one may get a replacement.
 pub data Exchange { item: Size, other: Size? = none, replacement: Size? = none }
+
+pub fn Exchange.own_swap(self, given_up: Pair) -> Swap {
+  Swap { member: given_up.member, given_up: given_up.item, taken: @item }
+}
+
+pub fn Exchange.others_swap(self) -> Swap? {
+  Swap { member: try @other, given_up: @item, taken: try @replacement }
+}
 
 // The exchange breaks no limit, if the member first gives up `freed`.
 spec fn is_allowed(pairing: Pairing, member: Int, exchange: Exchange, freed: Size?) -> Bool {
@@ -88,9 +97,23 @@ spec fn is_nearer(before: Pairing, after: Pairing) -> Bool {
 type Best { exchange: Exchange? = none, saving: F64 = least_saving }
 
 // A tie goes to the earlier item, so the order of the candidates doesn't matter.
-fn Best.offer(edit self, exchange: Exchange, saving: F64, is_wanted: fn(Exchange) -> Bool) {
+fn Best.offer(edit self, exchange: Exchange, saving: F64) {
   wins_tie = saving == @saving and @exchange is some(held) and exchange.item < held.item
-  if (saving > @saving or wins_tie) and is_wanted(exchange) { self = Best { exchange, saving } }
+  if saving > @saving or wins_tie { self = Best { exchange, saving } }
+}
+
+// Offers the trade unless it would make some miss larger.
+inline fn Best.offer_trade(
+  edit self,
+  given_up: Pair,
+  misses: Misses,
+  exchange: Exchange,
+  saving: F64,
+) {
+  if saving >= @saving
+      and not misses.would_grow(exchange.own_swap(given_up), exchange.others_swap()) {
+    @offer(exchange, saving)
+  }
 }
 
 // Makes exchanges until none is left that would help, trying the members in the given order.
@@ -128,7 +151,7 @@ fn sweep(edit pairing: Pairing, order: [Size]) -> Bool {
       invariant every later in at..partners.size { pairing.has_pair(member, partners[later]) }
 
       given_up = Pair { member, item: partner }
-      exchange = best_trade(pairing, spares, given_up, _ => true) else continue
+      exchange = best_trade(pairing, spares, given_up, Misses.without_targets()) else continue
       trade(edit pairing, given_up, exchange)
       has_changed = true
     }
@@ -161,6 +184,7 @@ pub fn trade(edit pairing: Pairing, given_up: Pair, exchange: Exchange) {
     and is_trade(pairing, given_up, exchange)
   claim never panics
   claim is_no_worse(old pairing, pairing) and is_nearer(old pairing, pairing)
+  claim has_same_sizes(old pairing, pairing)
   claim every item in (old pairing.partners)[given_up.member] {
     item == given_up.item or pairing.has_pair(given_up.member, item)
   }
@@ -215,15 +239,17 @@ fn hand_over(edit pairing: Pairing, member: Size, exchange: Exchange) {
   pairing.add(member, exchange.item)
 }
 
-// Returns the best wanted move, swap or bump in which a member gives up a partner for a nearer one.
-// An exchange that helps brings at least one of its members nearer, so none is missed.
+// Returns the best move, swap or bump in which a member gives up a partner for a nearer one, and no
+// miss grows. An exchange that helps brings at least one of its members nearer, so none is
+// overlooked.
 pub fn best_trade(
   pairing: Pairing,
   spares: [Candidate?],
   given_up: Pair,
-  is_wanted: fn(Exchange) -> Bool,
+  misses: Misses,
 ) -> Exchange? {
   proved require pairing.has_pair(given_up.member, given_up.item) and are_spares(pairing, spares)
+  proved require misses.fits(pairing.pool.study)
   claim never panics
   claim if result is some(exchange) { is_trade(pairing, given_up, exchange) }
 
@@ -239,7 +265,7 @@ pub fn best_trade(
 
     item = candidate.item
     gain = current - candidate.distance
-    if pairing.has_uses_left(item) { best.offer(Exchange { item }, gain, is_wanted) }
+    if pairing.has_uses_left(item) { best.offer_trade(given_up, misses, Exchange { item }, gain) }
 
     for other in pairing.users[item] {
       invariant best.saving >= least_saving
@@ -250,18 +276,20 @@ pub fn best_trade(
       prove pairing.has_pair(other, item)
       allowance = gain + space.distance(other, item)
       if pairing.pool.is_eligible(other, partner) and not pairing.partners[other].has(partner) {
-        best.offer(
+        best.offer_trade(
+          given_up,
+          misses,
           Exchange { item, other, replacement: partner },
           allowance - space.distance(other, partner),
-          is_wanted,
         )
       }
 
       if spares[other] is some(spare) and pairing.is_available(other, spare.item) {
-        best.offer(
+        best.offer_trade(
+          given_up,
+          misses,
           Exchange { item, other, replacement: spare.item },
           allowance - spare.distance,
-          is_wanted,
         )
       }
     }
@@ -294,7 +322,6 @@ fn best_handover(pairing: Pairing, member: Size) -> Exchange? {
       best.offer(
         Exchange { item, other },
         pairing.pool.space.distance(other, item) - candidate.distance,
-        _ => true,
       )
     }
   }

@@ -3,6 +3,7 @@
 
 import ./balance { FeatureBalance, standard_scores }
 import ./pairing { Pairing }
+import ./study { Study }
 import ./targets { miss }
 
 // Two differences that cancel to within this are opposites on paper, and so miss equally.
@@ -31,8 +32,21 @@ pub type Misses {
   weights: List<F64>,
 }
 
+// Each goal has a weight for every member of the study, and a score for every comparison item.
+pub spec fn Misses.fits(self, study: Study) -> Bool {
+  every goal in @goals {
+    @weights.size == study.members.size and goal.scores.size == study.comparisons.size
+  }
+}
+
+pub fn Misses.without_targets() -> Misses { Misses { goals: [], weights: [] } }
+
 // `balance` is that of the pairing.
 pub fn Misses.of(pairing: Pairing, balance: [FeatureBalance]) -> Misses {
+  proved require balance.size == pairing.pool.study.features.size
+  claim never panics
+  claim result.fits(pairing.pool.study)
+
   var goals = List<Goal>()
   for at, row in balance {
     target = row.target?.value else continue
@@ -64,11 +78,15 @@ pub fn Misses.gain(self, swap: Swap) -> F64 {
 
 // Whether the swaps together would make some miss larger.
 pub fn Misses.would_grow(self, first: Swap, second: Swap?) -> Bool {
-  @goals.any(goal => {
-    step = goal.step(first, @weights) + (second.map(swap => goal.step(swap, @weights)) else 0.0)
+  for goal in @goals {
+    var step = goal.step(first, @weights)
+    if second is some(swap) { step += goal.step(swap, @weights) }
     (now, after) = (goal.difference_after(0.0), goal.difference_after(step))
-    miss(after, goal.target) > miss(now, goal.target) and (now + after).abs() > opposites_rounding
-  })
+    if (now + after).abs() <= opposites_rounding { continue }
+    if miss(after, goal.target) > miss(now, goal.target) { return true }
+  }
+
+  false
 }
 
 pub fn Misses.record(edit self, swap: Swap) {

@@ -1,5 +1,6 @@
 // The spec's terms, for claims to use. Nothing here runs, and the code has its own version of each.
 
+import ./balance { FeatureBalance }
 import ./reasons { Excess, NearMiss, Reason }
 import ./sets { MatchedSet }
 import ./space { Space }
@@ -127,4 +128,35 @@ spec fn feature_excess(feature: Feature, ours: F64, theirs: F64) -> [Excess] {
 spec fn distance_excess(max_distance: F64?, distance: F64) -> [Excess] {
   limit = max_distance else return []
   if distance <= limit { [] } else { [Excess { feature: none, difference: distance, limit }] }
+}
+
+// Ignoring its sign, the difference passes the target by no more than 1e-9.
+pub spec fn within_target(difference: F64, target: F64) -> Bool {
+  -target <= difference <= target or difference.abs() - target <= 1e-9
+}
+
+// The row gives the feature's target, and calls it met just if the row's own figure meets it.
+pub spec fn is_true_verdict(feature: Feature, row: FeatureBalance) -> Bool {
+  row.feature == feature.name and match (feature.target, row.target) {
+    (none, none) => true
+    (some(value), some(target)) => identical(target.value, value)
+      and target.is_met
+        == (row.after is some(after) and within_target(after.standardized_difference, value))
+    else => false
+  }
+}
+
+// What the row adds to the total miss.
+pub spec fn counted_miss(row: FeatureBalance) -> F64 {
+  target = row.target else return 0.0
+  after = row.after else return 0.0
+  passed_by = after.standardized_difference.abs() - target.value
+  if passed_by.is_finite() and passed_by > 1e-9 { passed_by } else { 0.0 }
+}
+
+// How much larger the total miss is in `now` than in `was`, over the first `count` features.
+pub spec fn miss_growth(was: [FeatureBalance], now: [FeatureBalance], count: Int) -> F64 {
+  at = count - 1
+  if not 0 <= at < min(was.size, now.size) { return 0.0 }
+  miss_growth(was, now, at) + (counted_miss(now[at]) - counted_miss(was[at]))
 }

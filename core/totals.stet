@@ -10,6 +10,13 @@ pub spec fn matched_count(pairing: Pairing) -> Int {
   pairing.partners.count(items => items.size > 0)
 }
 
+// The pool is the same, and every member has as many partners.
+pub spec fn has_same_sizes(before: Pairing, after: Pairing) -> Bool {
+  identical(after.pool, before.pool)
+    and after.partners.size == before.partners.size
+    and every member, items in after.partners { items.size == before.partners[member].size }
+}
+
 // A sum of floats depends on its order, so distances are added up in whole ticks. A tick is 1e-10
 // standard deviations.
 pub spec fn total_ticks(pairing: Pairing) -> Int { ticks_of_all(pairing.pool, pairing.partners) }
