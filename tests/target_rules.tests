@@ -4,6 +4,7 @@ import math
 import random
 
 import comparable { Feature, Matching, Study, match_groups }
+import ../core/samples { study_of }
 import ./model { Model, crowded_study, random_study }
 import ./plain_balance { unit_of }
 import ./rules { expect_common_rules }
@@ -30,6 +31,39 @@ test "studies with targets that outgrow their shortlists keep every rule" {
   expect_target_rules(study, seed)
 }
 
+// The larger offsets leave the values only a few digits, so the balance shown is mostly rounding.
+test "targets keep their promises on values that barely differ" (seed: Int) {
+  offset = each(1e9, 1e15, 3e16)
+  var study = random_study(seed, 10, 30)
+  for edit member in study.members { member.values[0] += offset }
+  for edit item in study.comparisons { item.values[0] += offset }
+  expect_no_harm(study, each(0.0, 0.1))
+}
+
+// Generated floats include the ends of the range. Other tests show that the rest are refused.
+test "targets keep their promises on any finite numbers" (
+  members: List<(F64, F64)>,
+  comparisons: List<(F64, F64)>,
+) {
+  expect_no_harm(study_of(finite_rows(members), finite_rows(comparisons)), each(0.0, 0.1))
+}
+
+fn finite_rows(rows: [(F64, F64)]) -> List<List<F64>> {
+  rows.filter(((a, b)) => a.is_finite() and b.is_finite()).map(((a, b)) => [a, b])
+}
+
+// Gives every feature the target, and tries the rules that don't depend on the model's rounding.
+fn expect_no_harm(take study: Study, target: F64) {
+  plain = match_groups(study)
+  for edit feature in study.features { feature.target = target }
+
+  matching = match_groups(study)
+  expect_true_verdicts(study, matching)
+  expect_no_worse(study, matching, plain)
+  expect "{matching}".count("\nMissed ")
+    == matching.balance.count(row => row.target?.is_met == false)
+}
+
 // Gives most of the study's features a target, and compares the result with the plain one.
 fn expect_target_rules(take study: Study, seed: Int) {
   plain = match_groups(study)
@@ -44,8 +78,7 @@ fn expect_target_rules(take study: Study, seed: Int) {
   model = Model.of(study, matching)
   expect_common_rules(study, matching, model)
   expect_true_verdicts(study, matching)
-  expect set_sizes(matching) == set_sizes(plain) and matching.left_out == plain.left_out
-  expect matching.sets == plain.sets or total_miss(study, matching) < total_miss(study, plain)
+  expect_no_worse(study, matching, plain)
 
   distances = matching.sets.flat_map(set => set.partners.map(partner => partner.distance))
   expect matching.total_distance.is_near(math.sum(distances), 1e-9)
@@ -60,6 +93,13 @@ fn expect_target_rules(take study: Study, seed: Int) {
 
   expect_no_helpful_swap(model, judge)
   expect_no_helpful_trade(model, judge)
+}
+
+fn expect_no_worse(study: Study, matching: Matching, plain: Matching) {
+  expect set_sizes(matching) == set_sizes(plain) and matching.left_out == plain.left_out
+
+  growth = math.exact_sum(misses(study, matching) + misses(study, plain).map(amount => -amount))
+  expect matching.sets == plain.sets or growth < 0.0
 }
 
 fn set_sizes(matching: Matching) -> List<(Size, Int)> {
@@ -80,9 +120,9 @@ fn miss(difference: F64?, target: F64?) -> F64 {
   if shown.abs() <= largest + 1e-9 or not shown.is_finite() { 0.0 } else { shown.abs() - largest }
 }
 
-fn total_miss(study: Study, matching: Matching) -> F64 {
-  math.sum_of_pairs(matching.balance, study.features, (row, feature) => {
-    miss(row.after?.standardized_difference, feature.target)
+fn misses(study: Study, matching: Matching) -> List<F64> {
+  List.filled_by(study.features.size, at => {
+    miss(matching.balance[at].after?.standardized_difference, study.features[at].target)
   })
 }
 
