@@ -61,4 +61,9 @@
 - An infinite target is met by any difference, even an infinite one, as long as somebody is matched.
 - The report gives a missed target's difference to the fewest decimals, from two up, at which the
   printed number itself misses the target by more than 1e-9.
+- Total misses are compared feature by feature, so a huge but finite miss doesn't stop the other
+  features from being balanced.
+- Rule 12 holds to within the rounding of the balance shown. That passes 1e-9 only if a feature's
+  values are over about a million times its standard deviation. Rules 9 to 11 hold even there, so a
+  target on a feature that varies only by rounding may leave me with the plain result.
 - A study without targets has both total distances too, and they're equal.

@@ -49,7 +49,7 @@ writes a wheel, and hosts/test_python.py shows the same call from there.
 ## The study
 | Field | Meaning | Default |
 |-|-|-|
-| `features` | The numbers to be similar on. Each may have a `limit` on the difference within a pair, in its own units | |
+| `features` | The numbers to be similar on. Each may have a `limit` on the difference within a pair, in its own units, and a balance `target` | |
 | `members` | The group that needs partners. An item has an `id`, a value for each feature and a text for each exact field | |
 | `comparisons` | The group that partners come from | |
 | `exact_fields` | The fields on which a pair has to agree | none |
@@ -64,7 +64,7 @@ allowance.
 
 A pair is *eligible* if it agrees on the exact fields and is within every limit. `match_groups` fails
 with a `Problem` if an item has the wrong number of values or texts, a value isn't finite, an id or a
-name is repeated, a limit is negative or NaN, or a count is under 1.
+name is repeated, a limit or a target is negative or NaN, or a count is under 1.
 
 ## The result
 - `sets` has each matched member with its `partners`, nearest first. Both have an `id`, and an
@@ -74,11 +74,15 @@ name is repeated, a limit is negative or NaN, or a count is under 1.
   `partners_taken`.
 - `balance` has each feature's means, standardized difference and variance ratio, `before` and
   `after`. A standardized difference under 0.1 is usually called balanced. Afterward, a member's
-  partners share one member's weight, so weigh outcomes in the same way.
+  partners share one member's weight, so weigh outcomes in the same way. If the feature has a
+  `target`, that gives its `value` and whether it `is_met`.
+- `total_distance` is the sum over all the pairs, and `plain_total_distance` is what it would be
+  without targets.
 - `redundant_features` names those that add nothing to the distance, being constant or following
   from earlier ones. A feature follows from them if they explain all but a hundredth of its spread,
   as with a rounded copy in other units, or a real feature with that little to add. The spread is
-  the lesser of its standard deviation and its usual gap (see below). Their limits still apply.
+  the lesser of its standard deviation and its usual gap (see below). Their limits and targets still
+  apply.
 - `warnings` lists the features that have far values, such as a placeholder of 99999999. Each has
   the `feature`, and the `id` and `value` of the item that's farthest from its median. The report
   ends with a line for each.
@@ -89,6 +93,60 @@ and match again. A feature gets one if its sample standard deviation is more tha
 *usual gap*, which is the median of its nonzero gaps from its median. Both are over the two groups
 together, and of two middle values, the median is the lower. Milder outliers pass this test, and can
 still make a feature count for less.
+
+## Asking for balance
+A feature's `target` is the largest standardized difference after matching that you accept, ignoring
+its sign. It may be 0 or infinite. Here p's nearest item is a, which would leave a difference of 0.49:
+
+```stet
+import local/comparable { Feature, Item, Study }
+
+fn main() {
+  matching = comparable.match_groups(Study {
+    features: [Feature { name: "sales", target: 0.1 }],
+    members: [Item { id: "p", values: [10.0] }, Item { id: "q", values: [20.0] }],
+    comparisons: [
+      Item { id: "a", values: [7.0] },
+      Item { id: "b", values: [14.0] },
+      Item { id: "c", values: [17.0] },
+    ],
+  })
+
+  Console.print("{matching}")
+}
+```
+```text
+Matched 2 of 2 members.
+
+Member  Partner  Distance
+p       b            0.77
+q       c            0.57
+
+Feature  When    Members  Comparisons  Std. difference  Variance ratio
+sales    before       15        12.67             0.38            1.90
+         after        15         15.5            -0.08           11.11
+
+Met 1 of 1 target, for a total distance of 1.34 (1.15 without targets).
+```
+In Python, write `Feature(name="sales", target=0.1)`, and read `matching.balance[0].target.is_met`.
+
+A target is *met* if the difference passes it by no more than 1e-9. Otherwise its *miss* is the
+amount by which the difference passes it, and the *total miss* is the sum of those. An infinite
+difference misses any finite target, but stays out of the total. If nobody is matched, every target
+is missed.
+
+- Targets only change who the partners are. The same members are matched as in the *plain result*,
+  which is that of the study without targets, and each has as many partners. Exact fields, limits and
+  `max_uses` outrank targets.
+- The sets differ from the plain result's only if the total miss is smaller. One feature's miss may
+  still grow, and a feature without a target may lose its balance.
+- A missed target doesn't refuse the study, so look at `is_met`. The report has a line for each, such
+  as `Missed sales: its standardized difference is -0.08 (target 0.05).`
+- **A missed target may still be reachable.** The search stops when no single swap helps, and doesn't
+  look for the best possible matching.
+
+In 200 made-up studies of 80 stores against 900, with a target of 0.1 on six features, every target
+was met. That added 1.7% to the total distance in the median study, and 6.1% at most.
 
 ## How it matches
 1. **Distance** is the Mahalanobis distance, by the covariance of both groups together. Units don't
@@ -104,6 +162,11 @@ still make a feature count for less.
 4. **Exchanges between one or two members shorten the total distance,** until none helps. That isn't
    always the least possible total. On the benchmark's shapes with 500 members, it was within 5%,
    and on two like groups of 500 with limits, it was 8% over.
+5. **Swaps lower the total miss,** if a target is missed. A *swap* gives a member an eligible item
+   that has a use to spare, in place of one of its partners. Those that add the least distance for
+   their gain come first, until none would lower the total miss by more than 1e-9. At the end, no
+   swap, and no trade of partners between two members, would shorten the total distance by more than
+   1e-9 without making some miss larger.
 
 Time grows with the two groups' sizes multiplied, within each stratum. On four cores, 5,000 members
 and 50,000 comparison items take about a second in one stratum, and ten times as many of each take
@@ -112,6 +175,12 @@ barely overlap the other group took 15 s, or up to 100 s with three partners eac
 times such studies. When they compete, it's the number of pairs that counts, and time grows faster
 than its square: 10,000 members that shared ten items, with 1,000 uses each, took 3 s, and 20,000
 with 2,000 uses took 37 s.
+
+Targets that the plain result misses take longer, since each round of step 5 tries every swap. With
+5,000 members and 50,000 comparison items in one stratum, a target of 0.02 on six features took 10 s,
+or 30 s with three partners each. Targets of 0 took 20 s, and ones far out of reach 50 to 70 s. Very
+large sets that compete are slow either way: ten members with 1,000 partners each, from 30,000 items,
+took 50 s without targets and 190 s with ones that were out of reach.
 
 ## What's proved and what's tested
 **Proved** of `match_groups`, for every study:
@@ -128,6 +197,14 @@ with 2,000 uses took 37 s.
   `partners_taken` gives the number of eligible items. `outside_limits` means that none is eligible.
   It names the nearest item that agrees, or the earliest of a tie, and lists just the limits that it
   breaks, each with its difference.
+- The result gives each feature's target, and calls it met exactly when the standardized difference
+  that it shows after matching meets it.
+- Targets cost no member or partner: everyone has as many partners as after step 4.
+
+**Checked on every call** with targets. Step 5's pairs are used only if they pass these checks, and
+otherwise you get the plain result. It's proved that no other pairs get through:
+- The total miss, by the balance that you're shown, is smaller than the plain result's.
+- No member that's left out or short of partners has an eligible item available.
 
 **Proved** of the steps in "How it matches":
 - The chains of step 3 never leave a member with fewer partners, and change nothing unless they make
@@ -144,10 +221,12 @@ with 2,000 uses took 37 s.
 - That exchanges shorten the total assumes that eligible pairs' distances are between 0 and 100,000.
   A Mahalanobis distance is, in any study of under five billion items. That the computed one keeps
   to its bound is only tested.
-- It isn't proved that the whole call ends. The searches for pairs are proved to, and so is each
+- It isn't proved that the whole call ends. Steps 2 and 3 are proved to, and so is each
   sweep of step 4 over the members. There's another sweep only if the last one shortened the total,
-  on the assumption above.
-- Steps 3 and 4 would meet their claims by doing nothing. That they help is only tested.
+  on the assumption above. Step 5 isn't proved to end.
+- They take the plain result to be what steps 1 to 4 give. That those steps ignore targets is only
+  tested. Two total misses are compared by adding up each feature's change, in floating point.
+- Steps 3, 4 and 5 would meet their claims by doing nothing. That they help is only tested.
 
 **Only tested,** by examples and on random studies against plain versions:
 - The allowance is enough for any difference that equals its limit on paper, with decimals from
@@ -159,7 +238,9 @@ with 2,000 uses took 37 s.
 - The hardest cases choose first, and each takes its nearest available item.
 - As many members as possible are matched, and no exchange that would help is missed. Some of these
   studies have hundreds of items, with members that must pass over their nearest 128.
-- Sets and partners come in order, and every balance figure is right, before and after.
+- Step 5 leaves no swap or trade that would help, and meets targets at little cost in distance.
+- Sets and partners come in order, and every balance figure is right, before and after. So are both
+  total distances.
 - The right features get warnings, each names the right item, and they change nothing else.
 
 The printed report is tested by examples.

@@ -21,9 +21,9 @@ test "studies with targets that outgrow their shortlists keep every rule" {
   set_time_limit(120s)
   seed = each(0..8)
   var study = crowded_study(seed)
-  study.members.truncate(study.members.size * 4 / 5)
 
-  // The nearest items already balance the first features best, so another has to compete with them.
+  // Swaps need some items to spare, and a feature that the nearest items don't balance best.
+  study.members.truncate(study.members.size * 4 / 5)
   var rng = random.new(seed)
   study.features.push(Feature { name: "extra" })
   for edit member in study.members { member.values.push(rng.float()) }
