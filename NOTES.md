@@ -1,5 +1,10 @@
 # Notes
 
+## Open questions
+- Should a redundant feature take the study's target? It does, since that's the target of each
+  feature without its own. So a copy then has a target, which puts it outside rule 6: its miss counts
+  again in the total, and it can change the pairs. An infinite target of its own prevents that.
+
 ## Rules that must always hold
 1. Every pair agrees on the exact fields and stays within every limit. A feature's difference that
    equals its limit on paper is never refused, and none passes its limit by more than the allowance
@@ -25,6 +30,10 @@
 11. A target is called met exactly when the balance that I'm shown meets it.
 12. With targets, no swap is left that would lower the total miss by more than 1e-9. No swap or trade
     is left that would shorten the total distance by more than 1e-9 without making some miss larger.
+13. The study's target never overrides a feature's own, whether that's tighter or looser. Each other
+    feature takes it, and that's then its target in every rule here.
+14. A study that doesn't set the study's target gets exactly the result and the report that it got
+    before there was one.
 
 ## Other rules
 - The distance and the balance are the textbook's, and don't resist outliers. A feature with far
@@ -58,6 +67,8 @@
 - A standardized difference is divided by the root of the mean of the two whole groups' variances,
   leaving out a group of one. If nothing varies, it's 0 for equal means and infinite otherwise.
 - A variance after matching is weighted as the mean is, and corrected as a sample's is.
+- A negative or NaN study's target is refused even if no feature would take it.
+- A study with no features gets no paragraph on targets, even if it has a study's target.
 - An infinite target is met by any difference, even an infinite one, as long as somebody is matched.
 - The report gives a missed target's difference to the fewest decimals, from two up, at which the
   printed number itself misses the target by more than 1e-9.
