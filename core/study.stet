@@ -42,6 +42,9 @@ pub data Study {
 
   // How many members one comparison item may serve.
   max_uses: Int = 1,
+
+  // The balance target of each feature that has none of its own.
+  target: F64? = none,
 }
 
 // Why a study was refused.
@@ -56,6 +59,7 @@ pub type Problem =
   | wrong_exact_count(Text)
   | not_finite(BadValue)
   | bad_target(Text)
+  | bad_study_target
 
 pub data BadValue { id: Text, feature: Text }
 
@@ -72,6 +76,7 @@ pub Problem is Shown {
       :wrong_exact_count(id) => "{id} needs exactly one text for each exact field"
       :not_finite(bad) => "{bad.id} has no finite value for {bad.feature}"
       :bad_target(feature) => "the target for {feature} has to be 0 or more"
+      :bad_study_target => "the study's target has to be 0 or more"
     }
   }
 }
@@ -81,6 +86,7 @@ pub spec fn is_well_formed(study: Study) -> Bool {
     and are_distinct(study.members.map(item => item.id) + study.comparisons.map(item => item.id))
     and (every feature in study.features { (feature.limit else 0.0) >= 0.0 })
     and (every feature in study.features { (feature.target else 0.0) >= 0.0 })
+    and (study.target else 0.0) >= 0.0
     and (study.max_distance else 0.0) >= 0.0
     and study.partners_each >= 1
     and study.max_uses >= 1
@@ -117,6 +123,7 @@ pub fn validate(study: Study) fails Problem {
     if not is_valid_limit(feature.target) { fail :bad_target(feature.name) }
   }
 
+  if not is_valid_limit(study.target) { fail :bad_study_target }
   if not is_valid_limit(study.max_distance) { fail :bad_max_distance }
   if study.partners_each < 1 { fail :bad_partners_each }
   if study.max_uses < 1 { fail :bad_max_uses }

@@ -46,6 +46,25 @@ test "a target can't be negative or NaN" {
   expect validate(study) fails :bad_target("area")
 }
 
+test "the study's target may be zero or infinite" {
+  expect validate(Study { ..sample(), target: each(0.0, F64.infinity()) }) succeeds
+}
+
+test "the study's target can't be negative or NaN, even if no feature would take it" {
+  var study = Study { ..sample(), target: each(-0.1, -F64.infinity(), F64.nan()) }
+  expect validate(study) fails :bad_study_target
+
+  for edit feature in study.features { feature.target = 0.1 }
+  expect validate(study) fails :bad_study_target
+
+  expect validate(Study {
+    ..study,
+    features: [],
+    members: [],
+    comparisons: [],
+  }) fails :bad_study_target
+}
+
 test "counts start at one" {
   count = each(0, -1)
   expect validate(Study { ..sample(), partners_each: count }) fails :bad_partners_each
@@ -88,6 +107,7 @@ test "a problem says what to mend" {
     :wrong_exact_count("b"),
     :not_finite(BadValue { id: "b", feature: "area" }),
     :bad_target("area"),
+    :bad_study_target,
   ]
 
   expect problems.map(problem => "{problem}") == [
@@ -101,5 +121,6 @@ test "a problem says what to mend" {
     "b needs exactly one text for each exact field",
     "b has no finite value for area",
     "the target for area has to be 0 or more",
+    "the study's target has to be 0 or more",
   ]
 }
