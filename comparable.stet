@@ -170,7 +170,16 @@ export fn match_groups(study: Study) -> Matching fails Problem {
   claim if succeeds {
     identical(result.balance, balance.balance_of(study, result.sets))
       and result.balance.size == study.features.size
-      and every at, row in result.balance { is_true_verdict(study.features[at], row) }
+      and every at, row in result.balance { is_true_verdict(study, study.features[at], row) }
+  }
+
+  // The study's target never overrides a feature's own.
+  claim if succeeds {
+    every at, feature in study.features {
+      if feature.target is some(own) {
+        result.balance[at].target is some(shown) and identical(shown.value, own)
+      }
+    }
   }
 
   input.validate(study)

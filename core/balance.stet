@@ -5,7 +5,7 @@ import math
 import ./columns { Exponent, column_of, magnitude, scaled_down }
 import ./rules { counted_miss, is_true_verdict, miss_growth }
 import ./sets { MatchedSet }
-import ./study { Feature, Study, has_complete_items }
+import ./study { Feature, Study, has_complete_items, target_of }
 import ./targets { Target, meets, miss }
 
 pub data FeatureBalance {
@@ -18,7 +18,7 @@ pub data FeatureBalance {
   // share one member's weight, and an item counts again for each member that it serves.
   after: Balance?,
 
-  // The feature's balance target, if it has one.
+  // The feature's own balance target, or else the study's, if there is one.
   target: Target?,
 }
 
@@ -54,7 +54,7 @@ pub fn balance_of(study: Study, sets: [MatchedSet]) -> List<FeatureBalance> {
 
   claim never panics
   claim result.size == study.features.size
-  claim every at, row in result { is_true_verdict(study.features[at], row) }
+  claim every at, row in result { is_true_verdict(study, study.features[at], row) }
 
   var member_weights = List.filled(study.members.size, 0.0)
   var comparison_weights = List.filled(study.comparisons.size, 0.0)
@@ -81,7 +81,7 @@ fn feature_balance(
   proved require member_weights.size == study.members.size
     and comparison_weights.size == study.comparisons.size
   claim never panics
-  claim is_true_verdict(study.features[at], result)
+  claim is_true_verdict(study, study.features[at], result)
 
   feature = study.features[at]
   members = column_of(study.members, at)
@@ -89,7 +89,7 @@ fn feature_balance(
   (some(all_members), some(all_comparisons)) = (
     moments(members, members.map(_ => 1.0)),
     moments(comparisons, comparisons.map(_ => 1.0)),
-  ) else return judged(feature, before: none, after: none)
+  ) else return judged(study, feature, before: none, after: none)
 
   // The same unit serves afterward, so that only a change in the means can look like progress.
   unit = pooled_deviation([all_members, all_comparisons])
@@ -97,15 +97,15 @@ fn feature_balance(
   (some(matched), some(partners)) = (
     moments(members, member_weights),
     moments(comparisons, comparison_weights),
-  ) else return judged(feature, before, after: none)
+  ) else return judged(study, feature, before, after: none)
 
-  judged(feature, before, after: compare(matched, partners, unit))
+  judged(study, feature, before, after: compare(matched, partners, unit))
 }
 
-fn judged(feature: Feature, before: Balance?, after: Balance?) -> FeatureBalance {
-  claim is_true_verdict(feature, result)
+fn judged(study: Study, feature: Feature, before: Balance?, after: Balance?) -> FeatureBalance {
+  claim is_true_verdict(study, feature, result)
 
-  target = feature.target.map(value => Target {
+  target = target_of(study, feature).map(value => Target {
     value,
     is_met: after is some(figures) and meets(figures.standardized_difference, value),
   })

@@ -18,6 +18,7 @@ import ./pool { is_candidate }
 import ./rules { miss_growth }
 import ./sets { matched_sets }
 import ./shortlist { Candidate }
+import ./study { target_of }
 import ./totals { has_same_sizes }
 
 // A swap has to lower the total miss by more than this, so they come to an end.
@@ -46,7 +47,7 @@ pub fn meet_targets(take plain: Pairing) -> Pairing {
     ) < 0.0
 
   study = plain.pool.study
-  if study.features.all(feature => feature.target is none) { return plain }
+  if study.features.all(feature => target_of(study, feature) is none) { return plain }
 
   plain_balance = balance_of(study, matched_sets(plain))
   var pairing = copy plain, misses = Misses.of(plain, plain_balance)

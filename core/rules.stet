@@ -135,9 +135,11 @@ pub spec fn within_target(difference: F64, target: F64) -> Bool {
   -target <= difference <= target or difference.abs() - target <= 1e-9
 }
 
-// The row gives the feature's target, and calls it met just if the row's own figure meets it.
-pub spec fn is_true_verdict(feature: Feature, row: FeatureBalance) -> Bool {
-  row.feature == feature.name and match (feature.target, row.target) {
+// The row gives the feature's target, which is the study's if it has none of its own, and calls it
+// met just if the row's own figure meets it.
+pub spec fn is_true_verdict(study: Study, feature: Feature, row: FeatureBalance) -> Bool {
+  asked = if feature.target is none { study.target } else { feature.target }
+  row.feature == feature.name and match (asked, row.target) {
     (none, none) => true
     (some(value), some(target)) => identical(target.value, value)
       and target.is_met

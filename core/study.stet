@@ -7,7 +7,8 @@ pub data Feature {
   // The largest acceptable difference within a pair, in the feature's own units.
   limit: F64? = none,
 
-  // The largest acceptable standardized difference after matching, ignoring its sign.
+  // The largest acceptable standardized difference after matching, ignoring its sign. If it's
+  // none, the feature takes the study's target.
   target: F64? = none,
 }
 
@@ -46,6 +47,8 @@ pub data Study {
   // The balance target of each feature that has none of its own.
   target: F64? = none,
 }
+
+pub fn target_of(study: Study, feature: Feature) -> F64? { feature.target else study.target }
 
 // Why a study was refused.
 pub type Problem =

@@ -186,3 +186,81 @@ test "a redundant feature's target applies" {
     These add nothing to the distance: area
     """)
 }
+
+test "a feature without a target of its own takes the study's" {
+  study = Study { ..sales_study(none), target: 0.1 }
+  expect pairs(study) == "p:b q:c"
+  expect match_groups(study).balance[0].target == Target { value: 0.1, is_met: true }
+  expect paragraph(study)
+    == "Met 1 of 1 target, for a total distance of 1.34 (1.15 without targets)."
+}
+
+test "a study's target that the plain result meets changes nothing" {
+  value = each(0.5, F64.infinity())
+  study = Study { ..sales_study(none), target: value }
+  expect pairs(study) == "p:a q:c"
+  expect match_groups(study).balance[0].target == Target { value, is_met: true }
+}
+
+test "a feature that misses the study's target has a line in the report" {
+  study = Study { ..sales_study(none), target: 0.05 }
+  expect pairs(study) == "p:b q:c"
+  expect paragraph(study) == """
+    Met 0 of 1 target, for a total distance of 1.34 (1.15 without targets).
+    Missed sales: its standardized difference is -0.08 (target 0.05).
+    """
+
+  expect paragraph(Study { ..sales_study(none, limit: 1.0), target: 0.1 }) == """
+    Met 0 of 1 target, for a total distance of 0.00 (0.00 without targets).
+    Missed sales: nobody was matched.
+    """
+}
+
+test "a feature's own target wins, whether it's looser or tighter" {
+  (own, whole, sets) = each((0.5, 0.1, "p:a q:c"), (0.1, 0.5, "p:b q:c"))
+  study = Study { ..sales_study(own), target: whole }
+  expect pairs(study) == sets
+  expect match_groups(study).balance[0].target == Target { value: own, is_met: true }
+}
+
+test "the study's target covers every feature, but an infinite one of its own lets a feature off" {
+  var study = Study { ..sales_and_area(none, none), target: 0.1 }
+  expect pairs(study) == "p:b q:c"
+  expect paragraph(study)
+    == "Met 2 of 2 targets, for a total distance of 3.54 (1.17 without targets)."
+
+  study.features[1].target = F64.infinity()
+  expect pairs(study) == "p:d q:c"
+  expect paragraph(study)
+    == "Met 2 of 2 targets, for a total distance of 2.32 (1.17 without targets)."
+}
+
+test "a negative or NaN study's target is refused, even if no feature would take it" {
+  study = each(sales_study(none), sales_study(0.1), stores([[]], [[]], []))
+  expect match_groups(Study { ..study, target: each(-0.1, F64.nan()) }) fails :bad_study_target
+}
+
+test "a study with no features has nothing to balance" {
+  plain = Study {
+    features: [],
+    exact_fields: ["region"],
+    members: [Item { id: "p", values: [], exact: ["north"] }],
+    comparisons: [Item { id: "a", values: [], exact: ["north"] }],
+  }
+
+  study = Study { ..plain, target: 0.1 }
+  expect pairs(study) == "p:a"
+  expect "{match_groups(study)}" == "{match_groups(plain)}"
+}
+
+test "a redundant feature takes the study's target" {
+  var study = stores(
+    [[10.0, 20.0], [20.0, 40.0]],
+    [[7.0, 14.0], [14.0, 28.0], [17.0, 34.0]],
+    [F64.infinity(), none],
+  )
+
+  study.target = 0.1
+  expect match_groups(study).redundant_features == ["area"]
+  expect pairs(study) == "p:b q:c" and outcome(study) == "-0.08 met, -0.08 met"
+}
