@@ -67,6 +67,30 @@ class Matching(unittest.TestCase):
             self.assertAlmostEqual(matching.total_distance, 1.34, places=2)
             self.assertAlmostEqual(matching.plain_total_distance, 1.15, places=2)
 
+    def test_a_feature_takes_the_study_target_unless_it_has_its_own(self):
+        for own, shown, partners in [(None, 0.1, ["b", "c"]), (0.5, 0.5, ["a", "c"])]:
+            matching = match_groups(Study(
+                features=[Feature(name="sales", target=own)],
+                members=[Item(id="p", values=[10]), Item(id="q", values=[20])],
+                comparisons=[Item(id=name, values=[x]) for name, x in zip("abc", [7, 14, 17])],
+                target=0.1,
+            ))
+            [row] = matching.balance
+            self.assertEqual([matched.partners[0].id for matched in matching.sets], partners)
+            self.assertEqual((row.target.value, row.target.is_met), (shown, True))
+
+    def test_a_bad_study_target_says_why(self):
+        for target in [-0.1, math.nan]:
+            with self.assertRaisesRegex(Exception, "the study's target has to be 0 or more"):
+                match_groups(Study(features=[], members=[], comparisons=[], target=target))
+
+    def test_options_given_by_position_keep_their_meaning(self):
+        study = Study([], [], [], ["region"], 1.5, 2, 3)
+        self.assertEqual(
+            (study.max_distance, study.partners_each, study.max_uses, study.target),
+            (1.5, 2, 3, None),
+        )
+
     def test_a_large_chain_meets_tight_targets(self):
         rng = random.Random(1)
         names = ["sales", "area", "footfall", "growth", "rivals", "income"]

@@ -39,3 +39,12 @@ test "of 20 studies, at least 18 meet every target, and half add under 5% to the
   expect matchings.count(found => found.balance.all(row => row.target?.is_met == true)) >= 18
   expect matchings.count(found => found.total_distance <= 1.05 * found.plain_total_distance) >= 10
 }
+
+test "a study's target gives the same result and report as a target on each feature" {
+  study = chain_study(each(0..5))
+  features = study.features.map(feature => Feature { name: feature.name })
+  (said_once, on_each) =
+    (match_groups(Study { ..study, features, target: 0.1 }), match_groups(study))
+  expect said_once == on_each
+  expect "{said_once}" == "{on_each}"
+}

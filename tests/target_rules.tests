@@ -31,6 +31,34 @@ test "studies with targets that outgrow their shortlists keep every rule" {
   expect_target_rules(study, seed)
 }
 
+test "the study's target is the same as typing it on each feature that has none" (seed: Int) {
+  var study = random_study(seed, 10, 30), rng = random.new(~seed)
+  for edit feature in study.features {
+    if rng.chance(0.4) { feature.target = random_target(edit rng) }
+  }
+
+  target = random_target(edit rng)
+  said_once = match_groups(Study { ..study, target })
+  for edit feature in study.features {
+    if feature.target is none { feature.target = target }
+  }
+
+  expect said_once == match_groups(study)
+}
+
+test "a copy that's let off the study's target changes no pair" (seed: Int) {
+  var study = Study { ..random_study(seed, 10, 30), target: each(0.0, 0.1) }
+  once = match_groups(study)
+  study.features.push(Feature { name: "again", target: F64.infinity() })
+  for edit item in study.members { item.values.push(32.0 + 1.8 * item.values[0]) }
+  for edit item in study.comparisons { item.values.push(32.0 + 1.8 * item.values[0]) }
+  expect match_groups(study).sets == once.sets
+}
+
+fn random_target(edit rng: random.Rng) -> F64 {
+  [0.0, 0.01, 0.05, 0.2, F64.infinity()][rng.below(5)]
+}
+
 // The larger offsets leave the values only a few digits, so the balance shown is mostly rounding.
 test "targets keep their promises on values that barely differ" (seed: Int) {
   offset = each(1e9, 1e15, 3e16)
@@ -69,9 +97,7 @@ fn expect_target_rules(take study: Study, seed: Int) {
   plain = match_groups(study)
   var rng = random.new(~seed)
   for edit feature in study.features {
-    if rng.chance(0.8) {
-      feature.target = [0.0, 0.01, 0.05, 0.2, F64.infinity()][rng.below(5)]
-    }
+    if rng.chance(0.8) { feature.target = random_target(edit rng) }
   }
 
   matching = match_groups(study)
