@@ -56,6 +56,7 @@ writes a wheel, and hosts/test_python.py shows the same call from there.
 | `max_distance` | A limit on a pair's distance, over all the features | none |
 | `partners_each` | How many partners a member should get | 1 |
 | `max_uses` | How many members one comparison item may serve. `Int.max_value()` matches with replacement | 1 |
+| `target` | The balance target of each feature that has none of its own | none |
 
 A feature's difference is *within* its limit if it passes the limit by no more than 1e-15 times the
 larger of the two values, ignoring their signs. That allowance covers floating point's rounding, so
@@ -75,7 +76,7 @@ name is repeated, a limit or a target is negative or NaN, or a count is under 1.
 - `balance` has each feature's means, standardized difference and variance ratio, `before` and
   `after`. A standardized difference under 0.1 is usually called balanced. Afterward, a member's
   partners share one member's weight, so weigh outcomes in the same way. If the feature has a
-  `target`, that gives its `value` and whether it `is_met`.
+  target, its own or the study's, `target` gives its `value` and whether it `is_met`.
 - `total_distance` is the sum over all the pairs, and `plain_total_distance` is what it would be
   without targets.
 - `redundant_features` names those that add nothing to the distance, being constant or following
@@ -129,6 +130,10 @@ sales    before       15        12.67             0.38            1.90
 Met 1 of 1 target, for a total distance of 1.34 (1.15 without targets).
 ```
 In Python, write `Feature(name="sales", target=0.1)`, and read `matching.balance[0].target.is_met`.
+
+To say it once for all the features, write `Study { …, target: 0.1 }`, or `Study(…, target=0.1)` in
+Python. A feature's own target wins, so an infinite one lets it off. Do that for a copy of another
+feature, or its miss counts twice.
 
 A target is *met* if the difference passes it by no more than 1e-9. Otherwise its *miss* is the
 amount by which the difference passes it, and the *total miss* is the sum of those. An infinite
@@ -197,8 +202,8 @@ took 50 s without targets and 190 s with ones that were out of reach.
   `partners_taken` gives the number of eligible items. `outside_limits` means that none is eligible.
   It names the nearest item that agrees, or the earliest of a tie, and lists just the limits that it
   breaks, each with its difference.
-- The result gives each feature's target, and calls it met exactly when the standardized difference
-  that it shows after matching meets it.
+- The result gives each feature's target, which is its own if it has one, and otherwise the study's.
+  It calls that met exactly when the standardized difference that it shows after matching meets it.
 - Targets cost no member or partner: everyone has as many partners as after step 4.
 
 **Checked on every call** with targets. Step 5's pairs are used only if they pass these checks, and
@@ -239,6 +244,7 @@ otherwise you get the plain result. It's proved that no other pairs get through:
 - As many members as possible are matched, and no exchange that would help is missed. Some of these
   studies have hundreds of items, with members that must pass over their nearest 128.
 - Step 5 leaves no swap or trade that would help, and meets targets at little cost in distance.
+- The study's target gives the same result as typing it on each feature that has none.
 - Sets and partners come in order, and every balance figure is right, before and after. So are both
   total distances.
 - The right features get warnings, each names the right item, and they change nothing else.
