@@ -189,22 +189,22 @@ took 50 s without targets and 190 s with ones that were out of reach.
 
 ## What's proved and what's tested
 **Proved** of `match_groups`, for every study:
-- It never panics, short of running out of memory. It refuses a study only for the problems listed
-  above, and always for those.
+- It never panics, short of running out of memory. It refuses a study exactly when it has one of the
+  problems listed under "The study".
 - Every pair agrees on the exact fields and stays within every limit. So none passes a feature's
   limit by more than the allowance, or `max_distance` at all.
 - No item is used more than `max_uses` times or twice in a set, and no set is larger than
   `partners_each`.
-- A member is left out, or short of partners, only if every other item that's eligible for it has
-  been used `max_uses` times.
+- A member is left out, or short of partners, only if each item that's eligible for it is already
+  its partner or has been used `max_uses` times.
 - Every member comes back exactly once, in a set or left out, with its own id and position.
 - Each reason is true. `no_exact_match` means that no item agrees on the exact fields, and
   `partners_taken` gives the number of eligible items. `outside_limits` means that none is eligible.
   It names the nearest item that agrees, or the earliest of a tie, and lists just the limits that it
   breaks, each with its difference.
 - The result gives each feature's target, which is its own if it has one, and otherwise the study's.
-  It calls that met exactly when the standardized difference that it shows after matching meets it.
-- Targets cost no member or partner: everyone has as many partners as after step 4.
+  A target is called met exactly when the result's standardized difference after matching meets it.
+- Targets cost no member or partner: each member has as many partners as in the plain result.
 
 **Checked on every call** with targets. Step 5's pairs are used only if they pass these checks, and
 otherwise you get the plain result. It's proved that no other pairs get through:
@@ -214,22 +214,21 @@ otherwise you get the plain result. It's proved that no other pairs get through:
 **Proved** of the steps in "How it matches":
 - The chains of step 3 never leave a member with fewer partners, and change nothing unless they make
   more pairs.
-- The exchanges of step 4 keep the number of pairs, and never lower the number of matched members.
-  If they change anything, the total distance is shorter, with each distance cut to ten decimal
-  places.
+- The exchanges of step 4 keep the number of pairs, and never lower the number of matched members,
+  though they may change which members those are. If they change anything, the total distance is
+  shorter, with each distance cut to ten decimal places.
 
 **Where the proofs stop:**
-- They take the computed distance as given, including for `max_distance` and for which item is
-  nearest. It's proved that every pair has one, but not that it's the right number. A tie means
-  equal computed distances, and a feature's difference and allowance are the computed ones too.
-- They say when a study is refused. That the `Problem` names the right fault is only tested.
-- That exchanges shorten the total assumes that eligible pairs' distances are between 0 and 100,000.
-  A Mahalanobis distance is, in any study of under five billion items. That the computed one keeps
-  to its bound is only tested.
+- It isn't proved that a distance or a balance figure is the right number. The rules above go by the
+  computed ones, for `max_distance`, the nearest item, ties, met targets and the total miss. A
+  feature's difference and allowance are the computed ones too.
+- That a refused study's `Problem` names the right fault is only tested.
+- The proof that exchanges shorten the total assumes that distances are between 0 and 100,000. On
+  paper, that holds in any study of under five billion items. For computed ones, it's only tested.
 - It isn't proved that the whole call ends. Steps 2 and 3 are proved to, and so is each
   sweep of step 4 over the members. There's another sweep only if the last one shortened the total,
   on the assumption above. Step 5 isn't proved to end.
-- They take the plain result to be what steps 1 to 4 give. That those steps ignore targets is only
+- In the proofs, the plain result is what steps 1 to 4 give. That those steps ignore targets is only
   tested. Two total misses are compared by adding up each feature's change, in floating point.
 - Steps 3, 4 and 5 would meet their claims by doing nothing. That they help is only tested.
 
@@ -239,14 +238,16 @@ otherwise you get the plain result. It's proved that no other pairs get through:
 - The distance is as step 1 says, and a feature counts no more for its units or for being supplied
   twice, even in a copy that's rounded by under a hundredth of its spread. Rounding in a float's
   last digits isn't taken for a feature, and near twins are matched even when features outnumber
-  items.
+  items. But the last features are then redundant, so a twin may differ on those by any amount.
 - The hardest cases choose first, and each takes its nearest available item.
 - As many members as possible are matched, and no exchange that would help is missed. Some of these
   studies have hundreds of items, with members that must pass over their nearest 128.
 - Step 5 leaves no swap or trade that would help, and meets targets at little cost in distance.
 - The study's target gives the same result as typing it on each feature that has none.
-- Sets and partners come in order, and every balance figure is right, before and after. So are both
-  total distances.
+- Sets and partners come in order, and both total distances are right.
+- The balance figures are right, before and after, for ordinary values. They can be far out for a
+  feature that varies only by rounding, such as a mix of `0.3` and `0.1 + 0.2`. A target on such a
+  feature can also leave you with the plain result, so leave the feature out.
 - The right features get warnings, each names the right item, and they change nothing else.
 
-The printed report is tested by examples.
+The printed report and the calls from Python are tested by examples.
