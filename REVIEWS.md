@@ -60,3 +60,66 @@ Each of these follows the rules as they're written, so I don't call it a bug.
    of this size whose target was reachable. The owner has said that the best matching isn't needed.
 8. **Should a copy take the study's target?** That's NOTES.md's open question. An exact copy of sales
    changed the pairs in 29 of 40 store studies.
+
+## 2027-01-08, of bfdfc68
+I looked where the review above didn't, and found two bugs.
+
+### What I tried
+- 20,000 random studies, with values scaled from 1e-150 to 1e150, against exact fractions. I checked
+  the standardized differences and variance ratios, before and after, and which features get
+  warnings. I also checked that neither using one thread nor adding a copy of a feature changes the
+  pairs. None failed.
+- A Stet program that adds the package. Both of README.md's examples print what it shows. Wide
+  letters, an empty name and commas in exact fields were fine. All else went through Python.
+- Items that share their values, planted near twins, and one far value in the smaller group.
+- About 40 timed studies: all ties, sorted values, 768 features, 200,000 strata, a million items,
+  and far more members than items. Only bug 2's took over a minute.
+
+### Bug 1: when items share their values, a far item is chosen over a near twin
+- **Input:** The features are income and rent. Member p has (50, 20). Comparison item near has
+  (51, 21), and far1, far2 and far3 each have (80, 40).
+- **Right answer:** p gets near, which is 30 times closer on income and 20 times closer on rent.
+  SPEC.md asks for similar members. Without far3, p does get near, at a distance of 0.07.
+- **What it did:** p gets far1, at 2.31, with no warning and no redundant feature. The standardized
+  differences grow from -1.57 and -1.61 to -2.07 and -2.11. With a `max_distance` of 1, p is left out,
+  since `the nearest is far1`.
+- **How a user gets there:** Stores take their features from their town. I drew 40 studies of seven
+  towns with six such features. The 40 members were in one town, and the other towns had 50 to 200
+  stores each. One of those was a near twin of the members' town. In 25 studies, no member got a
+  store from the twin, and the town with the most stores was chosen instead. Some feature was then
+  off by 2.4 standard deviations or more. With each town listed once, the twin won in all 40.
+- **How far it goes:** The twin was passed over in 3 of 40 studies with eight towns, and in none with
+  ten or twelve. With a study's target of 0.1, it got used in each of the studies that had failed.
+
+This is the textbook's distance, and the balance table does show the gap. I still call it a bug, since
+it's the harm that ae93180 mended for small studies, and these studies have the "more than two items
+for each feature" that README.md asks for.
+
+### Bug 2: a reachable target takes minutes when many members share a few items, with replacement
+- **Input:** With `rng = random.Random(1)` and `six_feature_stores` from hosts/test_python.py, draw
+  50,000 members with a shift of 0.7, and then 100 comparison items with a shift of 0.
+  `partners_each` is 3, `max_uses` is `2**63 - 1`, and the study's target is 0.1.
+- **Right answer:** Seconds. It takes 0.4 s without the target. With the target, the same number of
+  members take 18 s against 5,000 items, which is 50 times as many possible pairs. README.md's
+  warning about members that compete doesn't apply, since no item can run out. The owner accepted the
+  time of targets that are far out of reach, but these are all met, for 2% more distance.
+- **What it did:** It took 244 s on four cores. Seed 3 took 143 s, and I stopped seed 2 after 300 s.
+  With 10,000 members it took 1 s, and with 20,000 it took 27 s.
+
+### For the owner to decide
+These follow the rules as they're written. The numbers go on from the review above.
+
+9. **Should a far value in the smaller group get a warning?** The warning's test pools all the items,
+   but the balance counts each group's variance equally. Take members with 70, 72 and 74, against 50
+   items at each whole number from 40 to 60, with a limit of 20 and a target of 0.1. It's missed, at
+   2.66. Add a member with 999, which is left out. The pairs are the same, with means of 72 and 60,
+   but the report now shows 0.04, `Met 1 of 1 target` and no warning. One 999 among 80 members against
+   900 likewise turned 0.82 into 0.11, with no warning.
+10. **Should a coarser copy of a feature get a warning?** A copy that's rounded by just over a
+    hundredth of its spread counts as a whole feature, and nothing says so. In 40 studies of 80 stores
+    against 900 on sales and area, I added the area again to the nearest 10. In the median study, 69
+    pairs changed, and the pairs were twice as far apart in sales. To the nearest 5, it was the same.
+11. **Should gaps that are only rounding count toward the usual gap?** A fee is 7% in most stores, and
+    5% or 9% in a fifth of them. Typed in, it got no warning in 40 studies. Worked out as
+    `sales * percent / 100 / sales`, it got one in all 40, naming a far value such as
+    0.04999999999999999. README.md then tells the user to mend or remove a sound store.
