@@ -63,6 +63,20 @@ test "a standard deviation of exactly five usual gaps gets no warning" {
   expect warning_lines(line_study([0.0], [5.0, 4.0, 4.0, 5.0, 5.0, 4.0, 3.0, 18.0])) == []
 }
 
+test "one far member that makes bad pairs look balanced is warned of" {
+  comparisons = List.filled_by(21 * 50, at => F64(40 + at % 21))
+  honest = Study { ..line_study([70.0, 72.0, 74.0], comparisons, limit: 20.0), target: 0.1 }
+  expect "{match_groups(honest)}".ends_with("its standardized difference is 2.66 (target 0.1).")
+
+  var study = copy honest
+  study.members.push(Item { id: "z", values: [999.0] })
+  matching = match_groups(study)
+  [row] = matching.balance else panic("there's one feature")
+  expect matching.left_out.map(member => member.id) == ["z"]
+  expect row.after?.standardized_difference.to_fixed(2) == "0.04" and row.target?.is_met == true
+  expect warning_lines(study) == [warning_line("f0", "z", 999.0)]
+}
+
 test "a constant gets no warning, even if it varies by rounding" {
   expect warning_lines(line_study([0.3], [0.3, 0.3])) == []
   expect warning_lines(line_study([0.3], [0.3, 0.30000000000000004, 0.300000000000001])) == []
