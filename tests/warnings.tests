@@ -107,7 +107,7 @@ test "just the features with far values are warned of, in any units" (seed: u32)
   study = study_of(rows[..boundary], rows[boundary..])
   var expected = List<Text>()
   for at, column in columns {
-    row = far_row(column) else continue
+    row = far_row(column, boundary) else continue
     item = (study.members + study.comparisons)[row]
     expected.push(warning_line("f{at}", item.id, item.values[at]))
   }
@@ -127,16 +127,51 @@ fn random_column(edit rng: random.Rng, count: Size) -> List<Int> {
   column
 }
 
-// The position of the value to warn of, if there is one.
-fn far_row(column: [Int]) -> Int? {
-  count = column.size
-  median = column.sorted()[(count - 1) / 2]
-  gaps = column.map(value => (value - median).abs())
-  nonzero = gaps.filter(gap => gap > 0).sorted()
-  widest = try nonzero.last()
-  usual = nonzero[(nonzero.size - 1) / 2]
+// The position of the value to warn of, if there is one. The members are those before `boundary`.
+fn far_row(column: [Int], boundary: Size) -> Int? {
+  usual = try usual_gap(column)
+  (members, comparisons) = (column[..boundary], column[boundary..])
+  limit = (5 * usual).pow(2)
+  is_wide = squares(column) > limit * divisor(column)
+    or if members.size < 2 {
+      squares(comparisons) > limit * divisor(comparisons)
+    } else if comparisons.size < 2 {
+      squares(members) > limit * divisor(members)
+    } else {
+      i128(squares(members)) * divisor(comparisons) + i128(squares(comparisons)) * divisor(members)
+        > i128(2 * limit) * divisor(members) * divisor(comparisons)
+    }
 
-  // A variance is half the mean squared difference between two items.
-  squares = column.sum(a => column.sum(b => (a - b).pow(2)))
-  if squares > 2 * count * (count - 1) * (5 * usual).pow(2) { gaps.find(widest) } else { none }
+  if is_wide { gaps(column).find(try gaps(column).max()) } else { none }
+}
+
+fn gaps(column: [Int]) -> List<Int> {
+  median = column.sorted()[(column.size - 1) / 2]
+  column.map(value => (value - median).abs())
+}
+
+fn usual_gap(column: [Int]) -> Int? {
+  nonzero = gaps(column).filter(gap => gap > 0).sorted()
+  nonzero.get((nonzero.size - 1) / 2)
+}
+
+// A variance is `squares` over `divisor`: half the mean squared difference between two items.
+fn squares(group: [Int]) -> Int { group.sum(a => group.sum(b => (a - b).pow(2))) }
+fn divisor(group: [Int]) -> Int { 2 * group.size * (group.size - 1) }
+
+// The unit is read back from the figures shown, so this holds however the balance comes to be
+// pooled.
+test "a balance that's measured in more than five usual gaps always has a warning" (seed: u32) {
+  var rng = random.new(seed)
+  few = random_column(edit rng, rng.between(1, 8))
+  many = List.filled_by(rng.between(1, 1000), _ => rng.between(-3, 3))
+  (members, comparisons) = if rng.chance(0.5) { (few, many) } else { (many, few) }
+  matching =
+    match_groups(line_study(members.map(value => F64(value)), comparisons.map(value => F64(value))))
+
+  shown = matching.balance[0].before else panic("both groups have items")
+  gap = usual_gap(members + comparisons) else return
+  if shown.standardized_difference == 0.0 { return }
+  unit = (shown.member_mean - shown.comparison_mean) / shown.standardized_difference
+  expect unit <= 5.000001 * F64(gap) or matching.warnings.size == 1
 }
