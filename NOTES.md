@@ -33,11 +33,13 @@
 13. The study's target never overrides a feature's own, whether that's tighter or looser. Each other
     feature takes it, and that's then its target in every rule here.
 14. A study that doesn't set the study's target gets exactly the result and the report that it got
-    before there was one.
+    before there was one. A fix that I asked for outranks this.
+15. A feature whose balance is measured in more than five of its usual gaps always gets a warning,
+    unless it's a constant.
 
 ## Other rules
 - The distance and the balance are the textbook's, and don't resist outliers. A feature with far
-  values gets a warning instead, by the test in README.md, even if it's redundant.
+  values gets a warning instead, by the tests in README.md, even if it's redundant.
 - A constant gets no warning. That includes a feature that varies only by rounding, with a standard
   deviation under about 1e-14 of its largest value.
 - Warnings come in the features' order. Of items whose computed gaps from the median are equal, the

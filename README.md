@@ -92,8 +92,10 @@ A far value inflates its feature's standard deviation, so that the feature barel
 distance, and still looks balanced. A warning changes no pair or figure, so mend or remove the item
 and match again. A feature gets one if its sample standard deviation is more than five times its
 *usual gap*, which is the median of its nonzero gaps from its median. Both are over the two groups
-together, and of two middle values, the median is the lower. Milder outliers pass this test, and can
-still make a feature count for less.
+together, and of two middle values, the median is the lower. It also gets one if the standard
+deviation that its standardized difference is divided by is more than five usual gaps. Each group
+counts equally in that one, so a far value in a small group inflates it more. Milder outliers pass
+these tests, and can still make a feature count for less.
 
 ## Asking for balance
 A feature's `target` is the largest standardized difference after matching that you accept, ignoring

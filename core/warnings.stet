@@ -6,7 +6,8 @@ import math
 import ./columns { column_of, input_rounding, magnitude, median, scaled_down, usual_gap }
 import ./study { Study, has_complete_items }
 
-// A feature gets a warning if its standard deviation is more than this many usual gaps.
+// A feature gets a warning if its standard deviation is more than this many usual gaps. It has two:
+// the distance's, over all the items together, and the balance's, where each group counts equally.
 const most_usual_gaps = 5.0
 
 // A warning about a feature. It gives the item that's farthest from the feature's median.
@@ -19,7 +20,8 @@ pub fn far_values(study: Study) -> List<FarValue> {
   boundary = study.members.size
   var warnings = List<FarValue>()
   for at, feature in study.features {
-    row = far_row(column_of(study.members, at) + column_of(study.comparisons, at)) else continue
+    column = column_of(study.members, at) + column_of(study.comparisons, at)
+    row = far_row(column, boundary) else continue
     item = if row < boundary { study.members[row] } else { study.comparisons[row - boundary] }
     warnings.push(FarValue { feature: feature.name, id: item.id, value: item.values[at] })
   }
@@ -27,8 +29,10 @@ pub fn far_values(study: Study) -> List<FarValue> {
   warnings
 }
 
-// If a column needs a warning, returns the position of the first of its farthest values.
-fn far_row(column: [F64]) -> Int? {
+// If a column needs a warning, returns the position of the first of its farthest values. The
+// members' values are those before `boundary`.
+fn far_row(column: [F64], boundary: Size) -> Int? {
+  proved require boundary <= column.size
   claim never panics
   claim if result is some(row) { 0 <= row < column.size }
 
@@ -40,13 +44,20 @@ fn far_row(column: [F64]) -> Int? {
   offsets = scaled_down(column, exponent).map(value => value - origin)
 
   // A feature that varies only by rounding is a constant.
-  if deviation(offsets) <= max(most_usual_gaps * gap, input_rounding) { return none }
+  overall = try variance(offsets)
+  if overall.sqrt() <= input_rounding { return none }
+
+  groups = [variance(offsets[..boundary]), variance(offsets[boundary..])].filter_map(found => found)
+  pooled = if groups.is_empty() { 0.0 } else { math.sum(groups) / F64(groups.size) }
+  if max(overall, pooled).sqrt() <= most_usual_gaps * gap { return none }
   offsets.find_max_by(offset => offset.abs())
 }
 
-// The sample standard deviation of values that are measured from their median. It doesn't use their
-// mean, whose rounding could tip whole numbers over the threshold.
-fn deviation(offsets: [F64]) -> F64 {
+// The sample variance of two or more values that are measured from their column's median. It
+// doesn't use their mean, as the balance does, since its rounding could tip whole numbers over the
+// threshold.
+fn variance(offsets: [F64]) -> F64? {
+  if offsets.size < 2 { return none }
   (count, total) = (F64(offsets.size), math.sum(offsets))
-  ((count * math.dot(offsets, offsets) - total * total) / (count * (count - 1.0))).sqrt()
+  (count * math.dot(offsets, offsets) - total * total) / (count * (count - 1.0))
 }

@@ -45,8 +45,14 @@ test "a report ends with a warning of a far value" {
 }
 
 test "a warning needs a standard deviation of more than five usual gaps" {
-  expect warning_lines(sales_study(85.0)) == [warning_line("sales", "web", 85.0)]
-  expect warning_lines(sales_study(84.0)) == []
+  expect warning_lines(line_study([50.0, 48.0], [52.0, 55.0, 85.0]))
+    == [warning_line("f0", "c2", 85.0)]
+  expect warning_lines(line_study([50.0, 48.0], [52.0, 55.0, 84.0])) == []
+}
+
+test "with a lone member, the comparisons' own standard deviation is tested too" {
+  expect warning_lines(sales_study(82.0)) == [warning_line("sales", "web", 82.0)]
+  expect warning_lines(sales_study(81.0)) == []
 }
 
 test "of two values that are equally far, a warning names the member's" {
@@ -61,6 +67,10 @@ test "of two values that are equally far, a warning names the member's" {
 
 test "a standard deviation of exactly five usual gaps gets no warning" {
   expect warning_lines(line_study([0.0], [5.0, 4.0, 4.0, 5.0, 5.0, 4.0, 3.0, 18.0])) == []
+
+  // The groups' variances are 49 and 1.
+  expect warning_lines(line_study([-7.0, 0.0, 7.0], [-1.0, 0.0, 1.0])) == []
+  expect warning_lines(line_study([-7.0, 0.0, 7.001], [-1.0, 0.0, 1.0])).size == 1
 }
 
 test "one far member that makes bad pairs look balanced is warned of" {
