@@ -119,6 +119,13 @@ test "a near twin is found, though there are nearly as many features as items" {
   expect pairs(Study { ..study, max_distance: 0.5 }) == "m0:c1 m1:c0"
 }
 
+test "a near twin is found, though the far items share their values" {
+  study = study_of([[50.0, 20.0]], [[51.0, 21.0], [80.0, 40.0], [80.0, 40.0], [80.0, 40.0]])
+  expect pairs(study) == "m0:c0"
+  expect match_groups(study).total_distance.to_fixed(2) == "0.07"
+  expect pairs(Study { ..study, max_distance: 1.0 }) == "m0:c0"
+}
+
 test "a malformed study is refused" {
   expect match_groups(Study { ..line_study([1.0], [1.0]), max_uses: 0 }) fails :bad_max_uses
 }
