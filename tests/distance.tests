@@ -28,16 +28,39 @@ test "every distance agrees with the textbook's, for up to six features" (seed: 
 test "with two items for each feature or fewer, what's new in one isn't scaled up" (seed: u32) {
   var rng = random.new(seed)
   rows = random_rows(edit rng, each(9, 10, 11), 5)
-  partner = match_groups(study_of(rows[..1], rows[1..])).sets[0].partners[0]
-  gaps = List.filled_by(5, at => rows[0][at] - rows[1 + partner.index][at])
-  matrix = covariances(rows)
-  unscaled = List.filled_by(5, at => {
-    slopes = solve(matrix[..at].map(row => copy row[..at]), matrix[at][..at])
-    (gaps[at] - math.dot(slopes, gaps[..at])).powi(2) / matrix[at][at]
-  })
+  expect_distance(study_of(rows[..1], rows[1..]), rows, has_few_items: rows.size <= 10)
+}
 
-  squared = if rows.size <= 10 { math.sum(unscaled) } else { math.dot(gaps, solve(matrix, gaps)) }
-  expect partner.distance.is_near(squared.sqrt(), 1e-9)
+test "equal items count as one toward that, and each counts in the covariance" (seed: u32) {
+  var rng = random.new(seed)
+  towns = random_rows(edit rng, each(9, 10, 11), 5)
+  rows = towns + List.filled_by(rng.between(1, 40), _ => towns[rng.below(towns.size)])
+
+  // A redundant feature tells every item apart, but that doesn't count.
+  padded = rows.map(row => row + [row[0] + 1e-9 * rng.float()])
+  expect_distance(study_of(padded[..1], padded[1..]), rows, has_few_items: towns.size <= 10)
+}
+
+test "items that differ at all count separately, but 0 and -0 are equal" {
+  (last, has_few_items) = each((0.0, true), (-0.0, true), (1e-300, false))
+  rows: List<List<F64>> = [[5.0, 2.0], [6.0, 3.0], [9.0, 4.0], [1.0, 0.0], [1.0, last]]
+  expect_distance(study_of(rows[..1], rows[1..]), rows, has_few_items)
+}
+
+// The study has one member. `rows` are its items' values on the features that aren't redundant.
+fn expect_distance(study: Study, rows: [List<F64>], has_few_items: Bool) {
+  sets = match_groups(Study { ..study, partners_each: Int.max_value() }).sets
+  matrix = covariances(rows)
+  for partner in sets[0].partners {
+    gaps = List.filled_by(matrix.size, at => rows[0][at] - rows[1 + partner.index][at])
+    unscaled = List.filled_by(matrix.size, at => {
+      slopes = solve(matrix[..at].map(row => copy row[..at]), matrix[at][..at])
+      (gaps[at] - math.dot(slopes, gaps[..at])).powi(2) / matrix[at][at]
+    })
+
+    squared = if has_few_items { math.sum(unscaled) } else { math.dot(gaps, solve(matrix, gaps)) }
+    expect partner.distance.is_near(squared.sqrt(), 1e-9)
+  }
 }
 
 fn random_rows(edit rng: random.Rng, count: Size, feature_count: Size) -> List<List<F64>> {
@@ -225,4 +248,22 @@ test "every member gets its near twin, for any number of features and items" (se
   sets = match_groups(study_of(members, others + twins)).sets
   expect sets.size == member_count
   for set in sets { expect set.partners[0].index == others.size + set.index }
+}
+
+test "members get stores from their town's near twin, however many stores each town has" (
+  seed: u32,
+) {
+  var rng = random.new(seed)
+  feature_count = rng.between(2, 8)
+  towns = List.filled_by(rng.between(2, 2 * feature_count - 1), size => {
+    List.filled_by(feature_count, _ => 10.0 * F64(size) + 5.0 * rng.float())
+  })
+
+  twin = towns[0].map(value => value + 0.1 * rng.float())
+  others = towns[1..].flat_map(town => List.filled(rng.between(1, 60), town))
+  member_count = rng.between(1, 10)
+  study = study_of(List.filled(member_count, towns[0]), others + List.filled(member_count, twin))
+  sets = match_groups(study).sets
+  expect sets.size == member_count
+  expect sets.all(set => set.partners[0].index >= others.size)
 }
