@@ -50,7 +50,7 @@
 - Floats under about 1e-308 have fewer digits, so the allowance may not cover their rounding.
 - Either group may be empty, and a study may have exact fields and no features.
 - A study with few items for its features is matched, not refused, by the distance that README.md
-  gives for it.
+  gives for it. Equal items count as one toward that even if their groups or exact fields differ.
 - The hardest cases choose first, but an exchange may then hand a scarce partner to a nearer member,
   and leave out an unusual one, such as Elgin in the demo.
 - A member may keep fewer partners than were asked for.

@@ -161,7 +161,10 @@ was met. That added 1.7% to the total distance in the median study, and 6.1% at 
    deviations. It needs more than two items for each feature that isn't redundant, or all pairs
    come out about equally far apart. So in a smaller study, each feature counts only for the part
    that the earlier ones don't explain, in standard deviations of the whole feature. There, list the
-   most important features first.
+   most important features first. In deciding that, and nowhere else, items with equal values on
+   every feature that isn't redundant count as one, such as stores that take theirs from their town.
+   Items that differ at all on such a feature count separately, so among tight clusters a far item
+   can still be chosen over a near twin.
 2. **The hardest cases choose first:** those with the fewest eligible partners, and then those whose
    nearest one is farthest. Everyone gets a first partner before anyone gets a second.
 3. **Chains of exchanges make room** for members whose partners were taken, so that as many are

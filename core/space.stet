@@ -6,7 +6,8 @@
 //
 // A study with no more than two items for each axis is the exception. Scaling up what remains would
 // push all its items toward the same distance apart, and exactly there if n items have n - 1 axes.
-// So there, what remains is measured in standard deviations of the whole feature.
+// So there, what remains is measured in standard deviations of the whole feature. Items at the same
+// point count as one in that, since repeating a point doesn't fill the space between them.
 
 import math
 
@@ -51,7 +52,7 @@ pub fn Space.of(study: Study) -> Space {
   claim never panics
   claim result.fits(study)
 
-  var axes = List<Axis>(), redundant_features = List<Text>()
+  var axes = List<Axis>(), axis_features = List<Size>(), redundant_features = List<Text>()
 
   // The axis that each redundant feature would have by itself, unless it's constant.
   var unused_axes = List<Axis>()
@@ -67,6 +68,7 @@ pub fn Space.of(study: Study) -> Space {
     column = column_of(study.members, at) + column_of(study.comparisons, at)
     if new_axis(column, axes, unused_axes) is some(axis) {
       axes.push(axis)
+      axis_features.push(at)
     } else {
       redundant_features.push(feature.name)
       if new_axis(column, [], []) is some(alone) { unused_axes.push(alone) }
@@ -74,10 +76,11 @@ pub fn Space.of(study: Study) -> Space {
   }
 
   boundary = study.members.size
+  is_sparse = has_few_items(study, axis_features)
   Space {
     dimensions: axes.size,
-    member_points: points(axes, 0, boundary),
-    comparison_points: points(axes, boundary, boundary + study.comparisons.size),
+    member_points: points(axes, is_sparse, 0, boundary),
+    comparison_points: points(axes, is_sparse, boundary, boundary + study.comparisons.size),
     redundant_features,
   }
 }
@@ -152,15 +155,31 @@ fn centered(column: [F64]) -> List<F64> {
 // The sample standard deviation of a column whose mean is 0.
 fn spread(column: [F64]) -> F64 { (math.dot(column, column) / F64(column.size - 1)).sqrt() }
 
-fn points(axes: [Axis], from: Int, to: Int) -> List<F64> {
+// Whether there are no more than two items for each of these features. Items with equal values on
+// all of them count as one.
+fn has_few_items(study: Study, features: [Size]) -> Bool {
+  proved require has_complete_items(study) and every at in features { at < study.features.size }
+  claim never panics
+
+  boundary = study.members.size
+  var different = List<List<F64>>()
+  for row in 0..boundary + study.comparisons.size {
+    item = if row < boundary { study.members[row] } else { study.comparisons[row - boundary] }
+    different.push_unique(features.map(at => item.values[at]))
+    if different.size > 2 * features.size { return false }
+  }
+
+  true
+}
+
+fn points(axes: [Axis], is_sparse: Bool, from: Int, to: Int) -> List<F64> {
   proved require from <= to
   claim result.size == (to - from) * axes.size
 
   var coordinates = List<F64>()
   for row in from..to {
     for axis in axes {
-      has_few_items = axis.values.size <= 2 * axes.size
-      coordinates.push(axis.values[row] * if has_few_items { axis.new_share } else { 1.0 })
+      coordinates.push(axis.values[row] * if is_sparse { axis.new_share } else { 1.0 })
     }
   }
 
