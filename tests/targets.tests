@@ -253,7 +253,7 @@ test "a study with no features has nothing to balance" {
   expect "{match_groups(study)}" == "{match_groups(plain)}"
 }
 
-test "a redundant feature takes the study's target" {
+test "a copy shows the study's target, but its miss plays no part in choosing partners" {
   var study = stores(
     [[10.0, 20.0], [20.0, 40.0]],
     [[7.0, 14.0], [14.0, 28.0], [17.0, 34.0]],
@@ -262,5 +262,41 @@ test "a redundant feature takes the study's target" {
 
   study.target = 0.1
   expect match_groups(study).redundant_features == ["area"]
-  expect pairs(study) == "p:b q:c" and outcome(study) == "-0.08 met, -0.08 met"
+  expect match_groups(study).balance[1].target == Target { value: 0.1, is_met: false }
+  expect pairs(study) == "p:a q:c" and outcome(study) == "0.49 met, 0.49 missed"
+}
+
+// Adds a third feature, which is worked out from the other two.
+fn with_third(take study: Study, value_of: fn(F64, F64) -> F64) -> Study {
+  study.features.push(Feature { name: "third" })
+  for edit item in study.members { item.values.push(value_of(item.values[0], item.values[1])) }
+  for edit item in study.comparisons { item.values.push(value_of(item.values[0], item.values[1])) }
+  study
+}
+
+test "a feature that's supplied twice counts once, unless the copy has a target of its own" {
+  members: List<List<F64>> = [[10.0, 5.0], [20.0, 9.0]]
+  once = Study {
+    ..stores(members, [[24.0, 12.0], [10.0, 4.0], [9.0, 11.0], [19.0, 7.0]], [none, none]),
+    target: 0.1,
+  }
+
+  var twice = with_third(once, (_, area) => 10.0 * area)
+  expect pairs(once) == "p:b q:d" and pairs(twice) == "p:b q:d"
+  expect paragraph(twice) == """
+    Met 1 of 3 targets, for a total distance of 1.01 (1.01 without targets).
+    Missed area: its standardized difference is 0.46 (target 0.1).
+    Missed third: its standardized difference is 0.46 (target 0.1).
+    """
+
+  twice.features[2].target = 0.1
+  expect pairs(twice) == "p:b q:a"
+}
+
+test "the study's target counts on a redundant feature that isn't a copy" {
+  members: List<List<F64>> = [[10.0, 5.0], [20.0, 9.0]]
+  parts = stores(members, [[11.0, 2.0], [14.0, 11.0], [13.0, 12.0], [18.0, 1.0]], [none, none])
+  study = Study { ..with_third(parts, (sales, costs) => sales - costs), target: 0.25 }
+  expect match_groups(study).redundant_features == ["third"]
+  expect pairs(study) == "p:c q:d" and outcome(study).count(" met") == 3
 }
