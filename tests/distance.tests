@@ -210,13 +210,14 @@ fn split_study(rows: [List<F64>]) -> Study {
   study_of(rows[..rows.size / 3], rows[rows.size / 3..])
 }
 
-fn is_copy(values: [F64], original: [F64]) -> Bool {
+// Whether the original explains all but a hundredth of the values' spread. Neither may be constant.
+pub fn is_copy(values: [F64], original: [F64]) -> Bool {
   matrix = covariances(List.filled_by(values.size, at => [values[at], original[at]]))
   matrix[0][0] - matrix[0][1].powi(2) / matrix[1][1] <= (0.01 * plain_spread(values)).powi(2)
 }
 
 // The lesser of the standard deviation and the median nonzero gap from the median.
-fn plain_spread(values: [F64]) -> F64 {
+pub fn plain_spread(values: [F64]) -> F64 {
   median = values.sorted()[(values.size - 1) / 2]
   gaps = values.filter(value => value != median).map(value => (value - median).abs()).sorted()
   min(deviation(values), gaps[(gaps.size - 1) / 2])
@@ -224,7 +225,7 @@ fn plain_spread(values: [F64]) -> F64 {
 
 fn deviation(values: [F64]) -> F64 { covariances(values.map(value => [value]))[0][0].sqrt() }
 
-fn with_copy(take study: Study, place: Size, values: [F64]) -> Study {
+pub fn with_copy(take study: Study, place: Size, values: [F64]) -> Study {
   boundary = study.members.size
   study.features.insert(place, Feature { name: "copy" })
   for at in 0..values.size {

@@ -4,7 +4,8 @@ import math
 import random
 
 import comparable { Feature, Matching, Study, match_groups }
-import ../core/samples { study_of }
+import ../core/samples { correlated_rows, study_of }
+import ./distance { is_copy, plain_spread, with_copy }
 import ./model { Model, crowded_study, random_study }
 import ./plain_balance { unit_of }
 import ./rules { expect_common_rules }
@@ -31,19 +32,76 @@ test "studies with targets that outgrow their shortlists keep every rule" {
   expect_target_rules(study, seed)
 }
 
-test "the study's target is the same as typing it on each feature that has none" (seed: Int) {
+test "the study's target is the same as typing it on each feature that has none, except a copy" (
+  seed: Int,
+) {
   var study = random_study(seed, 10, 30), rng = random.new(~seed)
+
+  // These are copies, near copies and totals, of each other too.
+  for _ in 0..rng.between(0, 3) {
+    (first, second) = (random_column(edit rng, study), random_column(edit rng, study))
+    share = [0.0, 0.03 * rng.float(), 1.0][rng.below(3)]
+    values = List.filled_by(first.size, at => 1.8 * (first[at] + share * second[at]))
+    study.features.push(Feature { name: "derived {study.features.size}" })
+    for at, edit item in study.members { item.values.push(values[at]) }
+    for at, edit item in study.comparisons { item.values.push(values[study.members.size + at]) }
+  }
+
   for edit feature in study.features {
     if rng.chance(0.4) { feature.target = random_target(edit rng) }
   }
 
   target = random_target(edit rng)
   said_once = match_groups(Study { ..study, target })
-  for edit feature in study.features {
-    if feature.target is none { feature.target = target }
+  shown = study.features.map(feature => Feature { ..feature, target: feature.target else target })
+  expect_true_verdicts(Study { ..study, features: shown }, said_once)
+
+  var expected = copy said_once
+  for at in 0..study.features.size {
+    if study.features[at].target is none and has_original(study, at) {
+      expected.balance[at].target = none
+    } else {
+      study.features[at] = shown[at]
+    }
   }
 
-  expect said_once == match_groups(study)
+  expect expected == match_groups(study)
+}
+
+fn column(study: Study, at: Size) -> List<F64> {
+  (study.members + study.comparisons).map(item => item.values[at])
+}
+
+fn random_column(edit rng: random.Rng, study: Study) -> List<F64> {
+  column(study, rng.below(study.features.size))
+}
+
+fn varies(values: [F64]) -> Bool { values.any(value => not value.is_near(values[0], 1e-9)) }
+
+fn has_original(study: Study, at: Size) -> Bool {
+  values = column(study, at)
+  earlier = List.filled_by(at, other => column(study, other))
+  varies(values) and earlier.any(original => varies(original) and is_copy(values, original))
+}
+
+// The originals include a total, which is redundant itself, and a feature with far values.
+test "a copy changes no pair, wherever it's listed after its original" (seed: u32) {
+  var rng = random.new(seed)
+  var rows = correlated_rows(edit rng, 60).map(row => row + [row[0] + 900.0 * row[1], rng.normal()])
+  for _ in 0..rng.between(0, 2) { rows[rng.below(60)][3] = F64(10).powi(rng.between(0, 20)) }
+  var study = Study { ..study_of(rows[..15], rows[15..]), target: random_target(edit rng) }
+  for edit feature in study.features {
+    if rng.chance(0.2) { feature.target = random_target(edit rng) }
+  }
+
+  once = match_groups(study)
+  for original in 0..4 {
+    factor = 10.0 * rng.normal()
+    exact = rows.map(row => 32.0 + factor * row[original])
+    step = 0.015 * plain_spread(exact)
+    values = if rng.chance(0.5) { exact } else { exact.map(value => (value / step).round() * step) }
+    expect match_groups(with_copy(study, rng.between(original + 1, 4), values)).sets == once.sets
+  }
 }
 
 test "a copy that's let off the study's target changes no pair" (seed: Int) {
