@@ -1,9 +1,9 @@
 # Notes
 
 ## Open questions
-- Should a redundant feature take the study's target? It does, since that's the target of each
-  feature without its own. So a copy then has a target, which puts it outside rule 6: its miss counts
-  again in the total, and it can change the pairs. An infinite target of its own prevents that.
+- Should a copy be able to make a later feature a copy? It can, since any earlier feature may be the
+  original. If B is a rounded copy of A, and C is within a hundredth of B but not of A, then listing B
+  stops C from counting. That can change pairs, and is the one exception to rule 6.
 
 ## Rules that must always hold
 1. Every pair agrees on the exact fields and stays within every limit. A feature's difference that
@@ -16,8 +16,8 @@
 5. Exchanges never make my study worse: no fewer members are matched, and the same number of pairs
    is never farther apart in total, unless that makes the total miss of my targets smaller.
 6. A feature doesn't count for more because of its units, or because I supplied it twice. Listing a
-   copy after it, rounded by under a hundredth of its spread and with no limit or target, changes no
-   pair.
+   copy after it, rounded by under a hundredth of its spread and with no limit or target of its own,
+   changes no pair, whatever the study's target.
 7. The balance that I'm shown is that of the sets that I was given, on the same scale before and
    after.
 8. A warning changes no pair, reason or balance figure, and a study without one prints no extra
@@ -31,7 +31,8 @@
 12. With targets, no swap is left that would lower the total miss by more than 1e-9. No swap or trade
     is left that would shorten the total distance by more than 1e-9 without making some miss larger.
 13. The study's target never overrides a feature's own, whether that's tighter or looser. Each other
-    feature takes it, and that's then its target in every rule here.
+    feature takes it, and that's then its target in every rule here. But on a copy, it adds no miss
+    in rules 5, 10 and 12.
 14. A study that doesn't set the study's target gets exactly the result and the report that it got
     before there was one. A fix that I asked for outranks this.
 15. A feature whose balance is measured in more than five of its usual gaps always gets a warning,
@@ -64,6 +65,8 @@
 - The earlier features that count explain a feature together, and a redundant one only by itself. So
   a small part of a redundant total still counts if it's listed. But a copy of a copy never does,
   even one that's too far from the original to be redundant without the copy in between.
+- Beside a far value, a feature is also a copy if what's left is under both about 1e-14 of its largest
+  value and a hundredth of its standard deviation. A constant has no copies.
 - In rule 6, a copy's rounding is measured as a sample standard deviation, against its own spread.
 - An exchange has to save more than 1e-9 standard deviations.
 - A standardized difference is divided by the root of the mean of the two whole groups' variances,

@@ -83,7 +83,7 @@ name is repeated, a limit or a target is negative or NaN, or a count is under 1.
   from earlier ones. A feature follows from them if they explain all but a hundredth of its spread,
   as with a rounded copy in other units, or a real feature with that little to add. The spread is
   the lesser of its standard deviation and its usual gap (see below). Their limits and targets still
-  apply.
+  apply, except for the study's target on a copy (see "Asking for balance").
 - `warnings` lists the features that have far values, such as a placeholder of 99999999. Each has
   the `feature`, and the `id` and `value` of the item that's farthest from its median. The report
   ends with a line for each.
@@ -134,8 +134,12 @@ Met 1 of 1 target, for a total distance of 1.34 (1.15 without targets).
 In Python, write `Feature(name="sales", target=0.1)`, and read `matching.balance[0].target.is_met`.
 
 To say it once for all the features, write `Study { …, target: 0.1 }`, or `Study(…, target=0.1)` in
-Python. A feature's own target wins, so an infinite one lets it off. Do that for a copy of another
-feature, or its miss counts twice.
+Python. A feature's own target wins, so an infinite one lets it off.
+
+A *copy* is a redundant feature that one earlier feature explains by itself, all but a hundredth of
+its spread. A copy with no target of its own shows the study's target, with a true verdict. But its
+miss stays out of the total miss, and plays no part in choosing partners. A copy's own target counts,
+and so does the study's on any other redundant feature, such as a total.
 
 A target is *met* if the difference passes it by no more than 1e-9. Otherwise its *miss* is the
 amount by which the difference passes it, and the *total miss* is the sum of those. An infinite
@@ -213,7 +217,9 @@ took 50 s without targets and 190 s with ones that were out of reach.
 
 **Checked on every call** with targets. Step 5's pairs are used only if they pass these checks, and
 otherwise you get the plain result. It's proved that no other pairs get through:
-- The total miss, by the balance that you're shown, is smaller than the plain result's.
+- The total miss, by the balance that you're shown, is smaller than the plain result's. It's proved
+  that a feature's miss is left out of that as a copy's only if it's redundant and has no target of
+  its own. Telling which of those are copies is only tested.
 - No member that's left out or short of partners has an eligible item available.
 
 **Proved** of the steps in "How it matches":
@@ -248,7 +254,8 @@ otherwise you get the plain result. It's proved that no other pairs get through:
 - As many members as possible are matched, and no exchange that would help is missed. Some of these
   studies have hundreds of items, with members that must pass over their nearest 128.
 - Step 5 leaves no swap or trade that would help, and meets targets at little cost in distance.
-- The study's target gives the same result as typing it on each feature that has none.
+- The study's target gives the same result as typing it on each feature that has none, except a
+  copy. The right features are taken for copies, and listing one changes no pair.
 - Sets and partners come in order, and both total distances are right.
 - The balance figures are right, before and after, for ordinary values. They can be far out for a
   feature that varies only by rounding, such as a mix of `0.3` and `0.1 + 0.2`. A target on such a

@@ -8,6 +8,7 @@ import printf
 import ./core/balance
 import ./core/balancing { meet_targets }
 import ./core/choosing { choose_pairs }
+import ./core/copies { uncounted_targets }
 import ./core/pool { Pool }
 import ./core/reasons
 import ./core/report
@@ -51,7 +52,8 @@ pub data Matching {
   balance: List<FeatureBalance>,
 
   // The features that add nothing to a distance, because they're constant or follow from the ones
-  // before them. Their limits and targets still apply.
+  // before them. Their limits and targets still apply, but the study's target on a copy of one
+  // earlier feature plays no part in choosing partners.
   redundant_features: List<Text>,
 
   // One for each feature whose far values make it look better balanced than it is, in their order.
@@ -161,9 +163,14 @@ export fn match_groups(study: Study) -> Matching fails Problem {
   // The sets differ from the plain result's only if the total miss is smaller.
   claim if succeeds {
     plain_sets = sets.matched_sets(choose_pairs(Pool.new(study)))
+    uncounted = uncounted_targets(study, space.redundant_features)
     identical(result.sets, plain_sets)
-      or miss_growth(balance.balance_of(study, plain_sets), result.balance, study.features.size)
-        < 0.0
+      or miss_growth(
+        balance.balance_of(study, plain_sets),
+        result.balance,
+        uncounted,
+        study.features.size,
+      ) < 0.0
   }
 
   // The balance is that of the sets, and a target is called met exactly when that balance meets it.

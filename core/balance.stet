@@ -115,16 +115,16 @@ fn judged(study: Study, feature: Feature, before: Balance?, after: Balance?) -> 
 
 // Whether the first has the smaller total miss. They're compared feature by feature, since a huge
 // miss that both have would round the others out of their totals.
-pub fn misses_less(first: [FeatureBalance], second: [FeatureBalance]) -> Bool {
-  proved require first.size == second.size
+pub fn misses_less(first: [FeatureBalance], second: [FeatureBalance], uncounted: [Bool]) -> Bool {
+  proved require first.size == second.size == uncounted.size
   claim never panics
-  claim result == (miss_growth(second, first, first.size) < 0.0)
+  claim result == (miss_growth(second, first, uncounted, first.size) < 0.0)
 
   var growth = 0.0
   for at, row in first {
-    invariant identical(growth, miss_growth(second, first, at))
+    invariant identical(growth, miss_growth(second, first, uncounted, at))
 
-    growth += miss_of(row) - miss_of(second[at])
+    if not uncounted[at] { growth += miss_of(row) - miss_of(second[at]) }
   }
 
   growth < 0.0

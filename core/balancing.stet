@@ -11,6 +11,7 @@ import math
 import parallel
 
 import ./balance { FeatureBalance, balance_of, misses_less }
+import ./copies { uncounted_targets }
 import ./exchanges { best_trade, tradable_partners, trade }
 import ./misses { Misses, Swap }
 import ./pairing { Pair, Pairing }
@@ -43,6 +44,7 @@ pub fn meet_targets(take plain: Pairing) -> Pairing {
     or miss_growth(
       balance_of(plain.pool.study, matched_sets(plain)),
       balance_of(plain.pool.study, matched_sets(result)),
+      uncounted_targets(plain.pool.study, plain.pool.space.redundant_features),
       plain.pool.study.features.size,
     ) < 0.0
 
@@ -50,13 +52,14 @@ pub fn meet_targets(take plain: Pairing) -> Pairing {
   if study.features.all(feature => target_of(study, feature) is none) { return plain }
 
   plain_balance = balance_of(study, matched_sets(plain))
-  var pairing = copy plain, misses = Misses.of(plain, plain_balance)
+  uncounted = uncounted_targets(study, plain.pool.space.redundant_features)
+  var pairing = copy plain, misses = Misses.of(plain, plain_balance, uncounted)
 
   // Each kind of change can open the way for the other.
   while lower_misses(edit pairing, edit misses) and shorten(edit pairing, edit misses) {}
 
   // The search's own figures are rounded another way, so those that the caller will see decide.
-  is_better = misses_less(balance_of(study, matched_sets(pairing)), plain_balance)
+  is_better = misses_less(balance_of(study, matched_sets(pairing)), plain_balance, uncounted)
   if is_better and is_everyone_settled(pairing) { pairing } else { plain }
 }
 

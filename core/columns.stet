@@ -1,5 +1,6 @@
 // One feature's values across a group, as a list of numbers.
 
+import math
 import sorted
 
 import ./study { Item }
@@ -25,6 +26,22 @@ pub fn magnitude(values: [F64]) -> Exponent {
 
 pub fn scaled_down(values: [F64], exponent: Exponent) -> List<F64> {
   values.map(value => value.ldexp(-exponent))
+}
+
+// Measuring from the first value makes a constant column exactly zero, which a rounded mean
+// wouldn't.
+pub fn centered(column: [F64]) -> List<F64> {
+  offsets = column.map(value => value - column[0])
+  mean = math.sum(offsets) / F64(offsets.size)
+  offsets.map(offset => offset - mean)
+}
+
+// The sample standard deviation of a column whose mean is 0.
+pub fn spread(column: [F64]) -> F64 { (math.dot(column, column) / F64(column.size - 1)).sqrt() }
+
+// The multiple of the original that comes nearest to the column. Both have a mean of 0.
+pub fn share_in(column: [F64], original: [F64]) -> F64 {
+  math.dot(column, original) / math.dot(original, original)
 }
 
 // A spread that one huge value can't inflate: the median gap from the values' `middle`, among those

@@ -12,7 +12,7 @@ const opposites_rounding = 1e-13
 // A member gets the item `taken`, in place of its partner `given_up`.
 pub data Swap { member: Size, given_up: Size, taken: Size }
 
-// A feature that has a target.
+// A feature whose target counts.
 data Goal {
   target: F64,
 
@@ -41,14 +41,15 @@ pub spec fn Misses.fits(self, study: Study) -> Bool {
 
 pub fn Misses.without_targets() -> Misses { Misses { goals: [], weights: [] } }
 
-// `balance` is that of the pairing.
-pub fn Misses.of(pairing: Pairing, balance: [FeatureBalance]) -> Misses {
-  proved require balance.size == pairing.pool.study.features.size
+// `balance` is that of the pairing, and `uncounted` says which of its targets to ignore.
+pub fn Misses.of(pairing: Pairing, balance: [FeatureBalance], uncounted: [Bool]) -> Misses {
+  proved require balance.size == uncounted.size == pairing.pool.study.features.size
   claim never panics
   claim result.fits(pairing.pool.study)
 
   var goals = List<Goal>()
   for at, row in balance {
+    if uncounted[at] { continue }
     target = row.target?.value else continue
     start = row.after?.standardized_difference else continue
     scores = standard_scores(pairing.pool.study, at) else continue

@@ -148,7 +148,7 @@ pub spec fn is_true_verdict(study: Study, feature: Feature, row: FeatureBalance)
   }
 }
 
-// What the row adds to the total miss.
+// What the row adds to the total miss, if its target counts.
 pub spec fn counted_miss(row: FeatureBalance) -> F64 {
   target = row.target else return 0.0
   after = row.after else return 0.0
@@ -156,9 +156,16 @@ pub spec fn counted_miss(row: FeatureBalance) -> F64 {
   if passed_by.is_finite() and passed_by > 1e-9 { passed_by } else { 0.0 }
 }
 
-// How much larger the total miss is in `now` than in `was`, over the first `count` features.
-pub spec fn miss_growth(was: [FeatureBalance], now: [FeatureBalance], count: Int) -> F64 {
+// How much larger the total miss is in `now` than in `was`, over the first `count` features, less
+// those that are `uncounted`.
+pub spec fn miss_growth(
+  was: [FeatureBalance],
+  now: [FeatureBalance],
+  uncounted: [Bool],
+  count: Int,
+) -> F64 {
   at = count - 1
-  if not 0 <= at < min(was.size, now.size) { return 0.0 }
-  miss_growth(was, now, at) + (counted_miss(now[at]) - counted_miss(was[at]))
+  if not 0 <= at < min(uncounted.size, min(was.size, now.size)) { return 0.0 }
+  earlier = miss_growth(was, now, uncounted, at)
+  if uncounted[at] { earlier } else { earlier + (counted_miss(now[at]) - counted_miss(was[at])) }
 }

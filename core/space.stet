@@ -9,15 +9,9 @@
 // So there, what remains is measured in standard deviations of the whole feature. Items at the same
 // point count as one in that, since repeating a point doesn't fill the space between them.
 
-import math
-
-import ./columns { column_of, input_rounding, magnitude, median, scaled_down, usual_gap }
+import ./columns { column_of, input_rounding, share_in, spread }
+import ./copies { Centered }
 import ./study { Study, has_complete_items }
-
-// A feature is redundant if less than this share of its usual spread remains. What remains is then
-// likely to be rounding, as in a copy in other units that's cut to a few places, and scaling up
-// would turn that into a feature of its own.
-const least_new_spread = 1e-2
 
 data Axis {
   // One for each item, members first, with a mean of 0 and a standard deviation of 1.
@@ -54,24 +48,24 @@ pub fn Space.of(study: Study) -> Space {
 
   var axes = List<Axis>(), axis_features = List<Size>(), redundant_features = List<Text>()
 
-  // The axis that each redundant feature would have by itself, unless it's constant.
-  var unused_axes = List<Axis>()
+  // The redundant features that aren't constant.
+  var unused = List<Centered>()
   for at, feature in study.features {
     invariant every axis in axes {
       axis.values.size == study.members.size + study.comparisons.size
     }
 
-    invariant every axis in unused_axes {
-      axis.values.size == study.members.size + study.comparisons.size
+    invariant every column in unused {
+      column.values.size == study.members.size + study.comparisons.size
     }
 
-    column = column_of(study.members, at) + column_of(study.comparisons, at)
-    if new_axis(column, axes, unused_axes) is some(axis) {
+    column = Centered.of(column_of(study.members, at) + column_of(study.comparisons, at))
+    if column is some(varied) and new_axis(varied, axes, unused) is some(axis) {
       axes.push(axis)
       axis_features.push(at)
     } else {
       redundant_features.push(feature.name)
-      if new_axis(column, [], []) is some(alone) { unused_axes.push(alone) }
+      if column is some(varied) { unused.push(varied) }
     }
   }
 
@@ -98,62 +92,35 @@ pub fn Space.distance(self, member: Size, item: Size) -> F64 {
 }
 
 // Returns the part of a column that the axes don't explain, or none if the column is redundant.
-fn new_axis(column: [F64], axes: [Axis], unused_axes: [Axis]) -> Axis? {
-  proved require every axis in axes { axis.values.size == column.size }
-  proved require every axis in unused_axes { axis.values.size == column.size }
+fn new_axis(column: Centered, axes: [Axis], unused: [Centered]) -> Axis? {
+  proved require every axis in axes { axis.values.size == column.values.size }
+  proved require every other in unused { other.values.size == column.values.size }
   claim never panics
-  claim if result is some(axis) { axis.values.size == column.size }
-
-  if column.size < 2 { return none }
-
-  scaled = scaled_down(column, magnitude(column))
-  whole = centered(scaled)
-  whole_spread = spread(whole)
-  least_spread = least_new_spread * min(whole_spread, try usual_gap(scaled, try median(scaled)))
+  claim if result is some(axis) { axis.values.size == column.values.size }
 
   // The second pass removes what rounding left behind in the first.
-  var rest = copy whole, rounding = input_rounding
+  var rest = copy column.values, rounding = input_rounding
   for _ in 0..2 {
     for axis in axes {
-      share = axis.share_in(rest)
+      share = share_in(rest, axis.values)
       for at in 0..rest.size { rest[at] -= share * axis.values[at] }
       rounding = max(rounding, share.abs() * axis.rounding)
     }
   }
 
   new_spread = spread(rest)
-  if new_spread <= max(least_spread, rounding) { return none }
+  if new_spread <= max(column.least_spread, rounding) { return none }
 
   // A copy of a redundant feature is redundant too. Those are tried one at a time, since together
   // with the axes, their rounding could explain a real feature away.
-  for axis in unused_axes {
-    share = axis.share_in(whole)
-    unexplained = List.filled_by(whole.size, at => whole[at] - share * axis.values[at])
-    if spread(unexplained) <= least_spread { return none }
-  }
+  if unused.any(other => column.is_copy_of(other)) { return none }
 
   Axis {
     values: rest.map(value => value / new_spread),
     rounding: input_rounding / new_spread,
-    new_share: new_spread / whole_spread,
+    new_share: new_spread / column.deviation,
   }
 }
-
-// The multiple of the axis that comes nearest to the column.
-fn Axis.share_in(self, column: [F64]) -> F64 {
-  math.dot(column, @values) / math.dot(@values, @values)
-}
-
-// Measuring from the first value makes a constant column exactly zero, which a rounded mean
-// wouldn't.
-fn centered(column: [F64]) -> List<F64> {
-  offsets = column.map(value => value - column[0])
-  mean = math.sum(offsets) / F64(offsets.size)
-  offsets.map(offset => offset - mean)
-}
-
-// The sample standard deviation of a column whose mean is 0.
-fn spread(column: [F64]) -> F64 { (math.dot(column, column) / F64(column.size - 1)).sqrt() }
 
 // Whether there are no more than two items for each of these features. Items with equal values on
 // all of them count as one.
