@@ -1,6 +1,7 @@
 // Balance targets on small studies whose answers are known, through the public call.
 
 import comparable { Feature, Item, LeftOut, Study, Target, match_groups }
+import ../core/samples { line_study }
 
 // The members are p, q and r, the comparison items a, b, c and d, and the features sales and area.
 fn stores(members: [List<F64>], comparisons: [List<F64>], targets: [F64?]) -> Study {
@@ -299,4 +300,37 @@ test "the study's target counts on a redundant feature that isn't a copy" {
   study = Study { ..with_third(parts, (sales, costs) => sales - costs), target: 0.25 }
   expect match_groups(study).redundant_features == ["third"]
   expect pairs(study) == "p:c q:d" and outcome(study).count(" met") == 3
+}
+
+const summed_rate = F64(0.1) + F64(0.2)
+
+fn rates(typed: Size, summed: Size) -> List<F64> {
+  List.filled(typed, 0.3) + List.filled(summed, summed_rate)
+}
+
+test "a mix of 0.3 and 0.1 + 0.2 is balanced like a constant" {
+  study = Study { ..line_study(rates(51, 49), rates(49, 51)), target: 0.1 }
+  [row] = match_groups(study).balance else panic("there's one feature")
+  expect row.before?.standardized_difference == 0.0 and row.before?.variance_ratio is none
+  expect row.after?.standardized_difference == 0.0 and row.after?.variance_ratio is none
+  expect row.target?.is_met == true
+}
+
+fn sales_and_rate() -> Study {
+  comparisons: List<List<F64>> = [[7.0, 0.3], [14.0, summed_rate], [17.0, summed_rate]]
+  var study = stores([[10.0, 0.3], [20.0, 0.3]], comparisons, [none, none])
+  study.features[1].name = "rate"
+  Study { ..study, target: 0.1 }
+}
+
+test "a feature that varies only by rounding doesn't cost another its balance" {
+  expect pairs(sales_and_rate()) == "p:b q:c"
+  expect paragraph(sales_and_rate())
+    == "Met 2 of 2 targets, for a total distance of 1.34 (1.15 without targets)."
+}
+
+test "a limit of 0 still tells 0.3 from 0.1 + 0.2" {
+  var study = sales_and_rate()
+  study.features[1].limit = 0.0
+  expect pairs(study) == "p:a"
 }

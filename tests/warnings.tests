@@ -92,6 +92,11 @@ test "a constant gets no warning, even if it varies by rounding" {
   expect warning_lines(line_study([0.3], [0.3, 0.30000000000000004, 0.300000000000001])) == []
 }
 
+test "a rate that's worked out gets no warning, just as if it were typed in" {
+  rate = each(0.3, F64(0.1) + F64(0.2))
+  expect warning_lines(line_study([0.3, 0.3, rate], [0.3, 0.3, rate, rate, 0.5])) == []
+}
+
 test "the largest and smallest floats are warned of together" {
   largest = F64.max_value()
   expect warning_lines(line_study([0.0], [5e-324, 1e-323, largest]))
