@@ -3,7 +3,7 @@
 import math
 import sorted
 
-import ./study { Item }
+import ./study { Item, Study }
 
 // The caller's own arithmetic may have left errors of this size in a feature's values, once they're
 // scaled down to near 1. That's some dozens of roundings, and may be all the spread that it has.
@@ -14,6 +14,18 @@ pub type Exponent = Int where -1100 <= it <= 1100
 
 pub fn column_of(items: [Item], feature: Size) -> List<F64> {
   items.map(item => item.values[feature])
+}
+
+// The feature's values in both groups, members first.
+pub fn whole_column(study: Study, feature: Size) -> List<F64> {
+  column_of(study.members, feature) + column_of(study.comparisons, feature)
+}
+
+// Whether the values vary only by rounding, if at all.
+pub fn is_constant(column: [F64]) -> Bool {
+  claim never panics
+
+  column.size < 2 or spread(centered(scaled_down(column, magnitude(column)))) <= input_rounding
 }
 
 // Returns the power of two that the values should be divided by to bring the largest near 1. Their

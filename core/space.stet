@@ -9,7 +9,7 @@
 // So there, what remains is measured in standard deviations of the whole feature. Items at the same
 // point count as one in that, since repeating a point doesn't fill the space between them.
 
-import ./columns { column_of, input_rounding, share_in, spread }
+import ./columns { input_rounding, share_in, spread, whole_column }
 import ./copies { Centered }
 import ./study { Study, has_complete_items }
 
@@ -59,7 +59,7 @@ pub fn Space.of(study: Study) -> Space {
       column.values.size == study.members.size + study.comparisons.size
     }
 
-    column = Centered.of(column_of(study.members, at) + column_of(study.comparisons, at))
+    column = Centered.of(whole_column(study, at))
     if column is some(varied) and new_axis(varied, axes, unused) is some(axis) {
       axes.push(axis)
       axis_features.push(at)

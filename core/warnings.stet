@@ -3,7 +3,7 @@
 
 import math
 
-import ./columns { column_of, input_rounding, magnitude, median, scaled_down, usual_gap }
+import ./columns { is_constant, magnitude, median, scaled_down, usual_gap, whole_column }
 import ./study { Study, has_complete_items }
 
 // A feature gets a warning if its standard deviation is more than this many usual gaps. It has two:
@@ -20,8 +20,7 @@ pub fn far_values(study: Study) -> List<FarValue> {
   boundary = study.members.size
   var warnings = List<FarValue>()
   for at, feature in study.features {
-    column = column_of(study.members, at) + column_of(study.comparisons, at)
-    row = far_row(column, boundary) else continue
+    row = far_row(whole_column(study, at), boundary) else continue
     item = if row < boundary { study.members[row] } else { study.comparisons[row - boundary] }
     warnings.push(FarValue { feature: feature.name, id: item.id, value: item.values[at] })
   }
@@ -36,6 +35,8 @@ fn far_row(column: [F64], boundary: Size) -> Int? {
   claim never panics
   claim if result is some(row) { 0 <= row < column.size }
 
+  if is_constant(column) { return none }
+
   // The usual gap is found before scaling down, which could make it vanish beside a huge value.
   middle = try median(column)
   exponent = magnitude(column)
@@ -43,10 +44,7 @@ fn far_row(column: [F64], boundary: Size) -> Int? {
   origin = middle.ldexp(-exponent)
   offsets = scaled_down(column, exponent).map(value => value - origin)
 
-  // A feature that varies only by rounding is a constant.
   overall = try variance(offsets)
-  if overall.sqrt() <= input_rounding { return none }
-
   groups = [variance(offsets[..boundary]), variance(offsets[boundary..])].filter_map(found => found)
   pooled = if groups.is_empty() { 0.0 } else { math.sum(groups) / F64(groups.size) }
   if max(overall, pooled).sqrt() <= most_usual_gaps * gap { return none }
