@@ -8,12 +8,14 @@ import printf
 import ./core/balance
 import ./core/balancing { meet_targets }
 import ./core/choosing { choose_pairs }
+import ./core/columns { is_constant, whole_column }
 import ./core/copies { uncounted_targets }
 import ./core/pool { Pool }
 import ./core/reasons
 import ./core/report
 import ./core/rules {
-  eligible, is_sound_set, is_true_reason, is_true_verdict, miss_growth, times_in, times_used,
+  eligible, is_level, is_sound_set, is_true_reason, is_true_verdict, miss_growth, times_in,
+  times_used,
 }
 import ./core/sets
 import ./core/space { Space }
@@ -178,6 +180,15 @@ export fn match_groups(study: Study) -> Matching fails Problem {
     identical(result.balance, balance.balance_of(study, result.sets))
       and result.balance.size == study.features.size
       and every at, row in result.balance { is_true_verdict(study, study.features[at], row) }
+  }
+
+  // A feature that varies only by rounding shows no difference, and so meets any target.
+  claim if succeeds {
+    every at, row in result.balance {
+      if is_constant(whole_column(study, at)) {
+        is_level(row) and if row.target is some(target) { target.is_met == (row.after is not none) }
+      }
+    }
   }
 
   // The study's target never overrides a feature's own.

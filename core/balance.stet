@@ -2,8 +2,8 @@
 
 import math
 
-import ./columns { Exponent, column_of, magnitude, scaled_down }
-import ./rules { counted_miss, is_true_verdict, miss_growth }
+import ./columns { Exponent, column_of, is_constant, magnitude, scaled_down, whole_column }
+import ./rules { counted_miss, is_level, is_true_verdict, miss_growth }
 import ./sets { MatchedSet }
 import ./study { Feature, Study, has_complete_items, target_of }
 import ./targets { Target, meets, miss }
@@ -55,6 +55,9 @@ pub fn balance_of(study: Study, sets: [MatchedSet]) -> List<FeatureBalance> {
   claim never panics
   claim result.size == study.features.size
   claim every at, row in result { is_true_verdict(study, study.features[at], row) }
+  claim every at, row in result {
+    if is_constant(whole_column(study, at)) { is_level(row) }
+  }
 
   var member_weights = List.filled(study.members.size, 0.0)
   var comparison_weights = List.filled(study.comparisons.size, 0.0)
@@ -82,6 +85,7 @@ fn feature_balance(
     and comparison_weights.size == study.comparisons.size
   claim never panics
   claim is_true_verdict(study, study.features[at], result)
+  claim if is_constant(whole_column(study, at)) { is_level(result) }
 
   feature = study.features[at]
   members = column_of(study.members, at)

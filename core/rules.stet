@@ -1,6 +1,6 @@
 // The spec's terms, for claims to use. Nothing here runs, and the code has its own version of each.
 
-import ./balance { FeatureBalance }
+import ./balance { Balance, FeatureBalance }
 import ./reasons { Excess, NearMiss, Reason }
 import ./sets { MatchedSet }
 import ./space { Space }
@@ -146,6 +146,16 @@ pub spec fn is_true_verdict(study: Study, feature: Feature, row: FeatureBalance)
         == (row.after is some(after) and within_target(after.standardized_difference, value))
     else => false
   }
+}
+
+// The row shows no difference and no variance ratio, before or after.
+pub spec fn is_level(row: FeatureBalance) -> Bool {
+  shows_no_difference(row.before) and shows_no_difference(row.after)
+}
+
+spec fn shows_no_difference(balance: Balance?) -> Bool {
+  figures = balance else return true
+  figures.standardized_difference == 0.0 and figures.variance_ratio is none
 }
 
 // What the row adds to the total miss, if its target counts.

@@ -216,10 +216,12 @@ pub fn is_copy(values: [F64], original: [F64]) -> Bool {
   matrix[0][0] - matrix[0][1].powi(2) / matrix[1][1] <= (0.01 * plain_spread(values)).powi(2)
 }
 
-// The lesser of the standard deviation and the median nonzero gap from the median.
+// The lesser of the standard deviation and the median gap from the median, of those that are more
+// than rounding.
 pub fn plain_spread(values: [F64]) -> F64 {
   median = values.sorted()[(values.size - 1) / 2]
-  gaps = values.filter(value => value != median).map(value => (value - median).abs()).sorted()
+  gaps =
+    values.map(value => (value - median).abs()).filter(gap => gap > 1e-14 * median.abs()).sorted()
   min(deviation(values), gaps[(gaps.size - 1) / 2])
 }
 

@@ -50,16 +50,23 @@ fn compare(study: Study, feature: Size, ours: [Weighted], theirs: [Weighted]) ->
   if ours.is_empty() or theirs.is_empty() { return none }
 
   unit = unit_of(study, feature)
-  is_constant = (ours + theirs).all(entry => entry.value == ours[0].value)
+  is_rounding = varies_only_by_rounding(study, feature)
+  is_constant = is_rounding or (ours + theirs).all(entry => entry.value == ours[0].value)
   Balance {
     member_mean: mean(ours),
     comparison_mean: mean(theirs),
     standardized_difference: if is_constant { 0.0 } else { (mean(ours) - mean(theirs)) / unit },
     variance_ratio: match (variance(ours), variance(theirs)) {
-      (some(above), some(below)) if below > 0.0 => some(above / below)
+      (some(above), some(below)) if below > 0.0 and not is_rounding => some(above / below)
       else => none
     },
   }
+}
+
+fn varies_only_by_rounding(study: Study, feature: Size) -> Bool {
+  all = whole(study.members + study.comparisons, feature)
+  deviation = (variance(all) else 0.0).sqrt()
+  all.any(entry => deviation <= 1e-14 * entry.value.abs())
 }
 
 // What a feature's standardized difference is measured in.
