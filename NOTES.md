@@ -4,6 +4,9 @@
 - Should a copy be able to make a later feature a copy? It can, since any earlier feature may be the
   original. If B is a rounded copy of A, and C is within a hundredth of B but not of A, then listing B
   stops C from counting. That can change pairs, and is the one exception to rule 6.
+- Should rounding around zero count as rounding? It doesn't, since it's judged against the feature's
+  own values. So a mix of 0 and `0.1 + 0.2 - 0.3` is a real feature, and such gaps from a median of 0
+  count in the usual gap.
 
 ## Rules that must always hold
 1. Every pair agrees on the exact fields and stays within every limit. A feature's difference that
@@ -37,12 +40,14 @@
     before there was one. A fix that I asked for outranks this.
 15. A feature whose balance is measured in more than five of its usual gaps always gets a warning,
     unless it's a constant.
+16. A feature that varies only by rounding, with no limit, changes no pair and misses no target once
+    somebody is matched.
 
 ## Other rules
 - The distance and the balance are the textbook's, and don't resist outliers. A feature with far
   values gets a warning instead, by the tests in README.md, even if it's redundant.
 - A constant gets no warning. That includes a feature that varies only by rounding, with a standard
-  deviation under about 1e-14 of its largest value.
+  deviation over both groups together of under about 1e-14 of its largest value.
 - Warnings come in the features' order. Of items whose computed gaps from the median are equal, the
   earliest is named, with members first. The report prints its value in full.
 - Ids are unique across both groups, so that no store is its own comparison.
@@ -60,7 +65,7 @@
   or changing units, may settle a tie another way and change the pairs.
 - Only members get reasons. An unused comparison item is simply in no set.
 - A feature is redundant if the earlier ones explain all but a hundredth of its spread. That's the
-  lesser of its standard deviation and its median nonzero gap from its median. It's also redundant
+  lesser of its standard deviation and its usual gap, as in the warnings. It's also redundant
   if what's left is under about 1e-14 of its largest value, or of a feature's that it follows from.
 - The earlier features that count explain a feature together, and a redundant one only by itself. So
   a small part of a redundant total still counts if it's listed. But a copy of a copy never does,
@@ -81,5 +86,5 @@
   features from being balanced.
 - Rule 12 holds to within the rounding of the balance shown. That passes 1e-9 only if a feature's
   values are over about a million times its standard deviation. Rules 9 to 11 hold even there, so a
-  target on a feature that varies only by rounding may leave me with the plain result.
+  target on a feature that varies by little more than rounding may leave me with the plain result.
 - A study without targets has both total distances too, and they're equal.

@@ -76,7 +76,9 @@ name is repeated, a limit or a target is negative or NaN, or a count is under 1.
 - `balance` has each feature's means, standardized difference and variance ratio, `before` and
   `after`. A standardized difference under 0.1 is usually called balanced. Afterward, a member's
   partners share one member's weight, so weigh outcomes in the same way. If the feature has a
-  target, its own or the study's, `target` gives its `value` and whether it `is_met`.
+  target, its own or the study's, `target` gives its `value` and whether it `is_met`. A feature that
+  varies only by rounding, such as a mix of `0.3` and `0.1 + 0.2`, is balanced like a constant: its
+  standardized difference is 0, and it has no variance ratio. Its limit still applies.
 - `total_distance` is the sum over all the pairs, and `plain_total_distance` is what it would be
   without targets.
 - `redundant_features` names those that add nothing to the distance, being constant or following
@@ -95,7 +97,8 @@ and match again. A feature gets one if its sample standard deviation is more tha
 together, and of two middle values, the median is the lower. It also gets one if the standard
 deviation that its standardized difference is divided by is more than five usual gaps. Each group
 counts equally in that one, so a far value in a small group inflates it more. Milder outliers pass
-these tests, and can still make a feature count for less.
+these tests, and can still make a feature count for less. A gap of no more than about 1e-14 of the
+median, ignoring signs, is rounding, and counts as zero.
 
 ## Asking for balance
 A feature's `target` is the largest standardized difference after matching that you accept, ignoring
@@ -213,6 +216,8 @@ took 50 s without targets and 190 s with ones that were out of reach.
   breaks, each with its difference.
 - The result gives each feature's target, which is its own if it has one, and otherwise the study's.
   A target is called met exactly when the result's standardized difference after matching meets it.
+- A feature that's found to vary only by rounding shows a standardized difference of 0 and no
+  variance ratio, and meets any target once somebody is matched. Finding it is only tested.
 - Targets cost no member or partner: each member has as many partners as in the plain result.
 
 **Checked on every call** with targets. Step 5's pairs are used only if they pass these checks, and
@@ -257,9 +262,9 @@ otherwise you get the plain result. It's proved that no other pairs get through:
 - The study's target gives the same result as typing it on each feature that has none, except a
   copy. The right features are taken for copies, and listing one changes no pair.
 - Sets and partners come in order, and both total distances are right.
-- The balance figures are right, before and after, for ordinary values. They can be far out for a
-  feature that varies only by rounding, such as a mix of `0.3` and `0.1 + 0.2`. A target on such a
-  feature can also leave you with the plain result, so leave the feature out.
-- The right features get warnings, each names the right item, and they change nothing else.
+- The balance figures are right, before and after, for ordinary values.
+- A feature that varies only by rounding, with no limit, changes no pair.
+- The right features get warnings, each names the right item, and they change nothing else. That
+  includes each one whose balance is measured in more than five usual gaps.
 
 The printed report and the calls from Python are tested by examples.

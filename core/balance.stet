@@ -28,11 +28,11 @@ pub data Balance {
 
   // The members' mean less the comparisons', in pooled standard deviations of the whole groups.
   // Under 0.1 either way is usually called balanced. If the means differ and neither group varies,
-  // it's infinite.
+  // it's infinite. It's 0 for a feature that varies only by rounding.
   standardized_difference: F64,
 
-  // The members' variance over the comparisons'. It's none if either side has only one item, or
-  // the comparisons don't vary.
+  // The members' variance over the comparisons'. It's none if either side has only one item, the
+  // comparisons don't vary, or the feature varies only by rounding.
   variance_ratio: F64?,
 }
 
@@ -96,7 +96,7 @@ fn feature_balance(
   ) else return judged(study, feature, before: none, after: none)
 
   // The same unit serves afterward, so that only a change in the means can look like progress.
-  unit = pooled_deviation([all_members, all_comparisons])
+  unit = unit_of(study, at, [all_members, all_comparisons])
   before = compare(all_members, all_comparisons, unit)
   (some(matched), some(partners)) = (
     moments(members, member_weights),
@@ -142,7 +142,7 @@ fn miss_of(row: FeatureBalance) -> F64 {
 }
 
 // Each comparison item's gap from its group's mean, in the unit of the standardized difference.
-// It's none if either group is empty.
+// It's none if either group is empty, or the feature is a constant.
 pub fn standard_scores(study: Study, at: Size) -> List<F64>? {
   proved require has_complete_items(study) and at < study.features.size
   claim never panics
@@ -151,7 +151,7 @@ pub fn standard_scores(study: Study, at: Size) -> List<F64>? {
   members = column_of(study.members, at)
   comparisons = column_of(study.comparisons, at)
   group = try moments(comparisons, comparisons.map(_ => 1.0))
-  unit = pooled_deviation([try moments(members, members.map(_ => 1.0)), group])
+  unit = try unit_of(study, at, [try moments(members, members.map(_ => 1.0)), group])
   scaled_down(comparisons, group.exponent)
     .map(value => standardized_difference(Moments { ..group, mean: value }, group, unit))
 }
@@ -180,6 +180,12 @@ fn moments(column: [F64], weights: [F64]) -> Moments? {
   Moments { mean, variance: squares / (total - math.dot(weights, weights) / total), exponent }
 }
 
+// What a feature's standardized difference is measured in. A constant has no unit, since any spread
+// or difference that it has is rounding.
+fn unit_of(study: Study, at: Size, groups: [Moments]) -> Unit? {
+  if is_constant(whole_column(study, at)) { none } else { pooled_deviation(groups) }
+}
+
 // Each group that has a variance counts equally, whatever its size.
 fn pooled_deviation(groups: [Moments]) -> Unit {
   varied = groups.filter(group => (group.variance else 0.0) > 0.0)
@@ -189,12 +195,16 @@ fn pooled_deviation(groups: [Moments]) -> Unit {
   Unit { scaled: (math.sum(variances) / F64(variances.size)).sqrt(), exponent }
 }
 
-fn compare(members: Moments, comparisons: Moments, unit: Unit) -> Balance {
+fn compare(members: Moments, comparisons: Moments, unit: Unit?) -> Balance {
   Balance {
     member_mean: members.mean.ldexp(members.exponent),
     comparison_mean: comparisons.mean.ldexp(comparisons.exponent),
-    standardized_difference: standardized_difference(members, comparisons, unit),
-    variance_ratio: variance_ratio(members, comparisons),
+    standardized_difference: if unit is some(deviation) {
+      standardized_difference(members, comparisons, deviation)
+    } else {
+      0.0
+    },
+    variance_ratio: if unit is none { none } else { variance_ratio(members, comparisons) },
   }
 }
 

@@ -57,9 +57,10 @@ pub fn share_in(column: [F64], original: [F64]) -> F64 {
 }
 
 // A spread that one huge value can't inflate: the median gap from the values' `middle`, among those
-// that differ from it. It's none for a constant.
+// that differ from it by more than rounding. It's none only for a constant.
 pub fn usual_gap(values: [F64], middle: F64) -> F64? {
-  median(values.map(value => (value - middle).abs()).filter(gap => gap > 0.0))
+  rounding = input_rounding * middle.abs()
+  median(values.map(value => (value - middle).abs()).filter(gap => gap > rounding))
 }
 
 // Of two values in the middle, it returns the lower.
