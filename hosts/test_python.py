@@ -32,6 +32,24 @@ def six_feature_stores(rng, prefix, count, shift):
     return items
 
 
+def shared_study(seed, item_count, partners_each, max_uses=2**63 - 1):
+    rng = random.Random(seed)
+    return Study(
+        features=[Feature(name=f"f{at}") for at in range(6)],
+        members=six_feature_stores(rng, "changed ", 20_000, 0.7),
+        comparisons=six_feature_stores(rng, "untouched ", item_count, 0),
+        partners_each=partners_each,
+        max_uses=max_uses,
+        target=0.1,
+    )
+
+
+def timed(study):
+    start = time.process_time()
+    matching = match_groups(study)
+    return matching, time.process_time() - start
+
+
 class Matching(unittest.TestCase):
     def test_the_options_can_be_left_out(self):
         matching = match_groups(Study(
@@ -103,6 +121,13 @@ class Matching(unittest.TestCase):
         self.assertEqual(len(matching.sets), 5_000)
         self.assertTrue(all(row.target.is_met for row in matching.balance))
         self.assertTrue(1 < matching.total_distance / matching.plain_total_distance < 1.01)
+
+    def test_a_target_is_met_quickly_when_many_members_share_a_few_items(self):
+        matching, seconds = timed(shared_study(seed=1, item_count=100, partners_each=3))
+        self.assertTrue(all(row.target.is_met for row in matching.balance))
+
+        # It takes about three seconds.
+        self.assertLess(seconds, 15)
 
     def test_a_large_chain_is_matched_and_balanced(self):
         rng = random.Random(1)
