@@ -126,8 +126,18 @@ class Matching(unittest.TestCase):
         matching, seconds = timed(shared_study(seed=1, item_count=100, partners_each=3))
         self.assertTrue(all(row.target.is_met for row in matching.balance))
 
-        # It takes about three seconds.
+        # It takes about four seconds.
         self.assertLess(seconds, 15)
+
+    def test_a_target_takes_no_longer_for_having_fewer_items_to_share(self):
+        _, longest = timed(shared_study(seed=1, item_count=2_000, partners_each=3))
+        for shape in [(2, 30, 2), (3, 50, 3), (4, 100, 1), (6, 60, 3, 19_999)]:
+            with self.subTest(shape):
+                matching, seconds = timed(shared_study(*shape))
+                self.assertTrue(all(row.target.is_met for row in matching.balance))
+
+                # Each takes about a fifth as long, or less.
+                self.assertLess(seconds, longest)
 
     def test_a_large_chain_is_matched_and_balanced(self):
         rng = random.Random(1)

@@ -196,7 +196,7 @@ pub fn Model.most_pairs(self, set_size: Int) -> Int {
 
   for item in 0..@uses.size {
     edges.push((first_item + item, sink))
-    capacities.push(u32(@max_uses))
+    capacities.push(u32(min(@max_uses, @partners.size)))
   }
 
   network = graph.Network.from_edges(sink + 1, edges) else panic("every edge is between nodes")

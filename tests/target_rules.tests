@@ -32,6 +32,19 @@ test "studies with targets that outgrow their shortlists keep every rule" {
   expect_target_rules(study, seed)
 }
 
+// A limit or a shortage of uses gives some of these sets of different sizes.
+test "studies with targets whose members share a few items keep every rule" (seed: Int) {
+  set_time_limit(120s)
+  var rng = random.new(seed)
+  (member_count, item_count) = (rng.between(100, 160), rng.between(4, 8))
+  rows = correlated_rows(edit rng, member_count + item_count)
+  var study = study_of(rows[..member_count], rows[member_count..])
+  study.partners_each = rng.between(1, 3)
+  study.max_uses = if rng.chance(0.5) { Int.max_value() } else { rng.between(32, 80) }
+  if rng.chance(0.5) { study.features[0].limit = 1200.0 }
+  expect_target_rules(study, seed)
+}
+
 test "the study's target is the same as typing it on each feature that has none, except a copy" (
   seed: Int,
 ) {
