@@ -69,6 +69,10 @@ pub fn uncounted_targets(study: Study, redundant_features: [Text]) -> List<Bool>
   if study.target is none or redundant_features.is_empty() { return uncounted }
 
   for at, feature in study.features {
+    invariant every original in earlier {
+      original.values.size == study.members.size + study.comparisons.size
+    }
+
     column = Centered.of(whole_column(study, at)) else continue
     uncounted[at] = feature.target is none
       and redundant_features.has(feature.name)
