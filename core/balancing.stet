@@ -12,6 +12,7 @@ import parallel
 
 import ./balance { FeatureBalance, balance_of, misses_less }
 import ./copies { uncounted_targets }
+import ./ceilings { Ceilings }
 import ./exchanges { best_trade, tradable_partners, trade }
 import ./misses { Misses, Swap }
 import ./pairing { Pair, Pairing }
@@ -228,7 +229,7 @@ fn shortening_sweep(edit pairing: Pairing, edit misses: Misses) -> Bool {
   claim has_same_sizes(old pairing, pairing) and misses.fits(pairing.pool.study)
 
   spares = parallel.filled_by(pairing.partners.size, member => pairing.nearest_available(member))
-  var has_changed = false
+  var ceilings = Ceilings.new(), has_changed = false
   for member in 0..pairing.partners.size {
     partners = tradable_partners(pairing, member)
     for at, partner in partners {
@@ -236,7 +237,7 @@ fn shortening_sweep(edit pairing: Pairing, edit misses: Misses) -> Bool {
       invariant every later in at..partners.size { pairing.has_pair(member, partners[later]) }
 
       given_up = Pair { member, item: partner }
-      exchange = best_trade(pairing, spares, given_up, misses) else continue
+      exchange = best_trade(pairing, spares, given_up, misses, edit ceilings) else continue
       trade(edit pairing, given_up, exchange)
       misses.record(exchange.own_swap(given_up))
       if exchange.others_swap() is some(swap) { misses.record(swap) }

@@ -9,9 +9,11 @@
 
 import parallel
 
+import ./ceilings { Ceilings, Request }
 import ./misses { Misses, Swap }
 import ./pairing { Pair, Pairing }
 import ./pool { is_candidate }
+import ./rules { eligible }
 import ./shortlist { Candidate }
 import ./space { Space }
 import ./totals {
@@ -96,6 +98,18 @@ spec fn is_nearer(before: Pairing, after: Pairing) -> Bool {
 
 type Best { exchange: Exchange? = none, saving: F64 = least_saving }
 
+spec fn Best.saves_enough(self) -> Bool {
+  if @exchange is none { @saving >= least_saving } else { @saving > least_saving }
+}
+
+spec fn Best.is_trade_if_it_saves(self, pairing: Pairing, given_up: Pair) -> Bool {
+  if @exchange is some(held) and @saving > least_saving {
+    is_trade(pairing, given_up, held)
+  } else {
+    true
+  }
+}
+
 // A tie goes to the earlier item, so the order of the candidates doesn't matter.
 fn Best.offer(edit self, exchange: Exchange, saving: F64) {
   wins_tie = saving == @saving and @exchange is some(held) and exchange.item < held.item
@@ -142,7 +156,8 @@ fn sweep(edit pairing: Pairing, order: [Size]) -> Bool {
   // there's another sweep.
   spares = parallel.filled_by(pairing.partners.size, member => pairing.nearest_available(member))
 
-  var has_changed = false
+  // Ceilings would change the order of the trades, and so the plain result.
+  var ceilings = Ceilings.unused(), has_changed = false
   for member in order {
     partners = tradable_partners(pairing, member)
     for at, partner in partners {
@@ -151,7 +166,8 @@ fn sweep(edit pairing: Pairing, order: [Size]) -> Bool {
       invariant every later in at..partners.size { pairing.has_pair(member, partners[later]) }
 
       given_up = Pair { member, item: partner }
-      exchange = best_trade(pairing, spares, given_up, Misses.without_targets()) else continue
+      exchange =
+        best_trade(pairing, spares, given_up, Misses.without_targets(), edit ceilings) else continue
       trade(edit pairing, given_up, exchange)
       has_changed = true
     }
@@ -241,12 +257,13 @@ fn hand_over(edit pairing: Pairing, member: Size, exchange: Exchange) {
 
 // Returns the best move, swap or bump in which a member gives up a partner for a nearer one, and no
 // miss grows. An exchange that helps brings at least one of its members nearer, so none is
-// overlooked.
+// overlooked, unless a ceiling is out of date.
 pub fn best_trade(
   pairing: Pairing,
   spares: [Candidate?],
   given_up: Pair,
   misses: Misses,
+  edit ceilings: Ceilings,
 ) -> Exchange? {
   proved require pairing.has_pair(given_up.member, given_up.item) and are_spares(pairing, spares)
   proved require misses.fits(pairing.pool.study)
@@ -255,47 +272,82 @@ pub fn best_trade(
 
   Pair { member, item: partner } = given_up
   space = pairing.pool.space
+  prove eligible(pairing.pool.study, space, member, partner)
   current = space.distance(member, partner)
   var best = Best {}
   for candidate in pairing.other_candidates(member, nearer_than: current) {
-    invariant best.saving >= least_saving
-    invariant if best.exchange is some(held) {
-      is_trade(pairing, given_up, held) and best.saving > least_saving
-    }
+    invariant best.saves_enough() and best.is_trade_if_it_saves(pairing, given_up)
 
     item = candidate.item
     gain = current - candidate.distance
-    if pairing.has_uses_left(item) { best.offer_trade(given_up, misses, Exchange { item }, gain) }
-
-    for other in pairing.users[item] {
-      invariant best.saving >= least_saving
-      invariant if best.exchange is some(held) {
-        is_trade(pairing, given_up, held) and best.saving > least_saving
-      }
-
-      prove pairing.has_pair(other, item)
-      allowance = gain + space.distance(other, item)
-      if pairing.pool.is_eligible(other, partner) and not pairing.partners[other].has(partner) {
-        best.offer_trade(
-          given_up,
-          misses,
-          Exchange { item, other, replacement: partner },
-          allowance - space.distance(other, partner),
-        )
-      }
-
-      if spares[other] is some(spare) and pairing.is_available(other, spare.item) {
-        best.offer_trade(
-          given_up,
-          misses,
-          Exchange { item, other, replacement: spare.item },
-          allowance - spare.distance,
-        )
-      }
+    if not ceilings.are_kept_for(pairing.users[item].size) {
+      best.offer_ways_to_take(pairing, spares, given_up, item, gain, misses)
+      continue
     }
+
+    request = Request { given_up: partner, taken: item, set_size: pairing.partners[member].size }
+    if gain + ceilings.of(request) < best.saving { continue }
+
+    // A loss is worth knowing too, since the next member to ask may gain more.
+    var found = Best { saving: -F64.infinity() }
+    found.offer_ways_to_take(pairing, spares, given_up, item, gain, misses)
+    ceilings.record(request, found.saving - gain)
+    if found.exchange is some(exchange) { best.offer(exchange, found.saving) }
   }
 
   best.exchange
+}
+
+// Offers each move, swap and bump in which the member takes the item, and so comes `gain` nearer.
+fn Best.offer_ways_to_take(
+  edit self,
+  pairing: Pairing,
+  spares: [Candidate?],
+  given_up: Pair,
+  item: Size,
+  gain: F64,
+  misses: Misses,
+) {
+  proved require pairing.has_pair(given_up.member, given_up.item) and are_spares(pairing, spares)
+  proved require misses.fits(pairing.pool.study) and pairing.could_pair(given_up.member, item)
+  proved require identical(
+    gain,
+    pairing.pool.space.distance(given_up.member, given_up.item)
+      - pairing.pool.space.distance(given_up.member, item),
+  )
+  proved require @is_trade_if_it_saves(pairing, given_up)
+  claim never panics
+  claim @is_trade_if_it_saves(pairing, given_up)
+  claim if (old self).saves_enough() { @saves_enough() }
+
+  if pairing.has_uses_left(item) { @offer_trade(given_up, misses, Exchange { item }, gain) }
+
+  partner = given_up.item
+  space = pairing.pool.space
+  for other in pairing.users[item] {
+    invariant @is_trade_if_it_saves(pairing, given_up)
+    invariant if (old self).saves_enough() { @saves_enough() }
+
+    prove pairing.has_pair(other, item)
+    allowance = gain + space.distance(other, item)
+    if pairing.pool.is_eligible(other, partner) and not pairing.partners[other].has(partner) {
+      @offer_trade(
+        given_up,
+        misses,
+        Exchange { item, other, replacement: partner },
+        allowance - space.distance(other, partner),
+      )
+    }
+
+    if spares[other] is some(spare) and pairing.is_available(other, spare.item) {
+      @offer_trade(
+        given_up,
+        misses,
+        Exchange { item, other, replacement: spare.item },
+        allowance - spare.distance,
+      )
+    }
+  }
 }
 
 fn best_handover(pairing: Pairing, member: Size) -> Exchange? {
