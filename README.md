@@ -190,14 +190,16 @@ and 50,000 comparison items take about a second in one stratum, and ten times as
 40 s and 400 MB in 20 strata. Members that compete for the same few items take longer: 5,000 that
 barely overlap the other group took 15 s, or up to 100 s with three partners each. bench/main.stet
 times such studies. When they compete, it's the number of pairs that counts, and time grows faster
-than its square: 10,000 members that shared ten items, with 1,000 uses each, took 3 s, and 20,000
-with 2,000 uses took 37 s.
+than its square: 10,000 members that shared ten items, with 1,000 uses each, took 1 s, and 20,000
+with 2,000 uses took 7 s.
 
 Targets that the plain result misses take longer, since each round of step 5 tries every swap. With
 5,000 members and 50,000 comparison items in one stratum, a target of 0.02 on six features took 10 s,
 or 30 s with three partners each. Targets of 0 took 20 s, and ones far out of reach 50 to 70 s. Very
 large sets that compete are slow either way: ten members with 1,000 partners each, from 30,000 items,
-took 50 s without targets and 190 s with ones that were out of reach.
+took 50 s without targets and 190 s with ones that were out of reach. With replacement, 50,000 members
+with three partners each met a target of 0.1 in 6 to 16 s against 100 items, and in about 22 s against
+5,000. With ten partners each from 100 items, they took two minutes.
 
 ## What's proved and what's tested
 **Proved** of `match_groups`, for every study:

@@ -330,22 +330,19 @@ fn Best.offer_ways_to_take(
 
     prove pairing.has_pair(other, item)
     allowance = gain + space.distance(other, item)
-    if pairing.pool.is_eligible(other, partner) and not pairing.partners[other].has(partner) {
-      @offer_trade(
-        given_up,
-        misses,
-        Exchange { item, other, replacement: partner },
-        allowance - space.distance(other, partner),
-      )
+
+    // Most users would lose too much, and that's much quicker to test than whether they may trade.
+    saving = allowance - space.distance(other, partner)
+    if saving >= @saving
+        and pairing.pool.is_eligible(other, partner)
+        and not pairing.partners[other].has(partner) {
+      @offer_trade(given_up, misses, Exchange { item, other, replacement: partner }, saving)
     }
 
-    if spares[other] is some(spare) and pairing.is_available(other, spare.item) {
-      @offer_trade(
-        given_up,
-        misses,
-        Exchange { item, other, replacement: spare.item },
-        allowance - spare.distance,
-      )
+    spare = spares[other] else continue
+    bump_saving = allowance - spare.distance
+    if bump_saving >= @saving and pairing.is_available(other, spare.item) {
+      @offer_trade(given_up, misses, Exchange { item, other, replacement: spare.item }, bump_saving)
     }
   }
 }
