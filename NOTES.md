@@ -48,6 +48,7 @@
   values gets a warning instead, by the tests in README.md, even if it's redundant.
 - A constant gets no warning. That includes a feature that varies only by rounding, with a standard
   deviation over both groups together of under about 1e-14 of its largest value.
+- A study with more features than items gets no warning for that.
 - Warnings come in the features' order. Of items whose computed gaps from the median are equal, the
   earliest is named, with members first. The report prints its value in full.
 - Ids are unique across both groups, so that no store is its own comparison.

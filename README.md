@@ -100,6 +100,10 @@ counts equally in that one, so a far value in a small group inflates it more. Mi
 these tests, and can still make a feature count for less. A gap of no more than about 1e-14 of the
 median, ignoring signs, is rounding, and counts as zero.
 
+Two things get no warning, so check for them yourself:
+- A common placeholder, once it's over half of a feature's values or most of those off its median.
+- A coarsely rounded copy, off by over a hundredth of its spread, which counts as a whole feature.
+
 ## Asking for balance
 A feature's `target` is the largest standardized difference after matching that you accept, ignoring
 its sign. It may be 0 or infinite. Here p's nearest item is a, which would leave a difference of 0.49:
@@ -158,6 +162,7 @@ is missed.
   as `Missed sales: its standardized difference is -0.08 (target 0.05).`
 - **A missed target may still be reachable.** The search stops when no single swap helps, and doesn't
   look for the best possible matching.
+- With replacement, a target that's out of reach can put many members on a few items.
 
 In 200 made-up studies of 80 stores against 900, with a target of 0.1 on six features, every target
 was met. That added 1.7% to the total distance in the median study, and 6.1% at most.
