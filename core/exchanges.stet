@@ -13,7 +13,6 @@ import ./ceilings { Ceilings, Request }
 import ./misses { Misses, Swap }
 import ./pairing { Pair, Pairing }
 import ./pool { is_candidate }
-import ./rules { eligible }
 import ./shortlist { Candidate }
 import ./space { Space }
 import ./totals {
@@ -271,9 +270,7 @@ pub fn best_trade(
   claim if result is some(exchange) { is_trade(pairing, given_up, exchange) }
 
   Pair { member, item: partner } = given_up
-  space = pairing.pool.space
-  prove eligible(pairing.pool.study, space, member, partner)
-  current = space.distance(member, partner)
+  current = pairing.distance(given_up)
   var best = Best {}
   for candidate in pairing.other_candidates(member, nearer_than: current) {
     invariant best.saves_enough() and best.is_trade_if_it_saves(pairing, given_up)
