@@ -2,11 +2,11 @@
 
 ## Open questions
 - Should a copy be able to make a later feature a copy? It can, since any earlier feature may be the
-  original. If B is a rounded copy of A, and C is within a hundredth of B but not of A, then listing B
-  stops C from counting. That can change pairs, and is the one exception to rule 6.
+  original. If B is a rounded copy of A, and C is within a hundredth of B but not of A, then listing
+  B stops C from counting. That can change pairs, and is the one exception to rule 6.
 - Should rounding around zero count as rounding? It doesn't, since it's judged against the feature's
-  own values. So a mix of 0 and `0.1 + 0.2 - 0.3` is a real feature, and such gaps from a median of 0
-  count in the usual gap.
+  own values. So a mix of 0 and `0.1 + 0.2 - 0.3` is a real feature, and such gaps from a median of
+  0 count in the usual gap.
 
 ## Rules that must always hold
 1. Every pair agrees on the exact fields and stays within every limit. A feature's difference that
@@ -37,7 +37,8 @@
     feature takes it, and that's then its target in every rule here. But on a copy, it adds no miss
     in rules 5, 10 and 12.
 14. A study that doesn't set the study's target gets exactly the result and the report that it got
-    before there was one. A fix that I asked for outranks this.
+    before there was one. The fixes for false balance, shared values, rounding and slow targets
+    outrank this.
 15. A feature whose balance is measured in more than five of its usual gaps always gets a warning,
     unless it's a constant.
 16. A feature that varies only by rounding, with no limit, changes no pair and misses no target once
@@ -71,8 +72,8 @@
 - The earlier features that count explain a feature together, and a redundant one only by itself. So
   a small part of a redundant total still counts if it's listed. But a copy of a copy never does,
   even one that's too far from the original to be redundant without the copy in between.
-- Beside a far value, a feature is also a copy if what's left is under both about 1e-14 of its largest
-  value and a hundredth of its standard deviation. A constant has no copies.
+- Beside a far value, a feature is also a copy if what's left is under both about 1e-14 of its
+  largest value and a hundredth of its standard deviation. A constant has no copies.
 - In rule 6, a copy's rounding is measured as a sample standard deviation, against its own spread.
 - An exchange has to save more than 1e-9 standard deviations.
 - A standardized difference is divided by the root of the mean of the two whole groups' variances,

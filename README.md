@@ -145,8 +145,8 @@ Python. A feature's own target wins, so an infinite one lets it off.
 
 A *copy* is a redundant feature that one earlier feature explains by itself, all but a hundredth of
 its spread. A copy with no target of its own shows the study's target, with a true verdict. But its
-miss stays out of the total miss, and plays no part in choosing partners. A copy's own target counts,
-and so does the study's on any other redundant feature, such as a total.
+miss stays out of the total miss, and plays no part in choosing partners. A copy's own target
+counts, and so does the study's on any other redundant feature, such as a total.
 
 A target is *met* if the difference passes it by no more than 1e-9. Otherwise its *miss* is the
 amount by which the difference passes it, and the *total miss* is the sum of those. An infinite
@@ -173,10 +173,10 @@ was met. That added 1.7% to the total distance in the median study, and 6.1% at 
    deviations. It needs more than two items for each feature that isn't redundant, or all pairs
    come out about equally far apart. So in a smaller study, each feature counts only for the part
    that the earlier ones don't explain, in standard deviations of the whole feature. There, list the
-   most important features first. In deciding that, and nowhere else, items with equal values on
-   every feature that isn't redundant count as one, such as stores that take theirs from their town.
-   Items that differ at all on such a feature count separately, so among tight clusters a far item
-   can still be chosen over a near twin.
+   most important features first. In deciding whether a study is that small, and nowhere else, items
+   with equal values on every feature that isn't redundant count as one, such as stores that take
+   theirs from their town. Items that differ at all on such a feature count separately, so among
+   tight clusters a far item can still be chosen over a near twin.
 2. **The hardest cases choose first:** those with the fewest eligible partners, and then those whose
    nearest one is farthest. Everyone gets a first partner before anyone gets a second.
 3. **Chains of exchanges make room** for members whose partners were taken, so that as many are
@@ -202,9 +202,11 @@ Targets that the plain result misses take longer, since each round of step 5 tri
 5,000 members and 50,000 comparison items in one stratum, a target of 0.02 on six features took 10 s,
 or 30 s with three partners each. Targets of 0 took 20 s, and ones far out of reach 50 to 70 s. Very
 large sets that compete are slow either way: ten members with 1,000 partners each, from 30,000 items,
-took 50 s without targets and 190 s with ones that were out of reach. With replacement, 50,000 members
-with three partners each met a target of 0.1 in 6 to 16 s against 100 items, and in about 22 s against
-5,000. With ten partners each from 100 items, they took two minutes.
+took 50 s without targets and 190 s with ones that were out of reach.
+
+With replacement, 50,000 members with three partners each met a target of 0.1 in 6 to 16 s against
+100 items, and in about 22 s against 5,000. With ten partners each from 100 items, they took two
+minutes.
 
 ## What's proved and what's tested
 **Proved** of `match_groups`, for every study:
