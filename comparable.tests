@@ -126,6 +126,15 @@ test "a near twin is found, though the far items share their values" {
   expect pairs(Study { ..study, max_distance: 1.0 }) == "m0:c0"
 }
 
+test "items that share their values count as one, even in different strata" {
+  var study = study_of([[50.0, 20.0]], [[51.0, 21.0], [80.0, 40.0], [80.0, 40.0], [80.0, 40.0]])
+  study.exact_fields = ["region"]
+  study.members[0].exact = ["north"]
+  for at, region in ["north", "north", "south", "west"] { study.comparisons[at].exact = [region] }
+  expect pairs(study) == "m0:c0"
+  expect match_groups(study).total_distance.to_fixed(2) == "0.07"
+}
+
 test "a malformed study is refused" {
   expect match_groups(Study { ..line_study([1.0], [1.0]), max_uses: 0 }) fails :bad_max_uses
 }
@@ -164,6 +173,42 @@ test "a report has dashes for what can't be worked out, and names redundant feat
              after         -            -                -               -
 
     These add nothing to the distance: f0
+    """
+}
+
+test "a report has its seven parts in order, with an empty line between them" {
+  study = Study {
+    features: [Feature { name: "sales", limit: 5.0 }, Feature { name: "floors" }],
+    members: [Item { id: "p", values: [50.0, 1.0] }, Item { id: "q", values: [70.0, 1.0] }],
+    comparisons: [
+      Item { id: "a", values: [48.0, 1.0] },
+      Item { id: "b", values: [53.0, 1.0] },
+      Item { id: "c", values: [55.0, 1.0] },
+      Item { id: "web", values: [5000.0, 1.0] },
+    ],
+    target: 0.1,
+  }
+
+  expect "{match_groups(study)}" == """
+    Matched 1 of 2 members.
+
+    Member  Partner  Distance
+    p       a            0.00
+
+    Left out  Reason
+    q         the nearest is c, but sales differs by 15 (limit 5)
+
+    Feature  When    Members  Comparisons  Std. difference  Variance ratio
+    sales    before       60         1289            -0.70            0.00
+             after        50           48             0.00               -
+    floors   before        1            1             0.00               -
+             after         1            1             0.00               -
+
+    Met 2 of 2 targets, for a total distance of 0.00 (0.00 without targets).
+
+    These add nothing to the distance: floors
+
+    Check sales: far values, such as 5000 for web, make it look better balanced than it is.
     """
 }
 

@@ -267,6 +267,35 @@ test "a copy shows the study's target, but its miss plays no part in choosing pa
   expect pairs(study) == "p:a q:c" and outcome(study) == "0.49 met, 0.49 missed"
 }
 
+test "a copy's limit outranks its original's target" {
+  var study =
+    stores([[10.0, 20.0], [20.0, 40.0]], [[7.0, 14.0], [14.0, 28.0], [17.0, 34.0]], [none, none])
+  study.features[1].limit = 6.0
+  study.target = 0.1
+  expect pairs(study) == "p:a q:c" and outcome(study) == "0.49 missed, 0.49 missed"
+}
+
+test "of two features that explain each other, the later is the copy" {
+  var study = stores(
+    [[10.0, 90.0], [20.0, 80.0]],
+    [[7.0, 93.0], [14.0, 86.0], [17.0, 83.0]],
+    [F64.infinity(), none],
+  )
+
+  study.features[1].name = "shortfall"
+  study.target = 0.1
+  expect match_groups(study).redundant_features == ["shortfall"]
+  expect pairs(study) == "p:a q:c" and outcome(study) == "0.49 met, -0.49 missed"
+
+  study.features.reverse()
+  for edit item in study.members { item.values.reverse() }
+  for edit item in study.comparisons { item.values.reverse() }
+  expect match_groups(study).redundant_features == ["sales"]
+  expect pairs(study) == "p:b q:c"
+  expect paragraph(study)
+    == "Met 2 of 2 targets, for a total distance of 1.34 (1.15 without targets)."
+}
+
 // Adds a third feature, which is worked out from the other two.
 fn with_third(take study: Study, value_of: fn(F64, F64) -> F64) -> Study {
   study.features.push(Feature { name: "third" })
@@ -333,4 +362,18 @@ test "a limit of 0 still tells 0.3 from 0.1 + 0.2" {
   var study = sales_and_rate()
   study.features[1].limit = 0.0
   expect pairs(study) == "p:a"
+}
+
+test "rounding around zero is a real difference, though the same rounding around 0.3 isn't" {
+  around_zero = stores([[0.0]], [[summed_rate - 0.3], [0.0]], [none])
+  real = match_groups(around_zero)
+  expect real.redundant_features == [] and pairs(around_zero) == "p:b"
+  expect real.balance[0].before?.standardized_difference.to_fixed(2) == "-0.71"
+  expect real.balance[0].after?.standardized_difference == 0.0
+
+  around_rate = stores([[0.3]], [[summed_rate], [0.3]], [none])
+  level = match_groups(around_rate)
+  expect level.redundant_features == ["sales"] and pairs(around_rate) == "p:a"
+  expect level.balance[0].before?.standardized_difference == 0.0
+  expect level.balance[0].after?.standardized_difference == 0.0
 }

@@ -87,6 +87,13 @@ test "one far member that makes bad pairs look balanced is warned of" {
   expect warning_lines(study) == [warning_line("f0", "z", 999.0)]
 }
 
+test "a placeholder that's over half of the values gets no warning" {
+  placeholder = 99999999.0
+  comparisons = [10.0, 15.0] + List.filled(5, placeholder)
+  matching = match_groups(line_study([90.0, 95.0, placeholder], comparisons))
+  expect matching.sets.size == 3 and matching.warnings == []
+}
+
 test "a constant gets no warning, even if it varies by rounding" {
   expect warning_lines(line_study([0.3], [0.3, 0.3])) == []
   expect warning_lines(line_study([0.3], [0.3, 0.30000000000000004, 0.300000000000001])) == []
