@@ -180,8 +180,8 @@ fn moments(column: [F64], weights: [F64]) -> Moments? {
   Moments { mean, variance: squares / (total - math.dot(weights, weights) / total), exponent }
 }
 
-// What a feature's standardized difference is measured in. A constant has no unit, since any spread
-// or difference that it has is rounding.
+// What a feature's standardized difference is measured in. A constant has no unit, since any
+// variance or difference that it has is rounding.
 fn unit_of(study: Study, at: Size, groups: [Moments]) -> Unit? {
   if is_constant(whole_column(study, at)) { none } else { pooled_deviation(groups) }
 }

@@ -42,7 +42,7 @@ test "there's no balance without two sides" {
   expect unmatched.before is not none and unmatched.after is none
 }
 
-test "a lone member is measured by the comparisons' spread" {
+test "a lone member is measured by the comparisons' standard deviation" {
   expect figures(balance_with([4.0], [0.0, 2.0, 4.0], [[2]]).before) == "4.000 2.000 1.000 none"
 }
 

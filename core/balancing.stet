@@ -1,11 +1,10 @@
 // Changes partners to meet the balance targets, at little cost in distance.
 //
-// A swap's *price* is the distance that it adds for each unit of miss that it removes. The search
-// starts by paying very little, and pays more in each round, so that cheap swaps come first and
-// dear ones are made only if a target is still missed. Then exchanges win back what distance they
-// can without making any miss larger. Every member keeps its number of partners.
-//
-// A *swap* here is what exchanges.stet calls a move: one member takes an item that's available.
+// A swap's *gain* is how much it lowers the total miss, and its *price* is the distance that it
+// adds for each unit of gain. The search starts by paying very little, and pays more in each round,
+// so that cheap swaps come first and dear ones are made only if a target is still missed. Then even
+// exchanges win back what distance they can without making any miss larger. Every member keeps its
+// number of partners.
 
 import math
 import parallel
@@ -13,7 +12,7 @@ import parallel
 import ./balance { FeatureBalance, balance_of, misses_less }
 import ./copies { uncounted_targets }
 import ./ceilings { Ceilings }
-import ./exchanges { best_trade, tradable_partners, trade }
+import ./exchanges { best_even_exchange, make_even_exchange, replaceable_partners }
 import ./misses { Misses, Swap }
 import ./pairing { Pair, Pairing }
 import ./pool { is_candidate }
@@ -231,14 +230,14 @@ fn shortening_sweep(edit pairing: Pairing, edit misses: Misses) -> Bool {
   spares = parallel.filled_by(pairing.partners.size, member => pairing.nearest_available(member))
   var ceilings = Ceilings.new(), has_changed = false
   for member in 0..pairing.partners.size {
-    partners = tradable_partners(pairing, member)
+    partners = replaceable_partners(pairing, member)
     for at, partner in partners {
       invariant has_same_sizes(old pairing, pairing) and misses.fits(pairing.pool.study)
       invariant every later in at..partners.size { pairing.has_pair(member, partners[later]) }
 
       given_up = Pair { member, item: partner }
-      exchange = best_trade(pairing, spares, given_up, misses, edit ceilings) else continue
-      trade(edit pairing, given_up, exchange)
+      exchange = best_even_exchange(pairing, spares, given_up, misses, edit ceilings) else continue
+      make_even_exchange(edit pairing, given_up, exchange)
       misses.record(exchange.own_swap(given_up))
       if exchange.others_swap() is some(swap) { misses.record(swap) }
       has_changed = true

@@ -1,9 +1,9 @@
-// Remembers the most that an item's users can add to a trade's saving. When many members share a
-// few items, thousands of them want the same change, and each would otherwise ask thousands of
+// Remembers the most that an item's users can add to an exchange's saving. When many members share
+// a few items, thousands of them want the same change, and each would otherwise ask thousands of
 // users.
 //
-// A ceiling is exact until a pair changes. After that it may hide a trade, so a search has to start
-// each sweep with new ceilings, and end with a sweep that changes nothing.
+// A ceiling is exact until a pair changes. After that it may hide an exchange, so a search has to
+// start each sweep with new ceilings, and end with a sweep that changes nothing.
 
 // An item with fewer users than this is quicker to ask again.
 const many_users = 32
@@ -16,7 +16,7 @@ pub type Ceilings { is_used: Bool, known: Map<Request, F64> = Map() }
 
 pub fn Ceilings.new() -> Ceilings { Ceilings { is_used: true } }
 
-// For a search that has to make the best trade at every turn.
+// For a search that has to make the best exchange at every turn.
 pub fn Ceilings.unused() -> Ceilings { Ceilings { is_used: false } }
 
 pub fn Ceilings.are_kept_for(self, user_count: Size) -> Bool {

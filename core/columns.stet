@@ -6,7 +6,7 @@ import sorted
 import ./study { Item, Study }
 
 // The caller's own arithmetic may have left errors of this size in a feature's values, once they're
-// scaled down to near 1. That's some dozens of roundings, and may be all the spread that it has.
+// scaled down to near 1. That's some dozens of roundings, and may be all that it varies by.
 pub const input_rounding = 1e-14
 
 // A power of two, within the range that floats have.
@@ -25,7 +25,8 @@ pub fn whole_column(study: Study, feature: Size) -> List<F64> {
 pub fn is_constant(column: [F64]) -> Bool {
   claim never panics
 
-  column.size < 2 or spread(centered(scaled_down(column, magnitude(column)))) <= input_rounding
+  column.size < 2
+    or deviation_of(centered(scaled_down(column, magnitude(column)))) <= input_rounding
 }
 
 // Returns the power of two that the values should be divided by to bring the largest near 1. Their
@@ -49,15 +50,17 @@ pub fn centered(column: [F64]) -> List<F64> {
 }
 
 // The sample standard deviation of a column whose mean is 0.
-pub fn spread(column: [F64]) -> F64 { (math.dot(column, column) / F64(column.size - 1)).sqrt() }
+pub fn deviation_of(column: [F64]) -> F64 {
+  (math.dot(column, column) / F64(column.size - 1)).sqrt()
+}
 
 // The multiple of the original that comes nearest to the column. Both have a mean of 0.
 pub fn share_in(column: [F64], original: [F64]) -> F64 {
   math.dot(column, original) / math.dot(original, original)
 }
 
-// A spread that one huge value can't inflate: the median gap from the values' `middle`, among those
-// that differ from it by more than rounding. It's none only for a constant.
+// The median gap from the values' `middle`, among those that differ from it by more than rounding.
+// Unlike a standard deviation, one huge value can't inflate it. It's none only for a constant.
 pub fn usual_gap(values: [F64], middle: F64) -> F64? {
   rounding = input_rounding * middle.abs()
   median(values.map(value => (value - middle).abs()).filter(gap => gap > rounding))

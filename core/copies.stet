@@ -4,15 +4,15 @@
 import math
 
 import ./columns {
-  centered, input_rounding, is_constant, magnitude, median, scaled_down, share_in, spread,
+  centered, deviation_of, input_rounding, is_constant, magnitude, median, scaled_down, share_in,
   usual_gap, whole_column,
 }
 import ./study { Study, has_complete_items }
 
-// A feature is redundant if less than this share of its usual spread remains. What remains is then
+// A feature is redundant if less than this share of its spread remains. What remains is then
 // likely to be rounding, as in a copy in other units that's cut to a few places, and scaling up
 // would turn that into a feature of its own.
-const least_new_spread = 1e-2
+const share_of_spread = 1e-2
 
 // A feature that isn't constant, scaled down to near 1.
 pub data Centered {
@@ -21,7 +21,7 @@ pub data Centered {
   deviation: F64,
 
   // Other features explain it if they leave no more than this standard deviation.
-  least_spread: F64,
+  negligible: F64,
 }
 
 // It's none for a constant.
@@ -33,9 +33,9 @@ pub fn Centered.of(column: [F64]) -> Centered? {
 
   scaled = scaled_down(column, magnitude(column))
   values = centered(scaled)
-  deviation = spread(values)
+  deviation = deviation_of(values)
   gap = try usual_gap(scaled, try median(scaled))
-  Centered { values, deviation, least_spread: least_new_spread * min(deviation, gap) }
+  Centered { values, deviation, negligible: share_of_spread * min(deviation, gap) }
 }
 
 pub fn Centered.is_copy_of(self, original: Centered) -> Bool {
@@ -47,8 +47,8 @@ pub fn Centered.is_copy_of(self, original: Centered) -> Bool {
     math.sum_of_pairs(@values, original.values, (ours, theirs) => (ours - share * theirs).powi(2))
 
   // Beside a far value, even an exact copy's rounding can be more than its usual gap.
-  rounding = min(input_rounding, least_new_spread * @deviation)
-  (squares / F64(@values.size - 1)).sqrt() <= max(@least_spread, rounding)
+  rounding = min(input_rounding, share_of_spread * @deviation)
+  (squares / F64(@values.size - 1)).sqrt() <= max(@negligible, rounding)
 }
 
 // For each feature, whether its miss stays out of the total miss. That's so for a copy that takes

@@ -1,11 +1,12 @@
 // Shortens the total distance by exchanges that involve one or two members.
 //
-// - A move: a member trades a partner for a nearer item that's available.
-// - A swap: it takes a nearer item from another member, which gets the old partner in return.
-// - A bump: the same, but the other member gets its own nearest available item.
-// - A handover: a member takes an item from one that's farther from it and has more partners.
+// - A *swap*: a member takes a nearer item that's available, in place of one of its partners.
+// - A *trade*: it takes that item from another member, which gets the old partner in return.
+// - A *bump*: the same, but the other member gets its *spare*, which is its nearest available item.
+// - A *handover*: a member takes an item from one that's farther from it and has more partners.
 //
-// None of them changes the number of pairs, or of matched members.
+// None of them changes the number of pairs, or of matched members. The first three are *even*: they
+// leave every member with as many partners. An exchange's *saving* is the distance that it removes.
 
 import parallel
 
@@ -47,20 +48,20 @@ spec fn is_allowed(pairing: Pairing, member: Int, exchange: Exchange, freed: Siz
   }
 }
 
-// A move, a swap or a bump, after which everyone has as many partners as before.
-spec fn is_trade(pairing: Pairing, given_up: Pair, exchange: Exchange) -> Bool {
+// A swap, a trade or a bump that breaks no limit, and saves enough.
+spec fn is_even_exchange(pairing: Pairing, given_up: Pair, exchange: Exchange) -> Bool {
   is_allowed(pairing, given_up.member, exchange, given_up.item)
     and (exchange.other is none) == (exchange.replacement is none)
-    and trade_saving(pairing.pool.space, given_up, exchange) > least_saving
+    and even_saving(pairing.pool.space, given_up, exchange) > least_saving
 }
 
-spec fn trade_saving(space: Space, given_up: Pair, exchange: Exchange) -> F64 {
-  gain =
+spec fn even_saving(space: Space, given_up: Pair, exchange: Exchange) -> F64 {
+  own_saving =
     space.distance(given_up.member, given_up.item) - space.distance(given_up.member, exchange.item)
   if exchange.other is some(other) and exchange.replacement is some(replacement) {
-    gain + space.distance(other, exchange.item) - space.distance(other, replacement)
+    own_saving + space.distance(other, exchange.item) - space.distance(other, replacement)
   } else {
-    gain
+    own_saving
   }
 }
 
@@ -101,9 +102,9 @@ spec fn Best.saves_enough(self) -> Bool {
   if @exchange is none { @saving >= least_saving } else { @saving > least_saving }
 }
 
-spec fn Best.is_trade_if_it_saves(self, pairing: Pairing, given_up: Pair) -> Bool {
+spec fn Best.is_even_if_it_saves(self, pairing: Pairing, given_up: Pair) -> Bool {
   if @exchange is some(held) and @saving > least_saving {
-    is_trade(pairing, given_up, held)
+    is_even_exchange(pairing, given_up, held)
   } else {
     true
   }
@@ -115,8 +116,8 @@ fn Best.offer(edit self, exchange: Exchange, saving: F64) {
   if saving > @saving or wins_tie { self = Best { exchange, saving } }
 }
 
-// Offers the trade unless it would make some miss larger.
-inline fn Best.offer_trade(
+// Offers the exchange unless it would make some miss larger.
+inline fn Best.offer_if_harmless(
   edit self,
   given_up: Pair,
   misses: Misses,
@@ -158,16 +159,21 @@ fn sweep(edit pairing: Pairing, order: [Size]) -> Bool {
   // Ceilings would change the order of the trades, and so the plain result.
   var ceilings = Ceilings.unused(), has_changed = false
   for member in order {
-    partners = tradable_partners(pairing, member)
+    partners = replaceable_partners(pairing, member)
     for at, partner in partners {
       invariant is_no_worse(old pairing, pairing)
       invariant if has_changed { is_nearer(old pairing, pairing) }
       invariant every later in at..partners.size { pairing.has_pair(member, partners[later]) }
 
       given_up = Pair { member, item: partner }
-      exchange =
-        best_trade(pairing, spares, given_up, Misses.without_targets(), edit ceilings) else continue
-      trade(edit pairing, given_up, exchange)
+      exchange = best_even_exchange(
+        pairing,
+        spares,
+        given_up,
+        Misses.without_targets(),
+        edit ceilings,
+      ) else continue
+      make_even_exchange(edit pairing, given_up, exchange)
       has_changed = true
     }
 
@@ -181,7 +187,7 @@ fn sweep(edit pairing: Pairing, order: [Size]) -> Bool {
 }
 
 // Returns the member's partners that are farther from it than some other candidate is.
-pub fn tradable_partners(pairing: Pairing, member: Size) -> List<Size> {
+pub fn replaceable_partners(pairing: Pairing, member: Size) -> List<Size> {
   proved require member < pairing.partners.size
   claim never panics
   claim every at, item in result {
@@ -194,9 +200,9 @@ pub fn tradable_partners(pairing: Pairing, member: Size) -> List<Size> {
   partners.keys().filter(item => pairing.pool.space.distance(member, item) > other.distance)
 }
 
-pub fn trade(edit pairing: Pairing, given_up: Pair, exchange: Exchange) {
+pub fn make_even_exchange(edit pairing: Pairing, given_up: Pair, exchange: Exchange) {
   proved require pairing.has_pair(given_up.member, given_up.item)
-    and is_trade(pairing, given_up, exchange)
+    and is_even_exchange(pairing, given_up, exchange)
   claim never panics
   claim is_no_worse(old pairing, pairing) and is_nearer(old pairing, pairing)
   claim has_same_sizes(old pairing, pairing)
@@ -254,10 +260,10 @@ fn hand_over(edit pairing: Pairing, member: Size, exchange: Exchange) {
   pairing.add(member, exchange.item)
 }
 
-// Returns the best move, swap or bump in which a member gives up a partner for a nearer one, and no
-// miss grows. An exchange that helps brings at least one of its members nearer, so none is
+// Returns the best swap, trade or bump in which a member gives up a partner for a nearer one, and
+// no miss grows. An exchange that helps brings at least one of its members nearer, so none is
 // overlooked, unless a ceiling is out of date.
-pub fn best_trade(
+pub fn best_even_exchange(
   pairing: Pairing,
   spares: [Candidate?],
   given_up: Pair,
@@ -267,79 +273,87 @@ pub fn best_trade(
   proved require pairing.has_pair(given_up.member, given_up.item) and are_spares(pairing, spares)
   proved require misses.fits(pairing.pool.study)
   claim never panics
-  claim if result is some(exchange) { is_trade(pairing, given_up, exchange) }
+  claim if result is some(exchange) { is_even_exchange(pairing, given_up, exchange) }
 
   Pair { member, item: partner } = given_up
   current = pairing.distance(given_up)
   var best = Best {}
   for candidate in pairing.other_candidates(member, nearer_than: current) {
-    invariant best.saves_enough() and best.is_trade_if_it_saves(pairing, given_up)
+    invariant best.saves_enough() and best.is_even_if_it_saves(pairing, given_up)
 
     item = candidate.item
-    gain = current - candidate.distance
+    own_saving = current - candidate.distance
     if not ceilings.are_kept_for(pairing.users[item].size) {
-      best.offer_ways_to_take(pairing, spares, given_up, item, gain, misses)
+      best.offer_ways_to_take(pairing, spares, given_up, item, own_saving, misses)
       continue
     }
 
     request = Request { given_up: partner, taken: item, set_size: pairing.partners[member].size }
-    if gain + ceilings.of(request) < best.saving { continue }
+    if own_saving + ceilings.of(request) < best.saving { continue }
 
-    // A loss is worth knowing too, since the next member to ask may gain more.
+    // A loss is worth knowing too, since the next member to ask may save more.
     var found = Best { saving: -F64.infinity() }
-    found.offer_ways_to_take(pairing, spares, given_up, item, gain, misses)
-    ceilings.record(request, found.saving - gain)
+    found.offer_ways_to_take(pairing, spares, given_up, item, own_saving, misses)
+    ceilings.record(request, found.saving - own_saving)
     if found.exchange is some(exchange) { best.offer(exchange, found.saving) }
   }
 
   best.exchange
 }
 
-// Offers each move, swap and bump in which the member takes the item, and so comes `gain` nearer.
+// Offers each swap, trade and bump in which the member takes the item, and so comes `own_saving`
+// nearer.
 fn Best.offer_ways_to_take(
   edit self,
   pairing: Pairing,
   spares: [Candidate?],
   given_up: Pair,
   item: Size,
-  gain: F64,
+  own_saving: F64,
   misses: Misses,
 ) {
   proved require pairing.has_pair(given_up.member, given_up.item) and are_spares(pairing, spares)
   proved require misses.fits(pairing.pool.study) and pairing.could_pair(given_up.member, item)
   proved require identical(
-    gain,
+    own_saving,
     pairing.pool.space.distance(given_up.member, given_up.item)
       - pairing.pool.space.distance(given_up.member, item),
   )
-  proved require @is_trade_if_it_saves(pairing, given_up)
+  proved require @is_even_if_it_saves(pairing, given_up)
   claim never panics
-  claim @is_trade_if_it_saves(pairing, given_up)
+  claim @is_even_if_it_saves(pairing, given_up)
   claim if (old self).saves_enough() { @saves_enough() }
 
-  if pairing.has_uses_left(item) { @offer_trade(given_up, misses, Exchange { item }, gain) }
+  if pairing.has_uses_left(item) {
+    @offer_if_harmless(given_up, misses, Exchange { item }, own_saving)
+  }
 
   partner = given_up.item
   space = pairing.pool.space
   for other in pairing.users[item] {
-    invariant @is_trade_if_it_saves(pairing, given_up)
+    invariant @is_even_if_it_saves(pairing, given_up)
     invariant if (old self).saves_enough() { @saves_enough() }
 
     prove pairing.has_pair(other, item)
-    allowance = gain + space.distance(other, item)
+    budget = own_saving + space.distance(other, item)
 
     // Most users would lose too much, and that's much quicker to test than whether they may trade.
-    saving = allowance - space.distance(other, partner)
+    saving = budget - space.distance(other, partner)
     if saving >= @saving
         and pairing.pool.is_eligible(other, partner)
         and not pairing.partners[other].has(partner) {
-      @offer_trade(given_up, misses, Exchange { item, other, replacement: partner }, saving)
+      @offer_if_harmless(given_up, misses, Exchange { item, other, replacement: partner }, saving)
     }
 
     spare = spares[other] else continue
-    bump_saving = allowance - spare.distance
+    bump_saving = budget - spare.distance
     if bump_saving >= @saving and pairing.is_available(other, spare.item) {
-      @offer_trade(given_up, misses, Exchange { item, other, replacement: spare.item }, bump_saving)
+      @offer_if_harmless(
+        given_up,
+        misses,
+        Exchange { item, other, replacement: spare.item },
+        bump_saving,
+      )
     }
   }
 }
@@ -356,7 +370,7 @@ fn best_handover(pairing: Pairing, member: Size) -> Exchange? {
   for candidate in pairing.other_candidates(member) {
     invariant best.saving >= least_saving
 
-    // As in best_trade, whatever is held is allowed, and saves enough.
+    // As in best_even_exchange, whatever is held is allowed, and saves enough.
     invariant if best.exchange is some(held) {
       is_handover(pairing, member, held) and best.saving > least_saving
     }

@@ -11,11 +11,11 @@ fn improved(study: Study, start: [(Size, Size)]) -> List<List<Size>> {
   pairing.partners.map(items => items.keys())
 }
 
-test "a member moves to a nearer item that's available" {
+test "a member swaps its partner for a nearer item that's available" {
   expect improved(line_study([0.0], [5.0, 1.0]), [(0, 0)]) == [[1]]
 }
 
-test "two members swap, even if one of them loses a little" {
+test "two members trade, even if one of them loses a little" {
   expect improved(line_study([0.0, 4.0], [3.0, 6.0]), [(0, 1), (1, 0)]) == [[0], [1]]
 }
 
@@ -33,7 +33,7 @@ test "a member's only partner isn't handed over to be another's second" {
   expect improved(study, [(0, 0), (1, 1)]) == [[0], [1]]
 }
 
-test "a swap that would help isn't made if it breaks a limit" {
+test "a trade that would help isn't made if it breaks a limit" {
   members: List<List<F64>> = [[0.0, 0.0], [1.0, 9.0]]
   var study = study_of(members, [[1.0, 0.0], [-1.0, 9.0], [99.0, 0.0], [-99.0, 9.0]])
   study.features[0].limit = 2.0

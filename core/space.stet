@@ -9,7 +9,7 @@
 // So there, what remains is measured in standard deviations of the whole feature. Items at the same
 // point count as one in that, since repeating a point doesn't fill the space between them.
 
-import ./columns { input_rounding, share_in, spread, whole_column }
+import ./columns { deviation_of, input_rounding, share_in, whole_column }
 import ./copies { Centered }
 import ./study { Study, has_complete_items }
 
@@ -70,11 +70,16 @@ pub fn Space.of(study: Study) -> Space {
   }
 
   boundary = study.members.size
-  is_sparse = has_few_items(study, axis_features)
+  scales = if has_few_items(study, axis_features) {
+    axes.map(axis => axis.new_share)
+  } else {
+    axes.map(_ => 1.0)
+  }
+
   Space {
     dimensions: axes.size,
-    member_points: points(axes, is_sparse, 0, boundary),
-    comparison_points: points(axes, is_sparse, boundary, boundary + study.comparisons.size),
+    member_points: points(axes, scales, 0, boundary),
+    comparison_points: points(axes, scales, boundary, boundary + study.comparisons.size),
     redundant_features,
   }
 }
@@ -108,17 +113,17 @@ fn new_axis(column: Centered, axes: [Axis], unused: [Centered]) -> Axis? {
     }
   }
 
-  new_spread = spread(rest)
-  if new_spread <= max(column.least_spread, rounding) { return none }
+  new_deviation = deviation_of(rest)
+  if new_deviation <= max(column.negligible, rounding) { return none }
 
   // A copy of a redundant feature is redundant too. Those are tried one at a time, since together
   // with the axes, their rounding could explain a real feature away.
   if unused.any(other => column.is_copy_of(other)) { return none }
 
   Axis {
-    values: rest.map(value => value / new_spread),
-    rounding: input_rounding / new_spread,
-    new_share: new_spread / column.deviation,
+    values: rest.map(value => value / new_deviation),
+    rounding: input_rounding / new_deviation,
+    new_share: new_deviation / column.deviation,
   }
 }
 
@@ -139,15 +144,14 @@ fn has_few_items(study: Study, features: [Size]) -> Bool {
   true
 }
 
-fn points(axes: [Axis], is_sparse: Bool, from: Int, to: Int) -> List<F64> {
+// The coordinates of the items in `from..to`, with each axis multiplied by its scale.
+fn points(axes: [Axis], scales: [F64], from: Int, to: Int) -> List<F64> {
   proved require from <= to
   claim result.size == (to - from) * axes.size
 
   var coordinates = List<F64>()
   for row in from..to {
-    for axis in axes {
-      coordinates.push(axis.values[row] * if is_sparse { axis.new_share } else { 1.0 })
-    }
+    for at, axis in axes { coordinates.push(axis.values[row] * scales[at]) }
   }
 
   coordinates

@@ -71,8 +71,9 @@ fn varies_only_by_rounding(study: Study, feature: Size) -> Bool {
 
 // What a feature's standardized difference is measured in.
 pub fn unit_of(study: Study, feature: Size) -> F64 {
-  spreads = [study.members, study.comparisons].filter_map(group => variance(whole(group, feature)))
-  (math.sum(spreads) / F64(max(spreads.size, 1))).sqrt()
+  variances =
+    [study.members, study.comparisons].filter_map(group => variance(whole(group, feature)))
+  (math.sum(variances) / F64(max(variances.size, 1))).sqrt()
 }
 
 fn mean(group: [Weighted]) -> F64 {
