@@ -5,25 +5,44 @@
 // A ceiling is exact until a pair changes. After that it may hide an exchange, so a search has to
 // start each sweep with new ceilings, and end with a sweep that changes nothing.
 
+import ./exchanges { Proposal, Request }
+import ./pairing { Pairing }
+
 // An item with fewer users than this is quicker to ask again.
 const many_users = 32
 
-// A member wants the item `taken`, in place of its partner `given_up`. The size of its set decides
-// what that does to the misses, and nothing else about the member matters to the item's users.
-pub data Request { given_up: Size, taken: Size, set_size: Size }
+// All of a request that matters to the item's users. The size of the member's set decides what the
+// exchange does to the misses.
+data Change { given_up: Size, taken: Size, set_size: Size }
 
-pub type Ceilings { is_used: Bool, known: Map<Request, F64> = Map() }
+pub type Ceilings { is_used: Bool, known: Map<Change, F64> = Map() }
 
 pub fn Ceilings.new() -> Ceilings { Ceilings { is_used: true } }
 
 // For a search that has to make the best exchange at every turn.
 pub fn Ceilings.unused() -> Ceilings { Ceilings { is_used: false } }
 
-pub fn Ceilings.are_kept_for(self, user_count: Size) -> Bool {
-  @is_used and user_count >= many_users
+// Returns the users' best proposal, but doesn't ask them if a ceiling says that it can't save
+// `at_least` so much. `ask_users` takes the least saving that's of interest.
+pub fn Ceilings.consult(
+  edit self,
+  pairing: Pairing,
+  request: Request,
+  at_least: F64,
+  ask_users: fn(F64) -> Proposal?,
+) -> Proposal? {
+  if not @is_used or pairing.users[request.item].size < many_users { return ask_users(at_least) }
+
+  change = Change {
+    given_up: request.given_up.item,
+    taken: request.item,
+    set_size: pairing.partners[request.given_up.member].size,
+  }
+
+  if @known.get(change) is some(ceiling) and request.own_saving + ceiling < at_least { return none }
+
+  // A loss is worth remembering too, since the next member to ask may save more of its own.
+  proposal = ask_users(-F64.infinity())
+  @known[change] = (proposal?.saving else -F64.infinity()) - request.own_saving
+  proposal
 }
-
-// It's infinite for a request that hasn't been made yet.
-pub fn Ceilings.of(self, request: Request) -> F64 { @known.get(request) else F64.infinity() }
-
-pub fn Ceilings.record(edit self, request: Request, ceiling: F64) { @known[request] = ceiling }

@@ -10,7 +10,7 @@
 
 import parallel
 
-import ./ceilings { Ceilings, Request }
+import ./ceilings { Ceilings }
 import ./misses { Misses, Swap }
 import ./pairing { Pair, Pairing }
 import ./pool { is_candidate }
@@ -36,6 +36,13 @@ pub fn Exchange.others_swap(self) -> Swap? {
   Swap { member: try @other, given_up: @item, taken: try @replacement }
 }
 
+// A member wants `item` in place of a partner, which would bring it `own_saving` nearer.
+pub data Request { given_up: Pair, item: Size, own_saving: F64 }
+
+// An even exchange that would grant a request. It may not be worth making, since its saving can be
+// negative.
+pub data Proposal { exchange: Exchange, saving: F64 }
+
 // The exchange breaks no limit, if the member first gives up `freed`.
 spec fn is_allowed(pairing: Pairing, member: Int, exchange: Exchange, freed: Size?) -> Bool {
   pairing.could_pair(member, exchange.item) and match (exchange.other, exchange.replacement) {
@@ -48,10 +55,14 @@ spec fn is_allowed(pairing: Pairing, member: Int, exchange: Exchange, freed: Siz
   }
 }
 
-// A swap, a trade or a bump that breaks no limit, and saves enough.
+// A swap, a trade or a bump that breaks no limit.
 spec fn is_even_exchange(pairing: Pairing, given_up: Pair, exchange: Exchange) -> Bool {
   is_allowed(pairing, given_up.member, exchange, given_up.item)
     and (exchange.other is none) == (exchange.replacement is none)
+}
+
+spec fn is_worth_making(pairing: Pairing, given_up: Pair, exchange: Exchange) -> Bool {
+  is_even_exchange(pairing, given_up, exchange)
     and even_saving(pairing.pool.space, given_up, exchange) > least_saving
 }
 
@@ -63,6 +74,22 @@ spec fn even_saving(space: Space, given_up: Pair, exchange: Exchange) -> F64 {
   } else {
     own_saving
   }
+}
+
+spec fn is_request(pairing: Pairing, request: Request) -> Bool {
+  Pair { member, item: partner } = request.given_up
+  space = pairing.pool.space
+  pairing.has_pair(member, partner)
+    and pairing.could_pair(member, request.item)
+    and identical(
+      request.own_saving,
+      space.distance(member, partner) - space.distance(member, request.item),
+    )
+}
+
+spec fn is_proposal(pairing: Pairing, given_up: Pair, proposal: Proposal) -> Bool {
+  is_even_exchange(pairing, given_up, proposal.exchange)
+    and identical(proposal.saving, even_saving(pairing.pool.space, given_up, proposal.exchange))
 }
 
 spec fn is_handover(pairing: Pairing, member: Int, exchange: Exchange) -> Bool {
@@ -96,38 +123,18 @@ spec fn is_nearer(before: Pairing, after: Pairing) -> Bool {
   if has_ordinary_distances(before.pool) { total_ticks(after) < total_ticks(before) }
 }
 
+// Of the exchanges offered so far that are worth making, the one that saves most. `saving` is what
+// the next one has to beat.
 type Best { exchange: Exchange? = none, saving: F64 = least_saving }
 
 spec fn Best.saves_enough(self) -> Bool {
   if @exchange is none { @saving >= least_saving } else { @saving > least_saving }
 }
 
-spec fn Best.is_even_if_it_saves(self, pairing: Pairing, given_up: Pair) -> Bool {
-  if @exchange is some(held) and @saving > least_saving {
-    is_even_exchange(pairing, given_up, held)
-  } else {
-    true
-  }
-}
-
 // A tie goes to the earlier item, so the order of the candidates doesn't matter.
 fn Best.offer(edit self, exchange: Exchange, saving: F64) {
   wins_tie = saving == @saving and @exchange is some(held) and exchange.item < held.item
   if saving > @saving or wins_tie { self = Best { exchange, saving } }
-}
-
-// Offers the exchange unless it would make some miss larger.
-inline fn Best.offer_if_harmless(
-  edit self,
-  given_up: Pair,
-  misses: Misses,
-  exchange: Exchange,
-  saving: F64,
-) {
-  if saving >= @saving
-      and not misses.would_grow(exchange.own_swap(given_up), exchange.others_swap()) {
-    @offer(exchange, saving)
-  }
 }
 
 // Makes exchanges until none is left that would help, trying the members in the given order.
@@ -202,7 +209,7 @@ pub fn replaceable_partners(pairing: Pairing, member: Size) -> List<Size> {
 
 pub fn make_even_exchange(edit pairing: Pairing, given_up: Pair, exchange: Exchange) {
   proved require pairing.has_pair(given_up.member, given_up.item)
-    and is_even_exchange(pairing, given_up, exchange)
+    and is_worth_making(pairing, given_up, exchange)
   claim never panics
   claim is_no_worse(old pairing, pairing) and is_nearer(old pairing, pairing)
   claim has_same_sizes(old pairing, pairing)
@@ -273,89 +280,85 @@ pub fn best_even_exchange(
   proved require pairing.has_pair(given_up.member, given_up.item) and are_spares(pairing, spares)
   proved require misses.fits(pairing.pool.study)
   claim never panics
-  claim if result is some(exchange) { is_even_exchange(pairing, given_up, exchange) }
+  claim if result is some(exchange) { is_worth_making(pairing, given_up, exchange) }
 
-  Pair { member, item: partner } = given_up
   current = pairing.distance(given_up)
   var best = Best {}
-  for candidate in pairing.other_candidates(member, nearer_than: current) {
-    invariant best.saves_enough() and best.is_even_if_it_saves(pairing, given_up)
+  for candidate in pairing.other_candidates(given_up.member, nearer_than: current) {
+    invariant best.saves_enough()
+    invariant if best.exchange is some(held) { is_worth_making(pairing, given_up, held) }
 
-    item = candidate.item
-    own_saving = current - candidate.distance
-    if not ceilings.are_kept_for(pairing.users[item].size) {
-      best.offer_ways_to_take(pairing, spares, given_up, item, own_saving, misses)
-      continue
-    }
+    request = Request { given_up, item: candidate.item, own_saving: current - candidate.distance }
+    proposal = ceilings.consult(pairing, request, best.saving, at_least => {
+      best_proposal(pairing, spares, request, at_least, exchange => {
+        not misses.would_grow(exchange.own_swap(given_up), exchange.others_swap())
+      })
+    })
 
-    request = Request { given_up: partner, taken: item, set_size: pairing.partners[member].size }
-    if own_saving + ceilings.of(request) < best.saving { continue }
-
-    // A loss is worth knowing too, since the next member to ask may save more.
-    var found = Best { saving: -F64.infinity() }
-    found.offer_ways_to_take(pairing, spares, given_up, item, own_saving, misses)
-    ceilings.record(request, found.saving - own_saving)
-    if found.exchange is some(exchange) { best.offer(exchange, found.saving) }
+    if proposal is some(found) { best.offer(found.exchange, found.saving) }
   }
 
   best.exchange
 }
 
-// Offers each swap, trade and bump in which the member takes the item, and so comes `own_saving`
-// nearer.
-fn Best.offer_ways_to_take(
-  edit self,
+// Of the acceptable ways to grant the request that save `at_least` so much, returns the one that
+// saves most, or the first of a tie.
+fn best_proposal(
   pairing: Pairing,
   spares: [Candidate?],
-  given_up: Pair,
-  item: Size,
-  own_saving: F64,
-  misses: Misses,
-) {
-  proved require pairing.has_pair(given_up.member, given_up.item) and are_spares(pairing, spares)
-  proved require misses.fits(pairing.pool.study) and pairing.could_pair(given_up.member, item)
-  proved require identical(
-    own_saving,
-    pairing.pool.space.distance(given_up.member, given_up.item)
-      - pairing.pool.space.distance(given_up.member, item),
-  )
-  proved require @is_even_if_it_saves(pairing, given_up)
-  claim never panics
-  claim @is_even_if_it_saves(pairing, given_up)
-  claim if (old self).saves_enough() { @saves_enough() }
+  request: Request,
+  at_least: F64,
+  is_acceptable: fn(Exchange) -> Bool,
+) -> Proposal? {
+  proved require is_request(pairing, request) and are_spares(pairing, spares)
+  claim if result is some(proposal) { is_proposal(pairing, request.given_up, proposal) }
 
-  if pairing.has_uses_left(item) {
-    @offer_if_harmless(given_up, misses, Exchange { item }, own_saving)
+  (item, partner) = (request.item, request.given_up.item)
+  var best: Proposal? = none
+  swap = Proposal { exchange: Exchange { item }, saving: request.own_saving }
+  if swap.saving >= at_least and pairing.has_uses_left(item) and is_acceptable(swap.exchange) {
+    best = swap
   }
 
-  partner = given_up.item
   space = pairing.pool.space
   for other in pairing.users[item] {
-    invariant @is_even_if_it_saves(pairing, given_up)
-    invariant if (old self).saves_enough() { @saves_enough() }
+    invariant if best is some(held) { is_proposal(pairing, request.given_up, held) }
 
     prove pairing.has_pair(other, item)
-    budget = own_saving + space.distance(other, item)
+
+    // The saving so far, which has to pay for the other member's new partner.
+    budget = request.own_saving + space.distance(other, item)
+    trade = Proposal {
+      exchange: Exchange { item, other, replacement: partner },
+      saving: budget - space.distance(other, partner),
+    }
 
     // Most users would lose too much, and that's much quicker to test than whether they may trade.
-    saving = budget - space.distance(other, partner)
-    if saving >= @saving
+    if trade.beats(best, at_least)
         and pairing.pool.is_eligible(other, partner)
-        and not pairing.partners[other].has(partner) {
-      @offer_if_harmless(given_up, misses, Exchange { item, other, replacement: partner }, saving)
+        and not pairing.partners[other].has(partner)
+        and is_acceptable(trade.exchange) {
+      best = trade
     }
 
     spare = spares[other] else continue
-    bump_saving = budget - spare.distance
-    if bump_saving >= @saving and pairing.is_available(other, spare.item) {
-      @offer_if_harmless(
-        given_up,
-        misses,
-        Exchange { item, other, replacement: spare.item },
-        bump_saving,
-      )
+    bump = Proposal {
+      exchange: Exchange { item, other, replacement: spare.item },
+      saving: budget - spare.distance,
+    }
+
+    if bump.beats(best, at_least)
+        and pairing.is_available(other, spare.item)
+        and is_acceptable(bump.exchange) {
+      best = bump
     }
   }
+
+  best
+}
+
+fn Proposal.beats(self, best: Proposal?, at_least: F64) -> Bool {
+  @saving >= at_least and not (best is some(held) and held.saving >= @saving)
 }
 
 fn best_handover(pairing: Pairing, member: Size) -> Exchange? {
