@@ -11,13 +11,12 @@ import parallel
 
 import ./balance { FeatureBalance, balance_of, misses_less }
 import ./copies { uncounted_targets }
-import ./ceilings { Ceilings }
-import ./exchanges { best_even_exchange, make_even_exchange, replaceable_partners }
 import ./misses { Misses, Swap }
 import ./pairing { Pair, Pairing }
 import ./pool { is_candidate }
 import ./rules { miss_growth }
 import ./sets { matched_sets }
+import ./shortening { shorten }
 import ./shortlist { Candidate }
 import ./study { target_of }
 import ./totals { has_same_sizes }
@@ -208,41 +207,4 @@ fn offer_of(pairing: Pairing, misses: Misses, pair: Pair, candidate: Candidate) 
   if gain <= least_gain { return none }
   cost = candidate.distance - pairing.pool.space.distance(pair.member, pair.item)
   Offer { swap, gain, cost }
-}
-
-// Makes exchanges until none is left that would shorten the total distance without making some miss
-// larger, and returns whether it made any.
-fn shorten(edit pairing: Pairing, edit misses: Misses) -> Bool {
-  proved require misses.fits(pairing.pool.study)
-  claim never panics
-  claim has_same_sizes(old pairing, pairing) and misses.fits(pairing.pool.study)
-
-  var has_changed = false
-  while shortening_sweep(edit pairing, edit misses) { has_changed = true }
-  has_changed
-}
-
-fn shortening_sweep(edit pairing: Pairing, edit misses: Misses) -> Bool {
-  proved require misses.fits(pairing.pool.study)
-  claim never panics
-  claim has_same_sizes(old pairing, pairing) and misses.fits(pairing.pool.study)
-
-  spares = parallel.filled_by(pairing.partners.size, member => pairing.nearest_available(member))
-  var ceilings = Ceilings.new(), has_changed = false
-  for member in 0..pairing.partners.size {
-    partners = replaceable_partners(pairing, member)
-    for at, partner in partners {
-      invariant has_same_sizes(old pairing, pairing) and misses.fits(pairing.pool.study)
-      invariant every later in at..partners.size { pairing.has_pair(member, partners[later]) }
-
-      given_up = Pair { member, item: partner }
-      exchange = best_even_exchange(pairing, spares, given_up, misses, edit ceilings) else continue
-      make_even_exchange(edit pairing, given_up, exchange)
-      misses.record(exchange.own_swap(given_up))
-      if exchange.others_swap() is some(swap) { misses.record(swap) }
-      has_changed = true
-    }
-  }
-
-  has_changed
 }

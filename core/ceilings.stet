@@ -15,12 +15,9 @@ const many_users = 32
 // exchange does to the misses.
 data Change { given_up: Size, taken: Size, set_size: Size }
 
-pub type Ceilings { is_used: Bool, known: Map<Change, F64> = Map() }
+pub type Ceilings { known: Map<Change, F64> }
 
-pub fn Ceilings.new() -> Ceilings { Ceilings { is_used: true } }
-
-// For a search that has to make the best exchange at every turn.
-pub fn Ceilings.unused() -> Ceilings { Ceilings { is_used: false } }
+pub fn Ceilings.new() -> Ceilings { Ceilings { known: Map() } }
 
 // Returns the users' best proposal, but doesn't ask them if a ceiling says that it can't save
 // `at_least` so much. `ask_users` takes the least saving that's of interest.
@@ -31,7 +28,7 @@ pub fn Ceilings.consult(
   at_least: F64,
   ask_users: fn(F64) -> Proposal?,
 ) -> Proposal? {
-  if not @is_used or pairing.users[request.item].size < many_users { return ask_users(at_least) }
+  if pairing.users[request.item].size < many_users { return ask_users(at_least) }
 
   change = Change {
     given_up: request.given_up.item,

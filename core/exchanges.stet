@@ -10,12 +10,11 @@
 
 import parallel
 
-import ./ceilings { Ceilings }
-import ./misses { Misses, Swap }
 import ./pairing { Pair, Pairing }
 import ./pool { is_candidate }
 import ./shortlist { Candidate }
 import ./space { Space }
+import ./study { Study }
 import ./totals {
   has_ordinary_distances, has_same_sizes, matched_count, nearer_by_one, nearer_by_two, pair_count,
   ticks, total_ticks,
@@ -27,14 +26,6 @@ const least_saving = 1e-9
 
 // A member takes `item`. If it comes from another member, that one may get a replacement.
 pub data Exchange { item: Size, other: Size? = none, replacement: Size? = none }
-
-pub fn Exchange.own_swap(self, given_up: Pair) -> Swap {
-  Swap { member: given_up.member, given_up: given_up.item, taken: @item }
-}
-
-pub fn Exchange.others_swap(self) -> Swap? {
-  Swap { member: try @other, given_up: @item, taken: try @replacement }
-}
 
 // A member wants `item` in place of a partner, which would bring it `own_saving` nearer.
 pub data Request { given_up: Pair, item: Size, own_saving: F64 }
@@ -76,7 +67,7 @@ spec fn even_saving(space: Space, given_up: Pair, exchange: Exchange) -> F64 {
   }
 }
 
-spec fn is_request(pairing: Pairing, request: Request) -> Bool {
+pub spec fn is_request(pairing: Pairing, request: Request) -> Bool {
   Pair { member, item: partner } = request.given_up
   space = pairing.pool.space
   pairing.has_pair(member, partner)
@@ -87,7 +78,7 @@ spec fn is_request(pairing: Pairing, request: Request) -> Bool {
     )
 }
 
-spec fn is_proposal(pairing: Pairing, given_up: Pair, proposal: Proposal) -> Bool {
+pub spec fn is_proposal(pairing: Pairing, given_up: Pair, proposal: Proposal) -> Bool {
   is_even_exchange(pairing, given_up, proposal.exchange)
     and identical(proposal.saving, even_saving(pairing.pool.space, given_up, proposal.exchange))
 }
@@ -102,7 +93,7 @@ spec fn is_handover(pairing: Pairing, member: Int, exchange: Exchange) -> Bool {
       > least_saving
 }
 
-spec fn are_spares(pairing: Pairing, spares: [Candidate?]) -> Bool {
+pub spec fn are_spares(pairing: Pairing, spares: [Candidate?]) -> Bool {
   spares.size == pairing.partners.size and every member, spare in spares {
     if spare is some(found) {
       is_candidate(pairing.pool.study, pairing.pool.space, member, found)
@@ -137,54 +128,92 @@ fn Best.offer(edit self, exchange: Exchange, saving: F64) {
   if saving > @saving or wins_tie { self = Best { exchange, saving } }
 }
 
+// What differs between the search for the plain result, and the one that follows a target's swaps.
+pub trait Search {
+  const makes_handovers: Bool
+
+  spec fits(self, study: Study) -> Bool
+
+  // Returns the best proposal that this search accepts. It may ignore those that don't save
+  // `at_least` so much.
+  propose(
+    edit self,
+    pairing: Pairing,
+    spares: [Candidate?],
+    request: Request,
+    at_least: F64,
+  ) -> Proposal?
+    proved require is_request(pairing, request) and are_spares(pairing, spares)
+    claim if result is some(proposal) { is_proposal(pairing, request.given_up, proposal) }
+
+  // A search that keeps figures of its own is told of each even exchange that's made.
+  record(edit self, _given_up: Pair, _exchange: Exchange) {}
+}
+
+// Makes the best exchange of any kind at every turn. It has no ceilings, since they would change
+// the order of the exchanges, and so the plain result.
+type PlainSearch {}
+
+PlainSearch is Search {
+  makes_handovers = true
+
+  spec fn fits(self, _study: Study) -> Bool { true }
+
+  fn propose(
+    edit self,
+    pairing: Pairing,
+    spares: [Candidate?],
+    request: Request,
+    at_least: F64,
+  ) -> Proposal? {
+    best_proposal(pairing, spares, request, at_least, _ => true)
+  }
+}
+
 // Makes exchanges until none is left that would help, trying the members in the given order.
 pub fn improve(edit pairing: Pairing, order: [Size]) {
   proved require every member in order { member < pairing.partners.size }
   claim never panics
   claim is_no_worse(old pairing, pairing)
 
-  while sweep(edit pairing, order) {
+  var search = PlainSearch {}
+  while sweep(edit pairing, order, edit search) {
     // Each sweep is no worse than the last, so none is worse than the start.
     invariant is_no_worse(old pairing, pairing)
   }
 }
 
 // Gives each member a turn, and returns whether any exchange was made.
-fn sweep(edit pairing: Pairing, order: [Size]) -> Bool {
+pub fn sweep<S: Search>(edit pairing: Pairing, order: [Size], edit search: S) -> Bool {
   proved require every member in order { member < pairing.partners.size }
+  proved require search.fits(pairing.pool.study)
   claim never panics
   claim terminates
-  claim is_no_worse(old pairing, pairing)
+  claim is_no_worse(old pairing, pairing) and search.fits(pairing.pool.study)
+  claim S.makes_handovers or has_same_sizes(old pairing, pairing)
 
   // It asks for another sweep only after shortening the total, which can't go on forever.
   claim if result { is_nearer(old pairing, pairing) }
 
-  // Each member's nearest available item. An exchange may leave these out of date, but then
-  // there's another sweep.
+  // An exchange may leave the spares out of date, but then there's another sweep.
   spares = parallel.filled_by(pairing.partners.size, member => pairing.nearest_available(member))
-
-  // Ceilings would change the order of the trades, and so the plain result.
-  var ceilings = Ceilings.unused(), has_changed = false
+  var has_changed = false
   for member in order {
     partners = replaceable_partners(pairing, member)
     for at, partner in partners {
-      invariant is_no_worse(old pairing, pairing)
+      invariant is_no_worse(old pairing, pairing) and search.fits(pairing.pool.study)
+      invariant S.makes_handovers or has_same_sizes(old pairing, pairing)
       invariant if has_changed { is_nearer(old pairing, pairing) }
       invariant every later in at..partners.size { pairing.has_pair(member, partners[later]) }
 
       given_up = Pair { member, item: partner }
-      exchange = best_even_exchange(
-        pairing,
-        spares,
-        given_up,
-        Misses.without_targets(),
-        edit ceilings,
-      ) else continue
+      exchange = best_even_exchange(pairing, spares, given_up, edit search) else continue
       make_even_exchange(edit pairing, given_up, exchange)
+      search.record(given_up, exchange)
       has_changed = true
     }
 
-    if best_handover(pairing, member) is some(exchange) {
+    if S.makes_handovers and best_handover(pairing, member) is some(exchange) {
       hand_over(edit pairing, member, exchange)
       has_changed = true
     }
@@ -267,18 +296,16 @@ fn hand_over(edit pairing: Pairing, member: Size, exchange: Exchange) {
   pairing.add(member, exchange.item)
 }
 
-// Returns the best swap, trade or bump in which a member gives up a partner for a nearer one, and
-// no miss grows. An exchange that helps brings at least one of its members nearer, so none is
-// overlooked, unless a ceiling is out of date.
-pub fn best_even_exchange(
+// Returns the best swap, trade or bump in which a member gives up a partner for a nearer one. An
+// exchange that helps brings at least one of its members nearer, so no other needs to be tried.
+fn best_even_exchange(
   pairing: Pairing,
   spares: [Candidate?],
   given_up: Pair,
-  misses: Misses,
-  edit ceilings: Ceilings,
+  edit search: any Search,
 ) -> Exchange? {
   proved require pairing.has_pair(given_up.member, given_up.item) and are_spares(pairing, spares)
-  proved require misses.fits(pairing.pool.study)
+  proved require search.fits(pairing.pool.study)
   claim never panics
   claim if result is some(exchange) { is_worth_making(pairing, given_up, exchange) }
 
@@ -289,13 +316,8 @@ pub fn best_even_exchange(
     invariant if best.exchange is some(held) { is_worth_making(pairing, given_up, held) }
 
     request = Request { given_up, item: candidate.item, own_saving: current - candidate.distance }
-    proposal = ceilings.consult(pairing, request, best.saving, at_least => {
-      best_proposal(pairing, spares, request, at_least, exchange => {
-        not misses.would_grow(exchange.own_swap(given_up), exchange.others_swap())
-      })
-    })
-
-    if proposal is some(found) { best.offer(found.exchange, found.saving) }
+    proposal = search.propose(pairing, spares, request, best.saving) else continue
+    best.offer(proposal.exchange, proposal.saving)
   }
 
   best.exchange
@@ -303,7 +325,7 @@ pub fn best_even_exchange(
 
 // Of the acceptable ways to grant the request that save `at_least` so much, returns the one that
 // saves most, or the first of a tie.
-fn best_proposal(
+pub fn best_proposal(
   pairing: Pairing,
   spares: [Candidate?],
   request: Request,

@@ -39,8 +39,6 @@ pub spec fn Misses.fits(self, study: Study) -> Bool {
   }
 }
 
-pub fn Misses.without_targets() -> Misses { Misses { goals: [], weights: [] } }
-
 // `balance` is that of the pairing, and `uncounted` says which of its targets to ignore.
 pub fn Misses.of(pairing: Pairing, balance: [FeatureBalance], uncounted: [Bool]) -> Misses {
   proved require balance.size == uncounted.size == pairing.pool.study.features.size
