@@ -5,8 +5,8 @@
 // A ceiling is exact until a pair changes. After that it may hide an exchange, so a search has to
 // start each sweep with new ceilings, and end with a sweep that changes nothing.
 
-import ./exchanges { Proposal, Request }
 import ./pairing { Pairing }
+import ./proposals { Proposal, Request }
 
 // An item with fewer users than this is quicker to ask again.
 const many_users = 32

@@ -1,9 +1,9 @@
 // Chooses the pairs.
 
 import ./chains { make_room }
-import ./exchanges { improve }
 import ./pairing { Pairing }
 import ./pool { Pool, are_members }
+import ./sweeps { improve }
 
 pub fn choose_pairs(pool: Pool) -> Pairing {
   proved require pool.study.partners_each >= 1 and pool.study.max_uses >= 1

@@ -1,11 +1,13 @@
 // Wins back some of the distance that the targets have cost, without making any miss larger.
 
 import ./ceilings { Ceilings }
-import ./exchanges { Exchange, Proposal, Request, Search, best_proposal, sweep }
+import ./exchanges { Exchange }
 import ./misses { Misses, Swap }
 import ./pairing { Pair, Pairing }
+import ./proposals { Proposal, Request, best_proposal }
 import ./shortlist { Candidate }
 import ./study { Study }
+import ./sweeps { Search, sweep }
 import ./totals { has_same_sizes }
 
 // Makes even exchanges until none is left that would shorten the total distance without making some
