@@ -1,11 +1,5 @@
-import ./core/samples { line_study, study_of }
-
-// Writes the sets as in "m0:c1+c2 m1:c0".
-fn pairs(study: Study) -> Text {
-  match_groups(study).sets
-    .map(set => "{set.id}:{set.partners.map(partner => partner.id).join("+")}")
-    .join(" ")
-}
+import ./tests/helpers/samples { line_study, study_of }
+import ./tests/helpers/summaries { pairs }
 
 test "a set gives ids, positions and distances" {
   matching = match_groups(line_study([10.0], [30.0, 20.0]))

@@ -1,5 +1,5 @@
-import ./samples { line_study }
 import ./sets { Partner }
+import ../tests/helpers/samples { line_study }
 
 // Takes each member's partners, and returns the balance of the one feature.
 fn balance_with(members: [F64], comparisons: [F64], partners: [List<Size>]) -> FeatureBalance {

@@ -1,6 +1,6 @@
 import ./pool { Pool }
-import ./samples { line_study }
 import ./study { Study }
+import ../tests/helpers/samples { line_study }
 
 // Each member can reach the item just below it and the one just above. All but the last member
 // start with the one above, and the last can only reach the one below.

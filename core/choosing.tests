@@ -1,6 +1,5 @@
-import ../tests/model { random_study }
-import ./samples { line_study }
 import ./study { Study }
+import ../tests/helpers/samples { line_study, random_study }
 
 test "the fewest candidates come first, then the farthest, then the earliest" {
   // The members have 2, 2, 0, 1 and 2 candidates.

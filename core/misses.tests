@@ -3,8 +3,8 @@ import random
 
 import ./balance { balance_of }
 import ./pool { Pool }
-import ./samples { correlated_rows, line_study, study_of }
 import ./sets { matched_sets }
+import ../tests/helpers/samples { correlated_rows, line_study, study_of }
 
 fn balance_now(pairing: Pairing) -> List<FeatureBalance> {
   balance_of(pairing.pool.study, matched_sets(pairing))

@@ -1,4 +1,4 @@
-import ./samples { study_of }
+import ../tests/helpers/samples { study_of }
 
 fn candidate_items(study: Study) -> List<Size> {
   pool = Pool.new(study)

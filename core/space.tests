@@ -1,7 +1,7 @@
 import math
 import random
 
-import ./samples { correlated_rows, study_of }
+import ../tests/helpers/samples { correlated_rows, study_of }
 
 fn space_of(rows: [List<F64>]) -> Space { Space.of(study_of(rows[..4], rows[4..])) }
 

@@ -1,5 +1,5 @@
 import ./pool { Pool }
-import ./samples { line_study, study_of }
+import ../tests/helpers/samples { line_study, study_of }
 
 // Starts from the given pairs of a member and an item, and returns each member's partners.
 fn improved(study: Study, start: [(Size, Size)]) -> List<List<Size>> {

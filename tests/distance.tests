@@ -4,8 +4,8 @@ import math
 import random
 
 import comparable { Feature, Study, match_groups }
-import ../core/samples { correlated_rows, study_of }
-import ./model { random_study }
+import ./helpers/plain_statistics { covariances, deviation, is_copy, plain_spread, solve }
+import ./helpers/samples { correlated_rows, random_study, study_of, with_copy }
 
 test "every distance agrees with the textbook's, for up to six features" (seed: Int) {
   var rng = random.new(seed)
@@ -68,28 +68,6 @@ fn random_rows(edit rng: random.Rng, count: Size, feature_count: Size) -> List<L
     common = rng.normal()
     List.filled_by(feature_count, at => F64(at + 1) * (10.0 + common + 0.5 * rng.normal()))
   })
-}
-
-fn covariances(rows: [List<F64>]) -> List<List<F64>> {
-  means = List.filled_by(rows[0].size, at => math.sum_of(rows, row => row[at]) / F64(rows.size))
-  List.filled_by(means.size, a => List.filled_by(means.size, b => {
-    math.sum_of(rows, row => (row[a] - means[a]) * (row[b] - means[b])) / F64(rows.size - 1)
-  }))
-}
-
-// Returns the inverse of the matrix times the vector, by Gauss-Jordan elimination.
-fn solve(matrix: [List<F64>], vector: [F64]) -> List<F64> {
-  size = vector.size
-  var rows = List.filled_by(size, at => matrix[at] + [vector[at]])
-  for pivot in 0..size {
-    for row in 0..size {
-      if row == pivot { continue }
-      factor = rows[row][pivot] / rows[pivot][pivot]
-      for column in 0..=size { rows[row][column] -= factor * rows[pivot][column] }
-    }
-  }
-
-  List.filled_by(size, at => rows[at][size] / rows[at][at])
 }
 
 // A power of two changes no digit, so even the ties have to fall the same way.
@@ -208,34 +186,6 @@ fn expect_harmless_copies(seed: u32) {
 
 fn split_study(rows: [List<F64>]) -> Study {
   study_of(rows[..rows.size / 3], rows[rows.size / 3..])
-}
-
-// Whether the original explains all but a hundredth of the values' spread. Neither may be constant.
-pub fn is_copy(values: [F64], original: [F64]) -> Bool {
-  matrix = covariances(List.filled_by(values.size, at => [values[at], original[at]]))
-  matrix[0][0] - matrix[0][1].powi(2) / matrix[1][1] <= (0.01 * plain_spread(values)).powi(2)
-}
-
-// The lesser of the standard deviation and the median gap from the median, of those that are more
-// than rounding.
-pub fn plain_spread(values: [F64]) -> F64 {
-  median = values.sorted()[(values.size - 1) / 2]
-  gaps =
-    values.map(value => (value - median).abs()).filter(gap => gap > 1e-14 * median.abs()).sorted()
-  min(deviation(values), gaps[(gaps.size - 1) / 2])
-}
-
-fn deviation(values: [F64]) -> F64 { covariances(values.map(value => [value]))[0][0].sqrt() }
-
-pub fn with_copy(take study: Study, place: Size, values: [F64]) -> Study {
-  boundary = study.members.size
-  study.features.insert(place, Feature { name: "copy" })
-  for at in 0..values.size {
-    edit item = if at < boundary { study.members[at] } else { study.comparisons[at - boundary] }
-    item.values.insert(place, values[at])
-  }
-
-  study
 }
 
 test "every member gets its near twin, for any number of features and items" (seed: u32) {

@@ -3,7 +3,7 @@
 import random
 
 import comparable { Feature, Item, Study, match_groups }
-import ../core/samples { line_study }
+import ./helpers/samples { line_study }
 
 // Whether a lone member gets a lone item. If it doesn't, the reason has to be the limit.
 fn is_matched(ours: F64, theirs: F64, limit: F64) -> Bool {

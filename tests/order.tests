@@ -1,7 +1,8 @@
 // Tries the order of choosing through the public call.
 
 import comparable { Study, match_groups }
-import ./model { Model, random_study }
+import ./helpers/model { Model }
+import ./helpers/samples { random_study }
 
 // Chains and exchanges change nothing unless they help, so the first choices then have to stand.
 test "the hardest cases choose first, and each takes its nearest available item" (seed: u32) {

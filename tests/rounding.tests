@@ -3,10 +3,8 @@
 import random
 
 import comparable { Study, match_groups }
-import ../core/samples { line_study, study_of }
-import ./distance { with_copy }
-import ./model { random_study }
-import ./plain_balance { balance_after, balance_before, is_close }
+import ./helpers/plain_balance { balance_after, balance_before, is_close }
+import ./helpers/samples { line_study, random_study, study_of, with_copy }
 
 // The value as it might come out of a sum, with an error of up to 4e-15 of it.
 fn worked_out(edit rng: random.Rng, value: F64) -> F64 {

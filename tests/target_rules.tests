@@ -4,11 +4,13 @@ import math
 import random
 
 import comparable { Feature, Matching, Study, match_groups }
-import ../core/samples { correlated_rows, study_of }
-import ./distance { is_copy, plain_spread, with_copy }
-import ./model { Model, crowded_study, random_study }
-import ./plain_balance { unit_of }
-import ./rules { expect_common_rules }
+import ./helpers/common_rules { expect_common_rules, expect_true_verdicts }
+import ./helpers/model { Model }
+import ./helpers/plain_balance { unit_of }
+import ./helpers/plain_statistics { is_copy, plain_spread }
+import ./helpers/samples {
+  column, correlated_rows, crowded_study, random_study, random_target, study_of, with_copy,
+}
 
 test "small studies with targets keep every rule" (seed: Int) {
   expect_target_rules(random_study(seed, 6, 14), seed)
@@ -81,10 +83,6 @@ test "the study's target is the same as typing it on each feature that has none,
   expect expected == match_groups(study)
 }
 
-fn column(study: Study, at: Size) -> List<F64> {
-  (study.members + study.comparisons).map(item => item.values[at])
-}
-
 fn random_column(edit rng: random.Rng, study: Study) -> List<F64> {
   column(study, rng.below(study.features.size))
 }
@@ -124,10 +122,6 @@ test "a copy that's let off the study's target changes no pair" (seed: Int) {
   for edit item in study.members { item.values.push(32.0 + 1.8 * item.values[0]) }
   for edit item in study.comparisons { item.values.push(32.0 + 1.8 * item.values[0]) }
   expect match_groups(study).sets == once.sets
-}
-
-fn random_target(edit rng: random.Rng) -> F64 {
-  [0.0, 0.01, 0.05, 0.2, F64.infinity()][rng.below(5)]
 }
 
 // The larger offsets leave the values only a few digits, so the balance shown is mostly rounding.
@@ -201,15 +195,6 @@ fn expect_no_worse(study: Study, matching: Matching, plain: Matching) {
 
 fn set_sizes(matching: Matching) -> List<(Size, Int)> {
   matching.sets.map(set => (set.index, Int(set.partners.size)))
-}
-
-fn expect_true_verdicts(study: Study, matching: Matching) {
-  for at, row in matching.balance {
-    expect row.target?.value == study.features[at].target
-    target = row.target else continue
-    expect target.is_met
-      == (row.after is some(after) and after.standardized_difference.abs() <= target.value + 1e-9)
-  }
 }
 
 fn miss(difference: F64?, target: F64?) -> F64 {

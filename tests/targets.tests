@@ -1,7 +1,8 @@
 // Balance targets on small studies whose answers are known, through the public call.
 
 import comparable { Feature, Item, LeftOut, Study, Target, match_groups }
-import ../core/samples { line_study }
+import ./helpers/samples { line_study }
+import ./helpers/summaries { outcome, pairs, paragraph }
 
 // The members are p, q and r, the comparison items a, b, c and d, and the features sales and area.
 fn stores(members: [List<F64>], comparisons: [List<F64>], targets: [F64?]) -> Study {
@@ -24,32 +25,6 @@ fn sales_study(target: F64?, limit: F64? = none) -> Study {
   var study = stores([[10.0], [20.0]], [[7.0], [14.0], [17.0]], [target])
   study.features[0].limit = limit
   study
-}
-
-// Writes the sets as in "p:a+b q:c".
-fn pairs(study: Study) -> Text {
-  match_groups(study).sets
-    .map(set => "{set.id}:{set.partners.map(partner => partner.id).join("+")}")
-    .join(" ")
-}
-
-// Writes each feature's difference after matching, and whether it meets any target.
-fn outcome(study: Study) -> Text {
-  match_groups(study).balance
-    .map(row => {
-      difference = row.after?.standardized_difference.round_to(2).to_fixed(2) else "none"
-      target = row.target else return difference
-      "{difference} {if target.is_met { "met" } else { "missed" }}"
-    })
-    .join(", ")
-}
-
-// The part of the report that comes straight after the balance table.
-fn paragraph(study: Study) -> Text? {
-  report = "{match_groups(study)}"
-  parts = report.split_text("\n\n").list()
-  table_at = parts.find_where(part => part.starts_with("Feature")) else panic("there are features")
-  copy try parts.get(table_at + 1)
 }
 
 test "a feature without a target has none in the result or the report" {

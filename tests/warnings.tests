@@ -3,7 +3,7 @@
 import random
 
 import comparable { FarValue, Feature, Item, Study, match_groups }
-import ../core/samples { line_study, study_of }
+import ./helpers/samples { line_study, study_of }
 
 fn items(values: [(Str, F64)]) -> List<Item> {
   values.map(((id, value)) => Item { id, values: [value] })

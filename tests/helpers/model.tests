@@ -1,72 +1,10 @@
-// Random studies, and a plain reading of the rules to judge their results by. It shares only the
+// A plain reading of the rules, to judge results by. It shares only the
 // distance with the package, and core/space.tests checks that against the textbook's.
 
 import graph
-import random
 
-import comparable { Excess, Feature, Item, Matching, NearMiss, Reason, Study }
-import ../core/space { Space }
-
-// Makes a study whose items compete for each other, with plenty of ties.
-pub fn random_study(seed: Int, max_members: Size, max_comparisons: Size) -> Study {
-  var rng = random.new(seed)
-  regions = rng.between(1, 2)
-  grain = [1.0, 0.1, 0.001][rng.below(3)]
-  features = List.filled_by(rng.between(1, 3), at => Feature {
-    name: "f{at}",
-    limit: if rng.chance(0.5) { F64(rng.below(5)) } else { none },
-  })
-
-  member_count = rng.between(0, max_members)
-  items = List.filled_by(member_count + rng.between(0, max_comparisons), at => Item {
-    id: "item {at}",
-    values: features.map(_ => (8.0 * rng.float() / grain).floor() * grain),
-    exact: ["region {rng.below(regions)}"],
-  })
-
-  Study {
-    features,
-    exact_fields: ["region"],
-    members: items[..member_count],
-    comparisons: items[member_count..],
-    max_distance: if rng.chance(0.3) { 3.0 * rng.float() } else { none },
-    partners_each: if rng.chance(0.5) { 1 } else { rng.between(2, 3) },
-    max_uses: if rng.chance(0.5) { 1 } else { rng.between(2, 3) },
-  }
-}
-
-// Makes a study in which many members want the same few items, so that some have to pass over more
-// of them than a shortlist holds. The members are bunched at one end of the comparisons' range.
-pub fn crowded_study(seed: Int) -> Study {
-  var rng = random.new(seed)
-  grain = if rng.chance(0.5) { 0.25 } else { 0.001 }
-  features = List.filled_by(rng.between(1, 2), at => Feature {
-    name: "f{at}",
-    limit: if rng.chance(0.5) { 7.0 } else { none },
-  })
-
-  max_uses = rng.between(1, 2)
-  partners_each = rng.between(max_uses, 3)
-  member_count = rng.between(190, 230) * max_uses / partners_each
-  items = List.filled_by(member_count + rng.between(190, 230), at => Item {
-    id: "item {at}",
-    values: features.map(_ => {
-      width = if at < member_count { 1.0 } else { 8.0 }
-      (width * rng.float() / grain).floor() * grain
-    }),
-    exact: [if rng.chance(0.95) { "large" } else { "small" }],
-  })
-
-  Study {
-    features,
-    exact_fields: ["region"],
-    members: items[..member_count],
-    comparisons: items[member_count..],
-    max_distance: if rng.chance(0.3) { 3.0 + rng.float() } else { none },
-    partners_each,
-    max_uses,
-  }
-}
+import comparable { Excess, Feature, Matching, NearMiss, Reason, Study }
+import ../../core/space { Space }
 
 pub data Model {
   space: Space,
