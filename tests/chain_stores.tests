@@ -4,7 +4,7 @@ import random
 
 import comparable { Feature, Item, Study, match_groups }
 
-fn stores(edit rng: random.Rng, prefix: Str, count: Size, shift: F64) -> List<Item> {
+fn random_stores(edit rng: random.Rng, prefix: Str, count: Size, shift: F64) -> List<Item> {
   List.filled_by(count, at => {
     size = shift + rng.normal()
     Item {
@@ -28,8 +28,8 @@ fn chain_study(seed: Int) -> Study {
   Study {
     features: names.map(name => Feature { name, target: 0.1 }),
     exact_fields: ["region"],
-    members: stores(edit rng, "changed", 80, 0.7),
-    comparisons: stores(edit rng, "untouched", 900, 0.0),
+    members: random_stores(edit rng, "changed", 80, 0.7),
+    comparisons: random_stores(edit rng, "untouched", 900, 0.0),
   }
 }
 

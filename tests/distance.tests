@@ -5,7 +5,7 @@ import random
 
 import comparable { Feature, Study, match_groups }
 import ./helpers/plain_statistics { covariances, deviation, is_copy, plain_spread, solve }
-import ./helpers/samples { correlated_rows, random_study, study_of, with_copy }
+import ./helpers/samples { column, correlated_rows, random_study, study_of, with_feature }
 
 test "every distance agrees with the textbook's, for up to six features" (seed: Int) {
   var rng = random.new(seed)
@@ -85,11 +85,8 @@ test "other units for a feature give the same sets" (seed: Int, exponent: i8) {
 
 test "a feature that's supplied twice gives the same sets, and is named" (seed: Int) {
   study = random_study(seed, 20, 30)
-  var changed = copy study
-  at = seed.floor_mod(study.features.size)
-  changed.features.push(Feature { name: "again" })
-  for edit item in changed.members { item.values.push(32.0 + 1.8 * item.values[at]) }
-  for edit item in changed.comparisons { item.values.push(32.0 + 1.8 * item.values[at]) }
+  again = column(study, seed.floor_mod(study.features.size)).map(value => 32.0 + 1.8 * value)
+  changed = with_feature(study, Feature { name: "again" }, again)
 
   (once, twice) = (match_groups(study), match_groups(changed))
   expect twice.sets == once.sets
@@ -157,7 +154,7 @@ fn expect_harmless_copies(seed: u32) {
     rounded = values.map(value => (value / step).round() * step)
     place = rng.between(original + 1, 4)
     study = split_study(rows)
-    twice = match_groups(with_copy(study, place, rounded))
+    twice = match_groups(with_feature(study, Feature { name: "copy" }, rounded, place))
 
     // Among a few items, the rounding's sample standard deviation can be more than half a step.
     errors = List.filled_by(rows.size, at => rounded[at] - values[at])

@@ -2,9 +2,9 @@
 
 import random
 
-import comparable { Study, match_groups }
+import comparable { Feature, Study, match_groups }
 import ./helpers/plain_balance { balance_after, balance_before, is_close }
-import ./helpers/samples { line_study, random_study, study_of, with_copy }
+import ./helpers/samples { line_study, random_study, study_of, with_feature }
 
 // The value as it might come out of a sum, with an error of up to 4e-15 of it.
 fn worked_out(edit rng: random.Rng, value: F64) -> F64 {
@@ -18,7 +18,7 @@ test "a feature that varies only by rounding changes no pair, and misses no targ
   values =
     List.filled_by(study.members.size + study.comparisons.size, _ => worked_out(edit rng, level))
   at = rng.between(0, study.features.size)
-  var padded = with_copy(study, at, values)
+  var padded = with_feature(study, Feature { name: "level" }, values, place: at)
   if rng.chance(0.5) { padded.features[at].target = 0.0 }
 
   matching = match_groups(padded)

@@ -9,7 +9,7 @@ import ./helpers/model { Model }
 import ./helpers/plain_balance { unit_of }
 import ./helpers/plain_statistics { is_copy, plain_spread }
 import ./helpers/samples {
-  column, correlated_rows, crowded_study, random_study, random_target, study_of, with_copy,
+  column, correlated_rows, crowded_study, random_study, random_target, study_of, with_feature,
 }
 
 test "small studies with targets keep every rule" (seed: Int) {
@@ -28,10 +28,8 @@ test "studies with targets that outgrow their shortlists keep every rule" {
   // Swaps need some items to spare, and a feature that the nearest items don't balance best.
   study.members.truncate(study.members.size * 4 / 5)
   var rng = random.new(seed)
-  study.features.push(Feature { name: "extra" })
-  for edit member in study.members { member.values.push(rng.float()) }
-  for edit item in study.comparisons { item.values.push(rng.float() - 0.2) }
-  expect_target_rules(study, seed)
+  extra = study.members.map(_ => rng.float()) + study.comparisons.map(_ => rng.float() - 0.2)
+  expect_target_rules(with_feature(study, Feature { name: "extra" }, extra), seed)
 }
 
 // A limit or a shortage of uses gives some of these sets of different sizes.
@@ -54,12 +52,10 @@ test "the study's target is the same as typing it on each feature that has none,
 
   // These are copies, near copies and totals, of each other too.
   for _ in 0..rng.between(0, 3) {
-    (first, second) = (random_column(edit rng, study), random_column(edit rng, study))
+    (first, second) = (any_column(edit rng, study), any_column(edit rng, study))
     share = [0.0, 0.03 * rng.float(), 1.0][rng.below(3)]
     values = List.filled_by(first.size, at => 1.8 * (first[at] + share * second[at]))
-    study.features.push(Feature { name: "derived {study.features.size}" })
-    for at, edit item in study.members { item.values.push(values[at]) }
-    for at, edit item in study.comparisons { item.values.push(values[study.members.size + at]) }
+    study = with_feature(study, Feature { name: "derived {study.features.size}" }, values)
   }
 
   for edit feature in study.features {
@@ -83,7 +79,7 @@ test "the study's target is the same as typing it on each feature that has none,
   expect expected == match_groups(study)
 }
 
-fn random_column(edit rng: random.Rng, study: Study) -> List<F64> {
+fn any_column(edit rng: random.Rng, study: Study) -> List<F64> {
   column(study, rng.below(study.features.size))
 }
 
@@ -111,17 +107,17 @@ test "a copy changes no pair, wherever it's listed after its original" (seed: u3
     exact = rows.map(row => 32.0 + factor * row[original])
     step = 0.015 * plain_spread(exact)
     values = if rng.chance(0.5) { exact } else { exact.map(value => (value / step).round() * step) }
-    expect match_groups(with_copy(study, rng.between(original + 1, 4), values)).sets == once.sets
+    twice =
+      with_feature(study, Feature { name: "copy" }, values, place: rng.between(original + 1, 4))
+    expect match_groups(twice).sets == once.sets
   }
 }
 
 test "a copy that's let off the study's target changes no pair" (seed: Int) {
-  var study = Study { ..random_study(seed, 10, 30), target: each(0.0, 0.1) }
-  once = match_groups(study)
-  study.features.push(Feature { name: "again", target: F64.infinity() })
-  for edit item in study.members { item.values.push(32.0 + 1.8 * item.values[0]) }
-  for edit item in study.comparisons { item.values.push(32.0 + 1.8 * item.values[0]) }
-  expect match_groups(study).sets == once.sets
+  once = Study { ..random_study(seed, 10, 30), target: each(0.0, 0.1) }
+  again = column(once, 0).map(value => 32.0 + 1.8 * value)
+  twice = with_feature(once, Feature { name: "again", target: F64.infinity() }, again)
+  expect match_groups(twice).sets == match_groups(once).sets
 }
 
 // The larger offsets leave the values only a few digits, so the balance shown is mostly rounding.

@@ -1,16 +1,13 @@
 // Balance targets on small studies whose answers are known, through the public call.
 
 import comparable { Feature, Item, LeftOut, Study, Target, match_groups }
-import ./helpers/samples { line_study }
+import ./helpers/samples { column, line_study, rows_of, with_feature }
 import ./helpers/summaries { outcome, pairs, paragraph }
 
-// The members are p, q and r, the comparison items a, b, c and d, and the features sales and area.
-fn stores(members: [List<F64>], comparisons: [List<F64>], targets: [F64?]) -> Study {
+// The members are p, q and r, and the comparison items a, b, c and d.
+fn lettered_study(features: [Feature], members: [List<F64>], comparisons: [List<F64>]) -> Study {
   Study {
-    features: List.filled_by(targets.size, at => Feature {
-      name: ["sales", "area"][at],
-      target: targets[at],
-    }),
+    features,
     members: named(members, ["p", "q", "r"]),
     comparisons: named(comparisons, ["a", "b", "c", "d"]),
   }
@@ -22,9 +19,8 @@ fn named(rows: [List<F64>], ids: [Str]) -> List<Item> {
 
 // Its plain result is p with a and q with c, at a standardized difference of 0.49.
 fn sales_study(target: F64?, limit: F64? = none) -> Study {
-  var study = stores([[10.0], [20.0]], [[7.0], [14.0], [17.0]], [target])
-  study.features[0].limit = limit
-  study
+  sales = Feature { name: "sales", limit, target }
+  lettered_study([sales], [[10.0], [20.0]], [[7.0], [14.0], [17.0]])
 }
 
 test "a feature without a target has none in the result or the report" {
@@ -84,12 +80,14 @@ test "a target that's out of reach is neared, and reported to enough decimals to
 
 test "no distance is spent on more balance than was asked for" {
   (target, sets) = each((0.1, "p:b q:c"), (0.05, "p:b q:d"), (0.0, "p:b q:d"))
-  study = stores([[10.0], [20.0]], [[7.0], [14.0], [17.0], [16.0]], [target])
+  var study = sales_study(target)
+  study.comparisons.push(Item { id: "d", values: [16.0] })
   expect pairs(study) == sets and outcome(study).ends_with(" met")
 }
 
 test "an item is used again to meet a target only if that's allowed" {
-  var study = stores([[10.0], [20.0]], [[7.0], [15.0]], [0.1])
+  sales = Feature { name: "sales", target: 0.1 }
+  var study = lettered_study([sales], [[10.0], [20.0]], [[7.0], [15.0]])
   expect pairs(study) == "p:a q:b" and outcome(study) == "0.62 missed"
 
   study.max_uses = 2
@@ -97,10 +95,13 @@ test "an item is used again to meet a target only if that's allowed" {
 }
 
 fn sales_and_area(sales_target: F64?, area_target: F64?) -> Study {
-  stores(
+  lettered_study(
+    [
+      Feature { name: "sales", target: sales_target },
+      Feature { name: "area", target: area_target },
+    ],
     [[10.0, 5.0], [20.0, 9.0]],
     [[23.0, 10.0], [13.0, 2.0], [17.0, 12.0], [12.0, 7.0]],
-    [sales_target, area_target],
   )
 }
 
@@ -117,7 +118,8 @@ test "two targets are met together" {
 }
 
 test "each member keeps its number of partners, or its reason for having none" {
-  var study = stores([[10.0], [20.0], [30.0]], [[9.0], [8.0], [15.0], [18.0]], [none])
+  sales = Feature { name: "sales" }
+  var study = lettered_study([sales], [[10.0], [20.0], [30.0]], [[9.0], [8.0], [15.0], [18.0]])
   study.partners_each = 2
   study.exact_fields = ["region"]
   for at, region in ["north", "south", "west"] { study.members[at].exact = [region] }
@@ -133,9 +135,7 @@ test "each member keeps its number of partners, or its reason for having none" {
 }
 
 fn refit_study() -> Study {
-  var study = stores([[10.0, 1.0], [20.0, 1.0]], [[7.0, 0.0], [14.0, 0.0], [17.0, 0.0]], [0.1, 0.1])
-  study.features[1].name = "refit"
-  study
+  with_feature(sales_study(0.1), Feature { name: "refit", target: 0.1 }, [1.0, 1.0, 0.0, 0.0, 0.0])
 }
 
 test "an infinite difference doesn't stop the other features from being balanced" {
@@ -152,14 +152,15 @@ test "nor does a huge one" {
   expect pairs(study) == "p:b q:c" and outcome(study).starts_with("-0.08 met")
 }
 
+fn twice_sales() -> List<F64> { column(sales_study(none), 0).map(sales => 2.0 * sales) }
+
 test "a redundant feature's target applies" {
-  study =
-    stores([[10.0, 20.0], [20.0, 40.0]], [[7.0, 14.0], [14.0, 28.0], [17.0, 34.0]], [none, 0.1])
+  study = with_feature(sales_study(none), Feature { name: "copy", target: 0.1 }, twice_sales())
   expect pairs(study) == "p:b q:c"
   expect "{match_groups(study)}".ends_with("""
     Met 1 of 1 target, for a total distance of 1.34 (1.15 without targets).
 
-    These add nothing to the distance: area
+    These add nothing to the distance: copy
     """)
 }
 
@@ -212,7 +213,7 @@ test "the study's target covers every feature, but an infinite one of its own le
 }
 
 test "a negative or NaN study's target is refused, even if no feature would take it" {
-  study = each(sales_study(none), sales_study(0.1), stores([[]], [[]], []))
+  study = each(sales_study(none), sales_study(0.1), lettered_study([], [[]], [[]]))
   expect match_groups(Study { ..study, target: each(-0.1, F64.nan()) }) fails :bad_study_target
 }
 
@@ -230,68 +231,48 @@ test "a study with no features has nothing to balance" {
 }
 
 test "a copy shows the study's target, but its miss plays no part in choosing partners" {
-  var study = stores(
-    [[10.0, 20.0], [20.0, 40.0]],
-    [[7.0, 14.0], [14.0, 28.0], [17.0, 34.0]],
-    [F64.infinity(), none],
-  )
-
+  var study = with_feature(sales_study(F64.infinity()), Feature { name: "copy" }, twice_sales())
   study.target = 0.1
-  expect match_groups(study).redundant_features == ["area"]
+  expect match_groups(study).redundant_features == ["copy"]
   expect match_groups(study).balance[1].target == Target { value: 0.1, is_met: false }
   expect pairs(study) == "p:a q:c" and outcome(study) == "0.49 met, 0.49 missed"
 }
 
 test "a copy's limit outranks its original's target" {
-  var study =
-    stores([[10.0, 20.0], [20.0, 40.0]], [[7.0, 14.0], [14.0, 28.0], [17.0, 34.0]], [none, none])
-  study.features[1].limit = 6.0
+  var study = with_feature(sales_study(none), Feature { name: "copy", limit: 6.0 }, twice_sales())
   study.target = 0.1
   expect pairs(study) == "p:a q:c" and outcome(study) == "0.49 missed, 0.49 missed"
 }
 
 test "of two features that explain each other, the later is the copy" {
-  var study = stores(
-    [[10.0, 90.0], [20.0, 80.0]],
-    [[7.0, 93.0], [14.0, 86.0], [17.0, 83.0]],
-    [F64.infinity(), none],
-  )
+  study = Study { ..sales_study(F64.infinity()), target: 0.1 }
+  shortfalls = column(study, 0).map(sales => 100.0 - sales)
 
-  study.features[1].name = "shortfall"
-  study.target = 0.1
-  expect match_groups(study).redundant_features == ["shortfall"]
-  expect pairs(study) == "p:a q:c" and outcome(study) == "0.49 met, -0.49 missed"
+  sales_first = with_feature(study, Feature { name: "shortfall" }, shortfalls)
+  expect match_groups(sales_first).redundant_features == ["shortfall"]
+  expect pairs(sales_first) == "p:a q:c" and outcome(sales_first) == "0.49 met, -0.49 missed"
 
-  study.features.reverse()
-  for edit item in study.members { item.values.reverse() }
-  for edit item in study.comparisons { item.values.reverse() }
-  expect match_groups(study).redundant_features == ["sales"]
-  expect pairs(study) == "p:b q:c"
-  expect paragraph(study)
+  sales_last = with_feature(study, Feature { name: "shortfall" }, shortfalls, place: 0)
+  expect match_groups(sales_last).redundant_features == ["sales"]
+  expect pairs(sales_last) == "p:b q:c"
+  expect paragraph(sales_last)
     == "Met 2 of 2 targets, for a total distance of 1.34 (1.15 without targets)."
 }
 
-// Adds a third feature, which is worked out from the other two.
-fn with_third(take study: Study, value_of: fn(F64, F64) -> F64) -> Study {
-  study.features.push(Feature { name: "third" })
-  for edit item in study.members { item.values.push(value_of(item.values[0], item.values[1])) }
-  for edit item in study.comparisons { item.values.push(value_of(item.values[0], item.values[1])) }
-  study
-}
-
 test "a feature that's supplied twice counts once, unless the copy has a target of its own" {
-  members: List<List<F64>> = [[10.0, 5.0], [20.0, 9.0]]
-  once = Study {
-    ..stores(members, [[24.0, 12.0], [10.0, 4.0], [9.0, 11.0], [19.0, 7.0]], [none, none]),
-    target: 0.1,
-  }
+  var once = lettered_study(
+    [Feature { name: "sales" }, Feature { name: "area" }],
+    [[10.0, 5.0], [20.0, 9.0]],
+    [[24.0, 12.0], [10.0, 4.0], [9.0, 11.0], [19.0, 7.0]],
+  )
 
-  var twice = with_third(once, (_, area) => 10.0 * area)
+  once.target = 0.1
+  var twice = with_feature(once, Feature { name: "copy" }, column(once, 1).map(area => 10.0 * area))
   expect pairs(once) == "p:b q:d" and pairs(twice) == "p:b q:d"
   expect paragraph(twice) == """
     Met 1 of 3 targets, for a total distance of 1.01 (1.01 without targets).
     Missed area: its standardized difference is 0.46 (target 0.1).
-    Missed third: its standardized difference is 0.46 (target 0.1).
+    Missed copy: its standardized difference is 0.46 (target 0.1).
     """
 
   twice.features[2].target = 0.1
@@ -299,10 +280,15 @@ test "a feature that's supplied twice counts once, unless the copy has a target 
 }
 
 test "the study's target counts on a redundant feature that isn't a copy" {
-  members: List<List<F64>> = [[10.0, 5.0], [20.0, 9.0]]
-  parts = stores(members, [[11.0, 2.0], [14.0, 11.0], [13.0, 12.0], [18.0, 1.0]], [none, none])
-  study = Study { ..with_third(parts, (sales, costs) => sales - costs), target: 0.25 }
-  expect match_groups(study).redundant_features == ["third"]
+  parts = lettered_study(
+    [Feature { name: "sales" }, Feature { name: "costs" }],
+    [[10.0, 5.0], [20.0, 9.0]],
+    [[11.0, 2.0], [14.0, 11.0], [13.0, 12.0], [18.0, 1.0]],
+  )
+
+  profits = rows_of(parts).map(row => row[0] - row[1])
+  study = Study { ..with_feature(parts, Feature { name: "profit" }, profits), target: 0.25 }
+  expect match_groups(study).redundant_features == ["profit"]
   expect pairs(study) == "p:c q:d" and outcome(study).count(" met") == 3
 }
 
@@ -321,10 +307,7 @@ test "a mix of 0.3 and 0.1 + 0.2 is balanced like a constant" {
 }
 
 fn sales_and_rate() -> Study {
-  comparisons: List<List<F64>> = [[7.0, 0.3], [14.0, summed_rate], [17.0, summed_rate]]
-  var study = stores([[10.0, 0.3], [20.0, 0.3]], comparisons, [none, none])
-  study.features[1].name = "rate"
-  Study { ..study, target: 0.1 }
+  Study { ..with_feature(sales_study(none), Feature { name: "rate" }, rates(3, 2)), target: 0.1 }
 }
 
 test "a feature that varies only by rounding doesn't cost another its balance" {
@@ -340,15 +323,16 @@ test "a limit of 0 still tells 0.3 from 0.1 + 0.2" {
 }
 
 test "rounding around zero is a real difference, though the same rounding around 0.3 isn't" {
-  around_zero = stores([[0.0]], [[summed_rate - 0.3], [0.0]], [none])
+  change = Feature { name: "change" }
+  around_zero = lettered_study([change], [[0.0]], [[summed_rate - 0.3], [0.0]])
   real = match_groups(around_zero)
   expect real.redundant_features == [] and pairs(around_zero) == "p:b"
   expect real.balance[0].before?.standardized_difference.to_fixed(2) == "-0.71"
   expect real.balance[0].after?.standardized_difference == 0.0
 
-  around_rate = stores([[0.3]], [[summed_rate], [0.3]], [none])
+  around_rate = lettered_study([change], [[0.3]], [[summed_rate], [0.3]])
   level = match_groups(around_rate)
-  expect level.redundant_features == ["sales"] and pairs(around_rate) == "p:a"
+  expect level.redundant_features == ["change"] and pairs(around_rate) == "p:a"
   expect level.balance[0].before?.standardized_difference == 0.0
   expect level.balance[0].after?.standardized_difference == 0.0
 }

@@ -9,7 +9,7 @@ fn items(values: [(Str, F64)]) -> List<Item> {
   values.map(((id, value)) => Item { id, values: [value] })
 }
 
-fn sales_study(web: F64) -> Study {
+fn web_store_study(web: F64) -> Study {
   Study {
     features: [Feature { name: "sales" }],
     members: items([("m", 50.0)]),
@@ -27,19 +27,19 @@ fn warning_lines(study: Study) -> List<Text> {
 }
 
 test "a warning gives the feature, and the farthest item's id and value" {
-  expect match_groups(sales_study(5000.0)).warnings
+  expect match_groups(web_store_study(5000.0)).warnings
     == [FarValue { feature: "sales", id: "web", value: 5000.0 }]
 }
 
 test "no name can put a control character in a warning" {
-  var study = sales_study(5000.25)
+  var study = web_store_study(5000.25)
   study.features[0].name = "a\nb"
   study.comparisons[3].id = "\u{1b}[2J"
   expect warning_lines(study) == [warning_line("a\u{fffd}b", "\u{fffd}[2J", 5000.25)]
 }
 
 test "a report ends with a warning of a far value" {
-  expect "{match_groups(sales_study(5000.0))}".ends_with(
+  expect "{match_groups(web_store_study(5000.0))}".ends_with(
     "-\n\nCheck sales: far values, such as 5000 for web, make it look better balanced than it is."
   )
 }
@@ -51,8 +51,8 @@ test "a warning needs a standard deviation of more than five usual gaps" {
 }
 
 test "with a lone member, the comparisons' own standard deviation is tested too" {
-  expect warning_lines(sales_study(82.0)) == [warning_line("sales", "web", 82.0)]
-  expect warning_lines(sales_study(81.0)) == []
+  expect warning_lines(web_store_study(82.0)) == [warning_line("sales", "web", 82.0)]
+  expect warning_lines(web_store_study(81.0)) == []
 }
 
 test "of two values that are equally far, a warning names the member's" {

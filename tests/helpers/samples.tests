@@ -96,17 +96,24 @@ pub fn random_target(edit rng: random.Rng) -> F64 {
   [0.0, 0.01, 0.05, 0.2, F64.infinity()][rng.below(5)]
 }
 
-pub fn column(study: Study, at: Size) -> List<F64> {
-  (study.members + study.comparisons).map(item => item.values[at])
+// Each item's values, members first.
+pub fn rows_of(study: Study) -> List<List<F64>> {
+  (study.members + study.comparisons).map(item => item.values)
 }
 
-pub fn with_copy(take study: Study, place: Size, values: [F64]) -> Study {
-  boundary = study.members.size
-  study.features.insert(place, Feature { name: "copy" })
-  for at in 0..values.size {
-    edit item = if at < boundary { study.members[at] } else { study.comparisons[at - boundary] }
-    item.values.insert(place, values[at])
-  }
+pub fn column(study: Study, at: Size) -> List<F64> { rows_of(study).map(row => row[at]) }
 
+// Adds a feature, with a value for each item, members first. It goes last unless it has a `place`.
+pub fn with_feature(
+  take study: Study,
+  feature: Feature,
+  values: [F64],
+  place: Size? = none,
+) -> Study {
+  at = place else study.features.size
+  boundary = study.members.size
+  study.features.insert(at, feature)
+  for row, edit item in study.members { item.values.insert(at, values[row]) }
+  for row, edit item in study.comparisons { item.values.insert(at, values[boundary + row]) }
   study
 }
