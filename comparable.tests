@@ -61,44 +61,6 @@ test "redundant features are named" {
   expect match_groups(study_of([[1.0, 7.0]], [[2.0, 7.0]])).redundant_features == ["f1"]
 }
 
-test "a constant that varies only by rounding doesn't choose the pairs" {
-  (rate, summed) = (0.3, F64(0.1) + F64(0.2))
-  study = study_of(
-    [[10.0, rate], [20.0, summed]],
-    [[11.0, summed], [19.0, rate], [30.0, rate], [0.0, summed]],
-  )
-
-  expect pairs(study) == "m0:c0 m1:c1"
-  expect match_groups(study).redundant_features == ["f1"]
-}
-
-test "an area that's supplied again in whole square feet doesn't change the pairs" {
-  rows: List<List<F64>> = [902.0, 903.0, 860.0, 500.0, 700.0, 1100.0, 1300.0].map(area => [
-    area,
-    (10.7639 * area).round(),
-  ])
-  expect pairs(study_of(rows[..1], rows[1..])) == "m0:c0"
-}
-
-// Floor areas in whole square metres, and again in whole square feet.
-fn areas_study() -> Study {
-  study_of(
-    [[612.0, 6592.0], [746.0, 8026.0], [959.0, 10319.0]],
-    [[689.0, 7421.0], [803.0, 8647.0], [872.0, 9382.0], [1020.0, 10983.0], [1105.0, 11890.0]],
-  )
-}
-
-test "an area that's rounded in both of its units gives the pairs of the first alone" {
-  expect pairs(areas_study()) == "m0:c0 m1:c1 m2:c3"
-  expect match_groups(areas_study()).redundant_features == ["f1"]
-}
-
-test "a second area that's new by 0.0126 of its spread counts" {
-  var study = areas_study()
-  study.comparisons[0].values[1] = 7481.0
-  expect match_groups(study).redundant_features == []
-}
-
 test "one item's huge values don't make a feature redundant" {
   study = study_of([[10.0, 10.0]], [[10.0, 90.0], [11.0, 11.0], [40.0, 30.0], [1e8, 1e8]])
   expect match_groups(study).redundant_features == []

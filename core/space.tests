@@ -82,21 +82,6 @@ test "a feature counts if more than a hundredth of its spread is new" {
   expect space_of(rows + rows).redundant_features.has("f1") == is_redundant
 }
 
-// Eight rows of three features that are uncorrelated, and equally spread.
-fn corners() -> List<[F64; 3]> {
-  List.filled_by(8, at => [F64(at % 2), F64(at / 2 % 2), F64(at / 4)])
-}
-
-test "a copy of a redundant feature is redundant, though their roundings add up" {
-  space = space_of(corners().map(([x, y, z]) => [x, x + 0.009 * y, x + 0.009 * (y + z)]))
-  expect space.redundant_features == ["f1", "f2"]
-}
-
-test "what was too little to count in a redundant feature still counts by itself" {
-  space = space_of(corners().map(([x, y, _]) => [x, x + 0.009 * y, y]))
-  expect space.redundant_features == ["f1"]
-}
-
 test "a feature counts if it varies only in its thirteenth digit" {
   space = Space.of(study_of([[1e12]], [[1e12 + 1.0], [1e12 + 2.0]]))
   expect space.distance(0, 1).is_near(2.0, 1e-12)

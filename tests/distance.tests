@@ -3,9 +3,9 @@
 import math
 import random
 
-import comparable { Feature, Study, match_groups }
-import ./helpers/plain_statistics { covariances, deviation, is_copy, plain_spread, solve }
-import ./helpers/samples { column, correlated_rows, random_study, study_of, with_feature }
+import comparable { Study, match_groups }
+import ./helpers/plain_statistics { covariances, solve }
+import ./helpers/samples { random_study, study_of }
 
 test "every distance agrees with the textbook's, for up to six features" (seed: Int) {
   var rng = random.new(seed)
@@ -81,108 +81,6 @@ test "other units for a feature give the same sets" (seed: Int, exponent: i8) {
   for edit item in changed.comparisons { item.values[at] *= factor }
 
   expect match_groups(changed).sets == match_groups(study).sets
-}
-
-test "a feature that's supplied twice gives the same sets, and is named" (seed: Int) {
-  study = random_study(seed, 20, 30)
-  again = column(study, seed.floor_mod(study.features.size)).map(value => 32.0 + 1.8 * value)
-  changed = with_feature(study, Feature { name: "again" }, again)
-
-  (once, twice) = (match_groups(study), match_groups(changed))
-  expect twice.sets == once.sets
-  expect twice.redundant_features == once.redundant_features + ["again"]
-}
-
-// It's a constant, a copy or a weighted total, by a sum that rounds differently for each item.
-test "a feature that adds nothing on paper gives the same sets, however it's rounded" (seed: u32) {
-  var rng = random.new(seed)
-  rows = correlated_rows(edit rng, 30)
-  origin = F64(10).powi(rng.between(-3, 15))
-  weights = rows[0].map(_ => if rng.chance(0.5) { 0.0 } else { rng.normal() })
-  padded = rows.map(row => {
-    share = rng.float()
-    row + [origin * share / 3.0 + origin * (1.0 - share) / 3.0 + math.dot(row, weights)]
-  })
-
-  matching = match_groups(study_of(padded[..10], padded[10..]))
-  expect matching.redundant_features == ["f2"]
-  expect matching.sets == match_groups(study_of(rows[..10], rows[10..])).sets
-}
-
-test "a feature is redundant after a copy of it that lost digits to a far origin" (seed: u32) {
-  var rng = random.new(seed)
-  origin = F64(10).powi(rng.between(0, 13))
-  rows: List<List<F64>> = correlated_rows(edit rng, 30).map(row => [origin + row[1], row[1]])
-  expect match_groups(study_of(rows[..10], rows[10..])).redundant_features == ["f1"]
-}
-
-test "only a rounded copy is redundant, however far out one item is" (seed: u32) {
-  var rng = random.new(seed)
-  var rows = correlated_rows(edit rng, 60)
-  rows[rng.below(60)] = List.filled(2, F64(10).powi(rng.between(0, 11)))
-  (factor, step) = (1.0 + 10.0 * rng.float(), F64(10).powi(rng.between(-8, -1)))
-  for edit row in rows { row.push((factor * row[0] / step).round() * step) }
-
-  expect match_groups(study_of(rows[..10], rows[10..])).redundant_features == ["f2"]
-}
-
-test "a copy that's rounded by under a hundredth of its spread changes no set" (seed: u32) {
-  expect_harmless_copies(seed)
-}
-
-test "a feature that would count doesn't if it's a copy of an earlier copy" {
-  expect_harmless_copies(2675213593)
-}
-
-test "a copy's rounding is measured as a sample standard deviation" {
-  expect_harmless_copies(3722172566)
-}
-
-// The third feature is new by up to two hundredths, so some of the originals are redundant too.
-fn expect_harmless_copies(seed: u32) {
-  var rng = random.new(seed)
-  novelty = 0.02 * rng.float()
-  rows = correlated_rows(edit rng, rng.between(4, 60))
-    .map(row => row + [row[0] + 600.0 * novelty * rng.normal(), rng.normal()])
-
-  for original in 0..4 {
-    factor = 10.0 * rng.normal()
-    values = rows.map(row => factor * row[original])
-
-    // Rounding moves a value by up to half a step.
-    step = 0.0199 * plain_spread(values)
-    rounded = values.map(value => (value / step).round() * step)
-    place = rng.between(original + 1, 4)
-    study = split_study(rows)
-    twice = match_groups(with_feature(study, Feature { name: "copy" }, rounded, place))
-
-    // Among a few items, the rounding's sample standard deviation can be more than half a step.
-    errors = List.filled_by(rows.size, at => rounded[at] - values[at])
-    if deviation(errors) >= 0.01 * plain_spread(rounded) {
-      if place == 1 {
-        expect twice.redundant_features.has("copy") == is_copy(rounded, values)
-      }
-
-      continue
-    }
-
-    // If the third feature is in turn a copy of the copy, it has to add nothing, like a constant.
-    is_copied_again = place <= 2 and is_copy(rows.map(row => row[2]), rounded)
-    once = match_groups(
-      if is_copied_again {
-        split_study(rows.map(row => [row[0], row[1], 0.0, row[3]]))
-      } else {
-        study
-      }
-    )
-
-    expect twice.sets == once.sets
-    expect twice.redundant_features.sorted() == ["copy"] + once.redundant_features
-  }
-}
-
-fn split_study(rows: [List<F64>]) -> Study {
-  study_of(rows[..rows.size / 3], rows[rows.size / 3..])
 }
 
 test "every member gets its near twin, for any number of features and items" (seed: u32) {

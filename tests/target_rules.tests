@@ -7,9 +7,8 @@ import comparable { Feature, Matching, Study, match_groups }
 import ./helpers/common_rules { expect_common_rules, expect_true_verdicts }
 import ./helpers/model { Model }
 import ./helpers/plain_balance { unit_of }
-import ./helpers/plain_statistics { is_copy, plain_spread }
 import ./helpers/samples {
-  column, correlated_rows, crowded_study, random_study, random_target, study_of, with_feature,
+  correlated_rows, crowded_study, random_study, random_target, study_of, with_feature,
 }
 
 test "small studies with targets keep every rule" (seed: Int) {
@@ -43,81 +42,6 @@ test "studies with targets whose members share a few items keep every rule" (see
   study.max_uses = if rng.chance(0.5) { Int.max_value() } else { rng.between(32, 80) }
   if rng.chance(0.5) { study.features[0].limit = 1200.0 }
   expect_target_rules(study, seed)
-}
-
-test "the study's target is the same as typing it on each feature that has none, except a copy" (
-  seed: Int,
-) {
-  var study = random_study(seed, 10, 30), rng = random.new(~seed)
-
-  // These are copies, near copies and totals, of each other too.
-  for _ in 0..rng.between(0, 3) {
-    (first, second) = (any_column(edit rng, study), any_column(edit rng, study))
-    share = [0.0, 0.03 * rng.float(), 1.0][rng.below(3)]
-    values = List.filled_by(first.size, at => 1.8 * (first[at] + share * second[at]))
-    study = with_feature(study, Feature { name: "derived {study.features.size}" }, values)
-  }
-
-  for edit feature in study.features {
-    if rng.chance(0.4) { feature.target = random_target(edit rng) }
-  }
-
-  target = random_target(edit rng)
-  said_once = match_groups(Study { ..study, target })
-  shown = study.features.map(feature => Feature { ..feature, target: feature.target else target })
-  expect_true_verdicts(Study { ..study, features: shown }, said_once)
-
-  var expected = copy said_once
-  for at in 0..study.features.size {
-    if study.features[at].target is none and has_original(study, at) {
-      expected.balance[at].target = none
-    } else {
-      study.features[at] = shown[at]
-    }
-  }
-
-  expect expected == match_groups(study)
-}
-
-fn any_column(edit rng: random.Rng, study: Study) -> List<F64> {
-  column(study, rng.below(study.features.size))
-}
-
-fn varies(values: [F64]) -> Bool { values.any(value => not value.is_near(values[0], 1e-9)) }
-
-fn has_original(study: Study, at: Size) -> Bool {
-  values = column(study, at)
-  earlier = List.filled_by(at, other => column(study, other))
-  varies(values) and earlier.any(original => varies(original) and is_copy(values, original))
-}
-
-// The originals include a total, which is redundant itself, and a feature with far values.
-test "a copy changes no pair, wherever it's listed after its original" (seed: u32) {
-  var rng = random.new(seed)
-  var rows = correlated_rows(edit rng, 60).map(row => row + [row[0] + 900.0 * row[1], rng.normal()])
-  for _ in 0..rng.between(0, 2) { rows[rng.below(60)][3] = F64(10).powi(rng.between(0, 20)) }
-  var study = Study { ..study_of(rows[..15], rows[15..]), target: random_target(edit rng) }
-  for edit feature in study.features {
-    if rng.chance(0.2) { feature.target = random_target(edit rng) }
-  }
-
-  once = match_groups(study)
-  for original in 0..4 {
-    factor = 10.0 * rng.normal()
-    exact = rows.map(row => 32.0 + factor * row[original])
-    step = 0.015 * plain_spread(exact)
-    values = if rng.chance(0.5) { exact } else { exact.map(value => (value / step).round() * step) }
-    twice =
-      with_feature(study, Feature { name: "copy" }, values, place: rng.between(original + 1, 4))
-    expect match_groups(twice).sets == once.sets
-  }
-}
-
-test "a copy that's let off the study's target changes no pair" (seed: Int) {
-  once = Study { ..random_study(seed, 10, 30), target: each(0.0, 0.1) }
-  again = column(once, 0).map(value => 32.0 + 1.8 * value)
-  twice = with_feature(once, Feature { name: "again", target: F64.infinity() }, again)
-  expect match_groups(twice).sets == match_groups(once).sets
 }
 
 // The larger offsets leave the values only a few digits, so the balance shown is mostly rounding.

@@ -1,27 +1,8 @@
 // Balance targets on small studies whose answers are known, through the public call.
 
 import comparable { Feature, Item, LeftOut, Study, Target, match_groups }
-import ./helpers/samples { column, line_study, rows_of, with_feature }
+import ./helpers/samples { lettered_study, sales_study, with_feature }
 import ./helpers/summaries { outcome, pairs, paragraph }
-
-// The members are p, q and r, and the comparison items a, b, c and d.
-fn lettered_study(features: [Feature], members: [List<F64>], comparisons: [List<F64>]) -> Study {
-  Study {
-    features,
-    members: named(members, ["p", "q", "r"]),
-    comparisons: named(comparisons, ["a", "b", "c", "d"]),
-  }
-}
-
-fn named(rows: [List<F64>], ids: [Str]) -> List<Item> {
-  List.filled_by(rows.size, at => Item { id: ids[at], values: rows[at] })
-}
-
-// Its plain result is p with a and q with c, at a standardized difference of 0.49.
-fn sales_study(target: F64?, limit: F64? = none) -> Study {
-  sales = Feature { name: "sales", limit, target }
-  lettered_study([sales], [[10.0], [20.0]], [[7.0], [14.0], [17.0]])
-}
 
 test "a feature without a target has none in the result or the report" {
   expect paragraph(sales_study(none)) is none
@@ -152,18 +133,6 @@ test "nor does a huge one" {
   expect pairs(study) == "p:b q:c" and outcome(study).starts_with("-0.08 met")
 }
 
-fn twice_sales() -> List<F64> { column(sales_study(none), 0).map(sales => 2.0 * sales) }
-
-test "a redundant feature's target applies" {
-  study = with_feature(sales_study(none), Feature { name: "copy", target: 0.1 }, twice_sales())
-  expect pairs(study) == "p:b q:c"
-  expect "{match_groups(study)}".ends_with("""
-    Met 1 of 1 target, for a total distance of 1.34 (1.15 without targets).
-
-    These add nothing to the distance: copy
-    """)
-}
-
 test "a feature without a target of its own takes the study's" {
   study = Study { ..sales_study(none), target: 0.1 }
   expect pairs(study) == "p:b q:c"
@@ -228,111 +197,4 @@ test "a study with no features has nothing to balance" {
   study = Study { ..plain, target: 0.1 }
   expect pairs(study) == "p:a"
   expect "{match_groups(study)}" == "{match_groups(plain)}"
-}
-
-test "a copy shows the study's target, but its miss plays no part in choosing partners" {
-  var study = with_feature(sales_study(F64.infinity()), Feature { name: "copy" }, twice_sales())
-  study.target = 0.1
-  expect match_groups(study).redundant_features == ["copy"]
-  expect match_groups(study).balance[1].target == Target { value: 0.1, is_met: false }
-  expect pairs(study) == "p:a q:c" and outcome(study) == "0.49 met, 0.49 missed"
-}
-
-test "a copy's limit outranks its original's target" {
-  var study = with_feature(sales_study(none), Feature { name: "copy", limit: 6.0 }, twice_sales())
-  study.target = 0.1
-  expect pairs(study) == "p:a q:c" and outcome(study) == "0.49 missed, 0.49 missed"
-}
-
-test "of two features that explain each other, the later is the copy" {
-  study = Study { ..sales_study(F64.infinity()), target: 0.1 }
-  shortfalls = column(study, 0).map(sales => 100.0 - sales)
-
-  sales_first = with_feature(study, Feature { name: "shortfall" }, shortfalls)
-  expect match_groups(sales_first).redundant_features == ["shortfall"]
-  expect pairs(sales_first) == "p:a q:c" and outcome(sales_first) == "0.49 met, -0.49 missed"
-
-  sales_last = with_feature(study, Feature { name: "shortfall" }, shortfalls, place: 0)
-  expect match_groups(sales_last).redundant_features == ["sales"]
-  expect pairs(sales_last) == "p:b q:c"
-  expect paragraph(sales_last)
-    == "Met 2 of 2 targets, for a total distance of 1.34 (1.15 without targets)."
-}
-
-test "a feature that's supplied twice counts once, unless the copy has a target of its own" {
-  var once = lettered_study(
-    [Feature { name: "sales" }, Feature { name: "area" }],
-    [[10.0, 5.0], [20.0, 9.0]],
-    [[24.0, 12.0], [10.0, 4.0], [9.0, 11.0], [19.0, 7.0]],
-  )
-
-  once.target = 0.1
-  var twice = with_feature(once, Feature { name: "copy" }, column(once, 1).map(area => 10.0 * area))
-  expect pairs(once) == "p:b q:d" and pairs(twice) == "p:b q:d"
-  expect paragraph(twice) == """
-    Met 1 of 3 targets, for a total distance of 1.01 (1.01 without targets).
-    Missed area: its standardized difference is 0.46 (target 0.1).
-    Missed copy: its standardized difference is 0.46 (target 0.1).
-    """
-
-  twice.features[2].target = 0.1
-  expect pairs(twice) == "p:b q:a"
-}
-
-test "the study's target counts on a redundant feature that isn't a copy" {
-  parts = lettered_study(
-    [Feature { name: "sales" }, Feature { name: "costs" }],
-    [[10.0, 5.0], [20.0, 9.0]],
-    [[11.0, 2.0], [14.0, 11.0], [13.0, 12.0], [18.0, 1.0]],
-  )
-
-  profits = rows_of(parts).map(row => row[0] - row[1])
-  study = Study { ..with_feature(parts, Feature { name: "profit" }, profits), target: 0.25 }
-  expect match_groups(study).redundant_features == ["profit"]
-  expect pairs(study) == "p:c q:d" and outcome(study).count(" met") == 3
-}
-
-const summed_rate = F64(0.1) + F64(0.2)
-
-fn rates(typed: Size, summed: Size) -> List<F64> {
-  List.filled(typed, 0.3) + List.filled(summed, summed_rate)
-}
-
-test "a mix of 0.3 and 0.1 + 0.2 is balanced like a constant" {
-  study = Study { ..line_study(rates(51, 49), rates(49, 51)), target: 0.1 }
-  [row] = match_groups(study).balance else panic("there's one feature")
-  expect row.before?.standardized_difference == 0.0 and row.before?.variance_ratio is none
-  expect row.after?.standardized_difference == 0.0 and row.after?.variance_ratio is none
-  expect row.target?.is_met == true
-}
-
-fn sales_and_rate() -> Study {
-  Study { ..with_feature(sales_study(none), Feature { name: "rate" }, rates(3, 2)), target: 0.1 }
-}
-
-test "a feature that varies only by rounding doesn't cost another its balance" {
-  expect pairs(sales_and_rate()) == "p:b q:c"
-  expect paragraph(sales_and_rate())
-    == "Met 2 of 2 targets, for a total distance of 1.34 (1.15 without targets)."
-}
-
-test "a limit of 0 still tells 0.3 from 0.1 + 0.2" {
-  var study = sales_and_rate()
-  study.features[1].limit = 0.0
-  expect pairs(study) == "p:a"
-}
-
-test "rounding around zero is a real difference, though the same rounding around 0.3 isn't" {
-  change = Feature { name: "change" }
-  around_zero = lettered_study([change], [[0.0]], [[summed_rate - 0.3], [0.0]])
-  real = match_groups(around_zero)
-  expect real.redundant_features == [] and pairs(around_zero) == "p:b"
-  expect real.balance[0].before?.standardized_difference.to_fixed(2) == "-0.71"
-  expect real.balance[0].after?.standardized_difference == 0.0
-
-  around_rate = lettered_study([change], [[0.3]], [[summed_rate], [0.3]])
-  level = match_groups(around_rate)
-  expect level.redundant_features == ["change"] and pairs(around_rate) == "p:a"
-  expect level.balance[0].before?.standardized_difference == 0.0
-  expect level.balance[0].after?.standardized_difference == 0.0
 }

@@ -17,18 +17,41 @@ pub fn study_of(members: [List<F64>], comparisons: [List<F64>]) -> Study {
   }
 }
 
+// A study with one feature.
+pub fn line_study(members: [F64], comparisons: [F64], limit: F64? = none) -> Study {
+  study = study_of(members.map(value => [value]), comparisons.map(value => [value]))
+  Study { ..study, features: [Feature { name: "f0", limit }] }
+}
+
+// The members are p, q and r, and the comparison items a, b, c and d.
+pub fn lettered_study(
+  features: [Feature],
+  members: [List<F64>],
+  comparisons: [List<F64>],
+) -> Study {
+  Study {
+    features,
+    members: named(members, ["p", "q", "r"]),
+    comparisons: named(comparisons, ["a", "b", "c", "d"]),
+  }
+}
+
+fn named(rows: [List<F64>], ids: [Str]) -> List<Item> {
+  List.filled_by(rows.size, at => Item { id: ids[at], values: rows[at] })
+}
+
+// Its plain result is p with a and q with c, at a standardized difference of 0.49.
+pub fn sales_study(target: F64?, limit: F64? = none) -> Study {
+  sales = Feature { name: "sales", limit, target }
+  lettered_study([sales], [[10.0], [20.0]], [[7.0], [14.0], [17.0]])
+}
+
 // Rows of two correlated features, in very different units.
 pub fn correlated_rows(edit rng: random.Rng, count: Size) -> List<List<F64>> {
   List.filled_by(count, _ => {
     size = rng.normal()
     [5000.0 + 900.0 * size, 3.0 + size + 0.4 * rng.normal()]
   })
-}
-
-// A study with one feature.
-pub fn line_study(members: [F64], comparisons: [F64], limit: F64? = none) -> Study {
-  study = study_of(members.map(value => [value]), comparisons.map(value => [value]))
-  Study { ..study, features: [Feature { name: "f0", limit }] }
 }
 
 // Makes a study whose items compete for each other, with plenty of ties.
