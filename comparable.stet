@@ -165,7 +165,7 @@ export fn match_groups(study: Study) -> Matching fails Problem {
   // The sets differ from the plain result's only if the total miss is smaller.
   claim if succeeds {
     plain_sets = sets.matched_sets(choose_pairs(Pool.new(study)))
-    uncounted = uncounted_targets(study, space.redundant_features)
+    uncounted = uncounted_targets(study, space.redundant)
     identical(result.sets, plain_sets)
       or miss_growth(
         balance.balance_of(study, plain_sets),
@@ -210,7 +210,7 @@ export fn match_groups(study: Study) -> Matching fails Problem {
     sets: matched,
     left_out: reasons.left_out(pairing),
     balance: balance.balance_of(study, matched),
-    redundant_features: pool.space.redundant_features,
+    redundant_features: pool.space.redundant.map(at => study.features[at].name),
     warnings: warnings.far_values(study),
     total_distance: pairing.total_distance(),
     plain_total_distance,

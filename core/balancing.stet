@@ -43,7 +43,7 @@ pub fn meet_targets(take plain: Pairing) -> Pairing {
     or miss_growth(
       balance_of(plain.pool.study, matched_sets(plain)),
       balance_of(plain.pool.study, matched_sets(result)),
-      uncounted_targets(plain.pool.study, plain.pool.space.redundant_features),
+      uncounted_targets(plain.pool.study, plain.pool.space.redundant),
       plain.pool.study.features.size,
     ) < 0.0
 
@@ -51,7 +51,7 @@ pub fn meet_targets(take plain: Pairing) -> Pairing {
   if study.features.all(feature => target_of(study, feature) is none) { return plain }
 
   plain_balance = balance_of(study, matched_sets(plain))
-  uncounted = uncounted_targets(study, plain.pool.space.redundant_features)
+  uncounted = uncounted_targets(study, plain.pool.space.redundant)
   var pairing = copy plain, misses = Misses.of(plain, plain_balance, uncounted)
 
   // Each kind of change can open the way for the other.

@@ -54,11 +54,6 @@ pub fn deviation_of(column: [F64]) -> F64 {
   (math.dot(column, column) / F64(column.size - 1)).sqrt()
 }
 
-// The multiple of the original that comes nearest to the column. Both have a mean of 0.
-pub fn share_in(column: [F64], original: [F64]) -> F64 {
-  math.dot(column, original) / math.dot(original, original)
-}
-
 // The median gap from the values' `middle`, among those that differ from it by more than rounding.
 // Unlike a standard deviation, one huge value can't inflate it. It's none only for a constant.
 pub fn usual_gap(values: [F64], middle: F64) -> F64? {

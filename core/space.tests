@@ -67,8 +67,8 @@ test "a copy, a total or a constant adds nothing, and is named" (seed: u32) {
   rows = twelve_rows(seed)
   padded = space_of(rows.map(row => [0.1, row[0], row[0] / 3.0, row[1], row[0] + row[1]]))
   expect have_same_distances(space_of(rows), padded)
-  expect padded.redundant_features == ["f0", "f2", "f4"]
-  expect space_of(rows).redundant_features.is_empty()
+  expect padded.redundant == [0, 2, 4]
+  expect space_of(rows).redundant.is_empty()
 }
 
 test "a feature counts if more than a hundredth of its spread is new" {
@@ -79,7 +79,7 @@ test "a feature counts if more than a hundredth of its spread is new" {
     [-1.0, -1.0 + new],
     [-1.0, -1.0 - new],
   ]
-  expect space_of(rows + rows).redundant_features.has("f1") == is_redundant
+  expect space_of(rows + rows).redundant.has(1) == is_redundant
 }
 
 test "a feature counts if it varies only in its thirteenth digit" {
@@ -95,8 +95,8 @@ test "twins are exactly no distance apart" (seed: u32) {
 test "there may be more features than items" {
   space = Space.of(study_of([[1.0, 5.0, 2.0]], [[2.0, 3.0, 9.0]]))
   expect space.distance(0, 0).is_near(F64(2).sqrt(), 1e-12)
-  expect space.redundant_features == ["f1", "f2"]
-  expect Space.of(study_of([[1.0]], [])).redundant_features == ["f0"]
+  expect space.redundant == [1, 2]
+  expect Space.of(study_of([[1.0]], [])).redundant == [0]
 }
 
 test "the largest and smallest floats have a distance" {
