@@ -9,7 +9,6 @@ import ./core/balance
 import ./core/balancing { meet_targets }
 import ./core/choosing { choose_pairs }
 import ./core/columns { is_constant, whole_column }
-import ./core/copies { uncounted_targets }
 import ./core/pool { Pool }
 import ./core/reasons
 import ./core/report
@@ -19,6 +18,7 @@ import ./core/rules {
 }
 import ./core/sets
 import ./core/space { Space }
+import ./core/steering { steering_of }
 import ./core/study as input
 import ./core/targets
 import ./core/warnings
@@ -165,14 +165,10 @@ export fn match_groups(study: Study) -> Matching fails Problem {
   // The sets differ from the plain result's only if the total miss is smaller.
   claim if succeeds {
     plain_sets = sets.matched_sets(choose_pairs(Pool.new(study)))
-    uncounted = uncounted_targets(study, space.redundant)
+    plain_balance = balance.balance_of(study, plain_sets)
+    steering = steering_of(Pool.new(study), plain_balance)
     identical(result.sets, plain_sets)
-      or miss_growth(
-        balance.balance_of(study, plain_sets),
-        result.balance,
-        uncounted,
-        study.features.size,
-      ) < 0.0
+      or miss_growth(plain_balance, result.balance, steering, study.features.size) < 0.0
   }
 
   // The balance is that of the sets, and a target is called met exactly when that balance meets it.

@@ -3,10 +3,10 @@
 import math
 
 import ./columns { Exponent, column_of, is_constant, magnitude, scaled_down, whole_column }
-import ./rules { counted_miss, is_level, is_true_verdict, miss_growth }
+import ./rules { is_level, is_true_verdict }
 import ./sets { MatchedSet }
 import ./study { Feature, Study, has_complete_items, target_of }
-import ./targets { Target, meets, miss }
+import ./targets { Target, meets }
 
 pub data FeatureBalance {
   feature: Text,
@@ -43,6 +43,10 @@ data Moments { mean: F64, variance: F64?, exponent: Exponent }
 
 // A standard deviation, which is `scaled` times 2^exponent.
 data Unit { scaled: F64, exponent: Exponent }
+
+// What a feature's standardized difference is measured in. A constant needs no unit, since any
+// variance or difference that it has is rounding.
+type Scale = constant | varied(Unit)
 
 pub fn balance_of(study: Study, sets: [MatchedSet]) -> List<FeatureBalance> {
   proved require has_complete_items(study)
@@ -90,20 +94,23 @@ fn feature_balance(
   feature = study.features[at]
   members = column_of(study.members, at)
   comparisons = column_of(study.comparisons, at)
-  (some(all_members), some(all_comparisons)) = (
-    moments(members, members.map(_ => 1.0)),
-    moments(comparisons, comparisons.map(_ => 1.0)),
-  ) else return judged(study, feature, before: none, after: none)
+  (some(all_members), some(all_comparisons)) = (whole_moments(members), whole_moments(comparisons))
+    else return judged(study, feature, before: none, after: none)
 
-  // The same unit serves afterward, so that only a change in the means can look like progress.
-  unit = unit_of(study, at, [all_members, all_comparisons])
-  before = compare(all_members, all_comparisons, unit)
+  // The same scale serves afterward, so that only a change in the means can look like progress.
+  scale: Scale = if is_constant(whole_column(study, at)) {
+    :constant
+  } else {
+    :varied(pooled_deviation([all_members, all_comparisons]))
+  }
+
+  before = compare(all_members, all_comparisons, scale)
   (some(matched), some(partners)) = (
     moments(members, member_weights),
     moments(comparisons, comparison_weights),
   ) else return judged(study, feature, before, after: none)
 
-  judged(study, feature, before, after: compare(matched, partners, unit))
+  judged(study, feature, before, after: compare(matched, partners, scale))
 }
 
 fn judged(study: Study, feature: Feature, before: Balance?, after: Balance?) -> FeatureBalance {
@@ -117,43 +124,25 @@ fn judged(study: Study, feature: Feature, before: Balance?, after: Balance?) -> 
   FeatureBalance { feature: feature.name, before, after, target }
 }
 
-// Whether the first has the smaller total miss. They're compared feature by feature, since a huge
-// miss that both have would round the others out of their totals.
-pub fn misses_less(first: [FeatureBalance], second: [FeatureBalance], uncounted: [Bool]) -> Bool {
-  proved require first.size == second.size == uncounted.size
-  claim never panics
-  claim result == (miss_growth(second, first, uncounted, first.size) < 0.0)
-
-  var growth = 0.0
-  for at, row in first {
-    invariant identical(growth, miss_growth(second, first, uncounted, at))
-
-    if not uncounted[at] { growth += miss_of(row) - miss_of(second[at]) }
-  }
-
-  growth < 0.0
-}
-
-fn miss_of(row: FeatureBalance) -> F64 {
-  claim identical(result, counted_miss(row))
-
-  (some(target), some(after)) = (row.target, row.after) else return 0.0
-  miss(after.standardized_difference, target.value)
-}
-
-// Each comparison item's gap from its group's mean, in the unit of the standardized difference.
-// It's none if either group is empty, or the feature is a constant.
-pub fn standard_scores(study: Study, at: Size) -> List<F64>? {
+// Each comparison item's gap from its group's mean, in pooled standard deviations.
+pub fn standard_scores(study: Study, at: Size) -> List<F64> {
   proved require has_complete_items(study) and at < study.features.size
   claim never panics
-  claim if result is some(scores) { scores.size == study.comparisons.size }
+  claim result.size == study.comparisons.size
 
-  members = column_of(study.members, at)
   comparisons = column_of(study.comparisons, at)
-  group = try moments(comparisons, comparisons.map(_ => 1.0))
-  unit = try unit_of(study, at, [try moments(members, members.map(_ => 1.0)), group])
+  group = whole_moments(comparisons) else return []
+  members = whole_moments(column_of(study.members, at))
+  unit = pooled_deviation([members, some(group)].filter_map(found => found))
   scaled_down(comparisons, group.exponent)
     .map(value => standardized_difference(Moments { ..group, mean: value }, group, unit))
+}
+
+fn whole_moments(column: [F64]) -> Moments? {
+  claim never panics
+  claim (result is none) == column.is_empty()
+
+  moments(column, column.map(_ => 1.0))
 }
 
 // Returns none if no value has any weight. With equal weights, the variance is the usual one of a
@@ -180,12 +169,6 @@ fn moments(column: [F64], weights: [F64]) -> Moments? {
   Moments { mean, variance: squares / (total - math.dot(weights, weights) / total), exponent }
 }
 
-// What a feature's standardized difference is measured in. A constant has no unit, since any
-// variance or difference that it has is rounding.
-fn unit_of(study: Study, at: Size, groups: [Moments]) -> Unit? {
-  if is_constant(whole_column(study, at)) { none } else { pooled_deviation(groups) }
-}
-
 // Each group that has a variance counts equally, whatever its size.
 fn pooled_deviation(groups: [Moments]) -> Unit {
   varied = groups.filter(group => (group.variance else 0.0) > 0.0)
@@ -195,16 +178,18 @@ fn pooled_deviation(groups: [Moments]) -> Unit {
   Unit { scaled: (math.sum(variances) / F64(variances.size)).sqrt(), exponent }
 }
 
-fn compare(members: Moments, comparisons: Moments, unit: Unit?) -> Balance {
+fn compare(members: Moments, comparisons: Moments, scale: Scale) -> Balance {
+  (difference, ratio) = match scale {
+    :varied(unit) =>
+      (standardized_difference(members, comparisons, unit), variance_ratio(members, comparisons))
+    :constant => (0.0, none)
+  }
+
   Balance {
     member_mean: members.mean.ldexp(members.exponent),
     comparison_mean: comparisons.mean.ldexp(comparisons.exponent),
-    standardized_difference: if unit is some(deviation) {
-      standardized_difference(members, comparisons, deviation)
-    } else {
-      0.0
-    },
-    variance_ratio: if unit is none { none } else { variance_ratio(members, comparisons) },
+    standardized_difference: difference,
+    variance_ratio: ratio,
   }
 }
 

@@ -9,8 +9,7 @@
 import math
 import parallel
 
-import ./balance { FeatureBalance, balance_of, misses_less }
-import ./copies { uncounted_targets }
+import ./balance { balance_of }
 import ./misses { Misses, Swap }
 import ./pairing { Pair, Pairing }
 import ./pool { is_candidate }
@@ -18,6 +17,7 @@ import ./rules { miss_growth }
 import ./sets { matched_sets }
 import ./shortening { shorten }
 import ./shortlist { Candidate }
+import ./steering { misses_less, steering_of }
 import ./study { target_of }
 import ./totals { has_same_sizes }
 
@@ -43,7 +43,7 @@ pub fn meet_targets(take plain: Pairing) -> Pairing {
     or miss_growth(
       balance_of(plain.pool.study, matched_sets(plain)),
       balance_of(plain.pool.study, matched_sets(result)),
-      uncounted_targets(plain.pool.study, plain.pool.space.redundant),
+      steering_of(plain.pool, balance_of(plain.pool.study, matched_sets(plain))),
       plain.pool.study.features.size,
     ) < 0.0
 
@@ -51,14 +51,14 @@ pub fn meet_targets(take plain: Pairing) -> Pairing {
   if study.features.all(feature => target_of(study, feature) is none) { return plain }
 
   plain_balance = balance_of(study, matched_sets(plain))
-  uncounted = uncounted_targets(study, plain.pool.space.redundant)
-  var pairing = copy plain, misses = Misses.of(plain, plain_balance, uncounted)
+  steering = steering_of(plain.pool, plain_balance)
+  var pairing = copy plain, misses = Misses.of(plain, steering)
 
   // Each kind of change can open the way for the other.
   while lower_misses(edit pairing, edit misses) and shorten(edit pairing, edit misses) {}
 
   // The search's own figures are rounded another way, so those that the caller will see decide.
-  is_better = misses_less(balance_of(study, matched_sets(pairing)), plain_balance, uncounted)
+  is_better = misses_less(balance_of(study, matched_sets(pairing)), plain_balance, steering)
   if is_better and is_everyone_settled(pairing) { pairing } else { plain }
 }
 

@@ -1,8 +1,9 @@
 // Follows the targets' misses as partners change, so that a search can judge a change without
 // working out the whole balance again.
 
-import ./balance { FeatureBalance, standard_scores }
+import ./balance { standard_scores }
 import ./pairing { Pairing }
+import ./steering { Steering }
 import ./study { Study }
 import ./targets { miss }
 
@@ -12,7 +13,7 @@ const opposites_rounding = 1e-13
 // A member gets the item `taken`, in place of its partner `given_up`.
 pub data Swap { member: Size, given_up: Size, taken: Size }
 
-// A feature whose target counts.
+// A feature whose target steers the search.
 data Goal {
   target: F64,
 
@@ -39,19 +40,17 @@ pub spec fn Misses.fits(self, study: Study) -> Bool {
   }
 }
 
-// `balance` is that of the pairing, and `uncounted` says which of its targets to ignore.
-pub fn Misses.of(pairing: Pairing, balance: [FeatureBalance], uncounted: [Bool]) -> Misses {
-  proved require balance.size == uncounted.size == pairing.pool.study.features.size
+// `steering` has to come from this pairing's balance.
+pub fn Misses.of(pairing: Pairing, steering: [Steering]) -> Misses {
+  proved require steering.size == pairing.pool.study.features.size
   claim never panics
   claim result.fits(pairing.pool.study)
 
   var goals = List<Goal>()
-  for at, row in balance {
-    if uncounted[at] { continue }
-    target = row.target?.value else continue
-    start = row.after?.standardized_difference else continue
-    scores = standard_scores(pairing.pool.study, at) else continue
-    goals.push(Goal { target, scores, start })
+  for at in 0..steering.size {
+    :steers(aim) = steering[at] else continue
+    scores = standard_scores(pairing.pool.study, at)
+    goals.push(Goal { target: aim.target, scores, start: aim.start })
   }
 
   matched = F64(pairing.partners.count(items => not items.is_empty()))

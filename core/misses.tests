@@ -1,9 +1,10 @@
 import math
 import random
 
-import ./balance { balance_of }
+import ./balance { FeatureBalance, balance_of }
 import ./pool { Pool }
 import ./sets { matched_sets }
+import ./steering { steering_of }
 import ../tests/helpers/samples { correlated_rows, line_study, study_of }
 
 fn balance_now(pairing: Pairing) -> List<FeatureBalance> {
@@ -29,7 +30,7 @@ test "the misses follow the balance through swaps, in any units" (seed: Int) {
   var pairing = Pairing.new(pool)
   for (member, item) in [(0, 0), (1, 0), (1, 1)] { pairing.add(member, item) }
 
-  var misses = Misses.of(pairing, balance_now(pairing), [false, false])
+  var misses = Misses.of(pairing, steering_of(pool, balance_now(pairing)))
   for taken in 2..10 {
     member = rng.below(2)
     swap = Swap { member, given_up: pairing.partners[member].keys()[0], taken }
@@ -50,7 +51,7 @@ test "a miss doesn't grow if the difference only changes its sign" {
   var pairing = Pairing.new(pool)
   pairing.add(0, 0)
 
-  misses = Misses.of(pairing, balance_now(pairing), [false])
+  misses = Misses.of(pairing, steering_of(pool, balance_now(pairing)))
   expect not misses.would_grow(Swap { member: 0, given_up: 0, taken: 1 }, none)
   expect misses.would_grow(Swap { member: 0, given_up: 0, taken: 2 }, none)
 }

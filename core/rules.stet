@@ -4,6 +4,7 @@ import ./balance { Balance, FeatureBalance }
 import ./reasons { Excess, NearMiss, Reason }
 import ./sets { MatchedSet }
 import ./space { Space }
+import ./steering { Steering }
 import ./study { Feature, Study }
 
 pub spec fn agree_exactly(study: Study, member: Int, item: Int) -> Bool {
@@ -167,15 +168,16 @@ pub spec fn counted_miss(row: FeatureBalance) -> F64 {
 }
 
 // How much larger the total miss is in `now` than in `was`, over the first `count` features, less
-// those that are `uncounted`.
+// the copies that have no target of their own.
 pub spec fn miss_growth(
   was: [FeatureBalance],
   now: [FeatureBalance],
-  uncounted: [Bool],
+  steering: [Steering],
   count: Int,
 ) -> F64 {
   at = count - 1
-  if not 0 <= at < min(uncounted.size, min(was.size, now.size)) { return 0.0 }
-  earlier = miss_growth(was, now, uncounted, at)
-  if uncounted[at] { earlier } else { earlier + (counted_miss(now[at]) - counted_miss(was[at])) }
+  if not 0 <= at < min(steering.size, min(was.size, now.size)) { return 0.0 }
+  earlier = miss_growth(was, now, steering, at)
+  if steering[at] is :mere_copy { return earlier }
+  earlier + (counted_miss(now[at]) - counted_miss(was[at]))
 }
