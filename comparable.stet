@@ -206,7 +206,7 @@ export fn match_groups(study: Study) -> Matching fails Problem {
     sets: matched,
     left_out: reasons.left_out(pairing),
     balance: balance.balance_of(study, matched),
-    redundant_features: pool.space.redundant.map(at => study.features[at].name),
+    redundant_features: pool.space.redundant_names(study),
     warnings: warnings.far_values(study),
     total_distance: pairing.total_distance(),
     plain_total_distance,

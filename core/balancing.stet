@@ -202,9 +202,11 @@ spec fn is_allowed(pairing: Pairing, pair: Pair, swap: Swap) -> Bool {
 
 // It's none unless swapping the pair's item for the candidate would lower the total miss.
 fn offer_of(pairing: Pairing, misses: Misses, pair: Pair, candidate: Candidate) -> Offer? {
+  proved require pairing.has_pair(pair.member, pair.item)
+
   swap = Swap { member: pair.member, given_up: pair.item, taken: candidate.item }
   gain = misses.gain(swap)
   if gain <= least_gain { return none }
-  cost = candidate.distance - pairing.pool.space.distance(pair.member, pair.item)
+  cost = candidate.distance - pairing.pool.distance(pair.member, pair.item)
   Offer { swap, gain, cost }
 }

@@ -11,12 +11,13 @@
 import ./pairing { Pair, Pairing }
 import ./space { Space }
 import ./totals {
-  has_ordinary_distances, has_same_sizes, matched_count, nearer_by_one, nearer_by_two, pair_count,
-  ticks, total_ticks,
+  has_ordinary_distances, has_same_sizes, is_ordinary, matched_count, pair_count, ticks,
+  total_ticks,
 }
 
 // A smaller saving, in standard deviations, is likely to be rounding. Since each exchange saves
-// more than this, they come to an end.
+// more than this, they come to an end. The proof of that needs it to be several of totals.stet's
+// ticks, since each of four distances may lose up to one.
 pub const least_saving = 1e-9
 
 // A member takes `item`. If it comes from another member, that one may get a replacement.
@@ -136,4 +137,16 @@ pub fn hand_over(edit pairing: Pairing, member: Size, exchange: Exchange) {
 
   if exchange.other is some(other) { pairing.remove(other, exchange.item) }
   pairing.add(member, exchange.item)
+}
+
+// What saves more than `least_saving` in floats also saves at least a tick.
+proof fn nearer_by_one(was: F64, now: F64) {
+  require is_ordinary(was), is_ordinary(now), was - now > least_saving
+  claim ticks(now) < ticks(was)
+}
+
+proof fn nearer_by_two(ours_was: F64, ours: F64, theirs_was: F64, theirs: F64) {
+  require is_ordinary(ours_was), is_ordinary(ours), is_ordinary(theirs_was), is_ordinary(theirs)
+  require ours_was - ours + theirs_was - theirs > least_saving
+  claim ticks(ours) + ticks(theirs) < ticks(ours_was) + ticks(theirs_was)
 }

@@ -103,20 +103,12 @@ pub fn Pairing.other_candidates(
   @pool.candidates(member, item => not @partners[member].has(item), nearer_than)
 }
 
-pub fn Pairing.distance(self, pair: Pair) -> F64 {
-  proved require @has_pair(pair.member, pair.item)
-  claim never panics
-  claim identical(result, @pool.space.distance(pair.member, pair.item))
-
-  @pool.space.distance(pair.member, pair.item)
-}
-
 pub fn Pairing.total_distance(self) -> F64 {
   claim never panics
 
   var total = 0.0
   for member, items in @partners {
-    for item in items { total += @pool.space.distance(member, item) }
+    for item in items { total += @pool.distance(member, item) }
   }
 
   total

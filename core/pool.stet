@@ -171,6 +171,16 @@ pub fn Pool.is_eligible(self, member: Size, item: Size) -> Bool {
     and distance_within_limits(@study, @space, member, item) is not none
 }
 
+// Code that has a pool measures by this. Proving that a point lies inside the space takes
+// multiplication, which the prover manages here, but not reliably within a larger function.
+pub fn Pool.distance(self, member: Size, item: Size) -> F64 {
+  proved require member < @study.members.size and item < @study.comparisons.size
+  claim never panics
+  claim identical(result, @space.distance(member, item))
+
+  @space.distance(member, item)
+}
+
 // Returns the member's candidates that are wanted, in no particular order.
 pub fn Pool.candidates(
   self,

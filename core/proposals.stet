@@ -55,17 +55,16 @@ pub fn best_proposal(
     best = swap
   }
 
-  space = pairing.pool.space
   for other in pairing.users[item] {
     invariant if best is some(held) { is_proposal(pairing, request.given_up, held) }
 
     prove pairing.has_pair(other, item)
 
     // The saving so far, which has to pay for the other member's new partner.
-    budget = request.own_saving + space.distance(other, item)
+    budget = request.own_saving + pairing.pool.distance(other, item)
     trade = Proposal {
       exchange: Exchange { item, other, replacement: partner },
-      saving: budget - space.distance(other, partner),
+      saving: budget - pairing.pool.distance(other, partner),
     }
 
     // Most users would lose too much, and that's much quicker to test than whether they may trade.

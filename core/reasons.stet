@@ -78,7 +78,7 @@ fn reason_for(pool: Pool, member: Size) -> Reason {
   count = pool.shortlists[member].total
   if count > 0 { return :partners_taken(count) }
 
-  nearest = pool.stratum(member).min_by(item => pool.space.distance(member, item))
+  nearest = pool.stratum(member).min_by(item => pool.distance(member, item))
   if nearest is some(item) {
     prove not eligible(pool.study, pool.space, member, item)
     prove is_nearest(pool.study, pool.space, member, item)
@@ -112,7 +112,7 @@ fn near_miss(pool: Pool, member: Size, item: Size) -> NearMiss {
     }
   }
 
-  distance = pool.space.distance(member, item)
+  distance = pool.distance(member, item)
   if study.max_distance is some(limit) and not is_within_max_distance(distance, limit) {
     excesses.push(Excess { feature: none, difference: distance, limit })
   }

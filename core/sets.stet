@@ -62,6 +62,7 @@ fn matched_set(pairing: Pairing, member: Size) -> MatchedSet {
     items.count_of(item) == if chosen.has(item) { 1 } else { 0 }
   }
 
+  // With `pool.distance`, the proof would have to assume that the sort only asks about these items.
   items.sort_by(item => (pool.space.distance(member, item), item))
   prove every item in 0..pairing.users.size {
     items.count_of(item) == if chosen.has(item) { 1 } else { 0 }
@@ -71,7 +72,7 @@ fn matched_set(pairing: Pairing, member: Size) -> MatchedSet {
   partners = items.map(item => Partner {
     id: pool.study.comparisons[item].id,
     index: item,
-    distance: pool.space.distance(member, item),
+    distance: pool.distance(member, item),
   })
 
   prove every item in 0..pairing.users.size {

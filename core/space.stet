@@ -66,6 +66,13 @@ pub fn Space.distance(self, member: Size, item: Size) -> F64 {
   squares.sqrt()
 }
 
+pub fn Space.redundant_names(self, study: Study) -> List<Text> {
+  proved require @fits(study)
+  claim never panics
+
+  @redundant.map(at => study.features[at].name)
+}
+
 // Whether there are no more than two items for each of these features. Items with equal values on
 // all of them count as one.
 fn has_few_items(study: Study, features: [Size]) -> Bool {

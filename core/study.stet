@@ -44,7 +44,8 @@ pub data Study {
   // How many members one comparison item may serve.
   max_uses: Int = 1,
 
-  // The balance target of each feature that has none of its own.
+  // The balance target of each feature that has none of its own. It's last, and not beside
+  // `features`, because Python callers may pass these fields by position. So don't reorder them.
   target: F64? = none,
 }
 

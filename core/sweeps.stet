@@ -117,7 +117,12 @@ fn replaceable_partners(pairing: Pairing, member: Size) -> List<Size> {
   partners = pairing.partners[member]
   other = pairing.pool.nearest(member, item => not partners.has(item)) else return []
   prove every item in partners.keys() { pairing.has_pair(member, item) }
-  partners.keys().filter(item => pairing.pool.space.distance(member, item) > other.distance)
+  var farther = List<Size>()
+  for item in partners {
+    if pairing.pool.distance(member, item) > other.distance { farther.push(item) }
+  }
+
+  farther
 }
 
 // Returns the best swap, trade or bump in which a member gives up a partner for a nearer one. An
@@ -133,7 +138,7 @@ fn best_even_exchange(
   claim never panics
   claim if result is some(exchange) { is_worth_making(pairing, given_up, exchange) }
 
-  current = pairing.distance(given_up)
+  current = pairing.pool.distance(given_up.member, given_up.item)
   var best = Best {}
   for candidate in pairing.other_candidates(given_up.member, nearer_than: current) {
     invariant best.saves_enough()
@@ -168,10 +173,7 @@ fn best_handover(pairing: Pairing, member: Size) -> Exchange? {
     for other in pairing.users[item] {
       prove pairing.has_pair(other, item)
       if pairing.partners[other].size <= set_size { continue }
-      best.offer(
-        Exchange { item, other },
-        pairing.pool.space.distance(other, item) - candidate.distance,
-      )
+      best.offer(Exchange { item, other }, pairing.pool.distance(other, item) - candidate.distance)
     }
   }
 

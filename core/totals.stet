@@ -89,14 +89,3 @@ pub proof fn one_more_pair(
     other => ticks_of_set(pool, other, without[other]),
   )
 }
-
-pub proof fn nearer_by_one(was: F64, now: F64) {
-  require is_ordinary(was), is_ordinary(now), was - now > 1e-9
-  claim ticks(now) < ticks(was)
-}
-
-pub proof fn nearer_by_two(ours_was: F64, ours: F64, theirs_was: F64, theirs: F64) {
-  require is_ordinary(ours_was), is_ordinary(ours), is_ordinary(theirs_was), is_ordinary(theirs)
-  require ours_was - ours + theirs_was - theirs > 1e-9
-  claim ticks(ours) + ticks(theirs) < ticks(ours_was) + ticks(theirs_was)
-}
