@@ -1,8 +1,10 @@
 #!/bin/sh
-# Builds the package for Python, and calls it from there.
+# Builds the package for Python, calls it from there, and runs the large studies through it.
 set -e
 
 rm -rf tmp/hosts
 stet build --lib python comparable.stet -o tmp/hosts/wheel
 python3 -m zipfile -e tmp/hosts/wheel/*.whl tmp/hosts/packages
-PYTHONPATH=tmp/hosts/packages python3 -B hosts/test_python.py
+export PYTHONPATH=tmp/hosts/packages
+python3 -B hosts/test_python.py
+python3 -B hosts/test_large_studies.py
