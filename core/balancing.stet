@@ -47,6 +47,7 @@ pub fn meet_targets(take plain: Pairing) -> Pairing {
       plain.pool.study.features.size,
     ) < 0.0
 
+  // This only saves time, since nothing would steer the search.
   study = plain.pool.study
   if study.features.all(feature => target_of(study, feature) is none) { return plain }
 

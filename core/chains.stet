@@ -17,7 +17,7 @@ pub fn make_room(edit pairing: Pairing, take seekers: List<Size>) {
   claim identical(pairing.pool, old pairing.pool)
 
   // Nobody ends up with fewer partners, and only a seeker gets one more.
-  claim only_gains(old pairing, pairing, old seekers)
+  claim only_seekers_grow(old pairing, pairing, old seekers)
 
   // It changes nothing unless that makes more pairs.
   claim grew_if_changed(old pairing, pairing)
@@ -54,7 +54,7 @@ pub fn make_room(edit pairing: Pairing, take seekers: List<Size>) {
   }
 }
 
-spec fn only_gains(before: Pairing, after: Pairing, seekers: [Size]) -> Bool {
+spec fn only_seekers_grow(before: Pairing, after: Pairing, seekers: [Size]) -> Bool {
   before.partners.size == after.partners.size and every member, items in before.partners {
     after.partners[member].size == items.size
       or (after.partners[member].size == items.size + 1 and seekers.has(member))

@@ -3,7 +3,7 @@
 
 import ./balance { standard_scores }
 import ./pairing { Pairing }
-import ./steering { Steering }
+import ./steering { Aim, Steering }
 import ./study { Study }
 import ./targets { miss }
 
@@ -13,30 +13,29 @@ const opposites_rounding = 1e-13
 // A member gets the item `taken`, in place of its partner `given_up`.
 pub data Swap { member: Size, given_up: Size, taken: Size }
 
-// A feature whose target steers the search.
-data Goal {
-  target: F64,
+// Follows one feature whose target steers the search.
+data Tracker {
+  aim: Aim,
 
   // Each comparison item's value, in the unit of the standardized difference.
   scores: List<F64>,
 
-  // The standardized difference is their sum. They're kept apart so that a huge start can't round
-  // each step, which would let a search gain by going in circles.
-  start: F64,
+  // How far the standardized difference has come from the aim's start. The two are kept apart so
+  // that a huge start can't round each step, which would let a search gain by going in circles.
   shift: F64 = 0.0,
 }
 
 pub type Misses {
-  goals: List<Goal>,
+  trackers: List<Tracker>,
 
   // For each member, the share that one of its partners has in the comparisons' mean.
   weights: List<F64>,
 }
 
-// Each goal has a weight for every member of the study, and a score for every comparison item.
+// Each tracker has a weight for every member of the study, and a score for every comparison item.
 pub spec fn Misses.fits(self, study: Study) -> Bool {
-  every goal in @goals {
-    @weights.size == study.members.size and goal.scores.size == study.comparisons.size
+  every tracker in @trackers {
+    @weights.size == study.members.size and tracker.scores.size == study.comparisons.size
   }
 }
 
@@ -46,29 +45,32 @@ pub fn Misses.of(pairing: Pairing, steering: [Steering]) -> Misses {
   claim never panics
   claim result.fits(pairing.pool.study)
 
-  var goals = List<Goal>()
+  var trackers = List<Tracker>()
   for at in 0..steering.size {
     :steers(aim) = steering[at] else continue
-    scores = standard_scores(pairing.pool.study, at)
-    goals.push(Goal { target: aim.target, scores, start: aim.start })
+    trackers.push(Tracker { aim, scores: standard_scores(pairing.pool.study, at) })
   }
 
   matched = F64(pairing.partners.count(items => not items.is_empty()))
-  Misses { goals, weights: pairing.partners.map(items => 1.0 / (matched * F64(items.size))) }
+  Misses { trackers, weights: pairing.partners.map(items => 1.0 / (matched * F64(items.size))) }
 }
 
 pub fn Misses.total(self) -> F64 {
   var total = 0.0
-  for goal in @goals { total += miss(goal.difference_after(0.0), goal.target) }
+  for tracker in @trackers {
+    total += miss(tracker.difference_after(0.0), tracker.aim.target)
+  }
+
   total
 }
 
 // How much the swap would lower the total miss.
 pub fn Misses.gain(self, swap: Swap) -> F64 {
   var gain = 0.0
-  for goal in @goals {
-    after = goal.difference_after(goal.step(swap, @weights))
-    gain += miss(goal.difference_after(0.0), goal.target) - miss(after, goal.target)
+  for tracker in @trackers {
+    now = tracker.difference_after(0.0)
+    after = tracker.difference_after(tracker.step(swap, @weights))
+    gain += miss(now, tracker.aim.target) - miss(after, tracker.aim.target)
   }
 
   gain
@@ -76,24 +78,24 @@ pub fn Misses.gain(self, swap: Swap) -> F64 {
 
 // Whether the swaps together would make some miss larger.
 pub fn Misses.would_grow(self, first: Swap, second: Swap?) -> Bool {
-  for goal in @goals {
-    var step = goal.step(first, @weights)
-    if second is some(swap) { step += goal.step(swap, @weights) }
-    (now, after) = (goal.difference_after(0.0), goal.difference_after(step))
+  for tracker in @trackers {
+    var step = tracker.step(first, @weights)
+    if second is some(swap) { step += tracker.step(swap, @weights) }
+    (now, after) = (tracker.difference_after(0.0), tracker.difference_after(step))
     if (now + after).abs() <= opposites_rounding { continue }
-    if miss(after, goal.target) > miss(now, goal.target) { return true }
+    if miss(after, tracker.aim.target) > miss(now, tracker.aim.target) { return true }
   }
 
   false
 }
 
 pub fn Misses.record(edit self, swap: Swap) {
-  for edit goal in @goals { goal.shift += goal.step(swap, @weights) }
+  for edit tracker in @trackers { tracker.shift += tracker.step(swap, @weights) }
 }
 
 // How much the swap would add to the standardized difference.
-fn Goal.step(self, swap: Swap, weights: [F64]) -> F64 {
+fn Tracker.step(self, swap: Swap, weights: [F64]) -> F64 {
   weights[swap.member] * (@scores[swap.given_up] - @scores[swap.taken])
 }
 
-fn Goal.difference_after(self, step: F64) -> F64 { @start + (@shift + step) }
+fn Tracker.difference_after(self, step: F64) -> F64 { @aim.start + (@shift + step) }

@@ -29,8 +29,8 @@ pub fn left_out_table(left_out: [LeftOut]) -> Text {
 pub fn reason_text(reason: Reason) -> Text {
   match reason {
     :no_exact_match => "no comparison item agrees on the exact fields"
-    :outside_limits(miss) =>
-      "the nearest is {miss.id}, but {miss.excesses.map(excess_text).join(" and ")}"
+    :outside_limits(nearest) =>
+      "the nearest is {nearest.id}, but {nearest.excesses.map(excess_text).join(" and ")}"
     :partners_taken(1) => "its only eligible partner is taken"
     :partners_taken(count) => "its {count} eligible partners are all taken"
   }

@@ -74,10 +74,10 @@ pub spec fn is_true_reason(study: Study, space: Space, member: Int, reason: Reas
     :no_exact_match => every item in 0..study.comparisons.size {
       not agree_exactly(study, member, item)
     }
-    :outside_limits(miss) => eligible_count(study, space, member) == 0
-      and is_nearest(study, space, member, miss.index)
-      and describes(study, space, member, miss)
-      and not miss.excesses.is_empty()
+    :outside_limits(nearest) => eligible_count(study, space, member) == 0
+      and is_nearest(study, space, member, nearest.index)
+      and describes(study, space, member, nearest)
+      and not nearest.excesses.is_empty()
     :partners_taken(count) => count > 0 and count == eligible_count(study, space, member)
   }
 }
@@ -96,19 +96,19 @@ pub spec fn is_nearest(study: Study, space: Space, member: Int, item: Int) -> Bo
   }
 }
 
-// The miss names its item, and lists just the limits that the item breaks: the features' in their
-// order, and then max_distance.
-pub spec fn describes(study: Study, space: Space, member: Int, miss: NearMiss) -> Bool {
-  agree_exactly(study, member, miss.index)
-    and miss.id == study.comparisons[miss.index].id
+// The near miss names its item, and lists just the limits that the item breaks: the features' in
+// their order, and then max_distance.
+pub spec fn describes(study: Study, space: Space, member: Int, nearest: NearMiss) -> Bool {
+  agree_exactly(study, member, nearest.index)
+    and nearest.id == study.comparisons[nearest.index].id
     and identical(
-      miss.excesses,
+      nearest.excesses,
       feature_excesses(
         study,
         study.members[member].values,
-        study.comparisons[miss.index].values,
+        study.comparisons[nearest.index].values,
         study.features.size,
-      ) + distance_excess(study.max_distance, space.distance(member, miss.index)),
+      ) + distance_excess(study.max_distance, space.distance(member, nearest.index)),
     )
 }
 

@@ -20,7 +20,7 @@ pub fn shorten(edit pairing: Pairing, edit misses: Misses) -> Bool {
   everyone = List.filled_by(pairing.partners.size, member => Size(member))
   var search = BalancedSearch { misses, ceilings: Ceilings.new() }, has_changed = false
   while sweep(edit pairing, everyone, edit search) {
-    search.ceilings = Ceilings.new()
+    search.ceilings = Ceilings.new()  // The old ones may be out of date.
     has_changed = true
   }
 
