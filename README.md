@@ -1,9 +1,13 @@
 # comparable
-Matches each member of one group to similar members of another, under distance limits and exact
-strata, and reports how balanced the matched groups are. To judge a change made in some stores, use
-it to find untouched stores that looked the same beforehand.
+This package finds fair comparisons. To judge a change that was made in some stores, you need
+untouched stores that looked the same beforehand. You give it both groups, the features that should
+be similar, the fields that must agree exactly and the largest differences that you accept. It finds
+partners for each member of the first group, says why any were left out, and reports how alike the
+groups are before and after matching. You can call it from Stet or from Python.
 
-Add it to a program with `stet add PATH/TO/THIS/FOLDER local/comparable`, and then:
+## A first study
+In your program's folder, run `stet add PATH/TO/THIS/FOLDER local/comparable`. Put this in its main
+file, and `stet run` prints the report below it.
 
 ```stet
 import local/comparable { Feature, Item, Study }
@@ -43,10 +47,14 @@ sales    before    54.33        48.33             0.42            0.12
 area     before      840          750             0.40            0.09
          after       880          920            -0.18            0.73
 ```
-demo/main.stet is a longer example. For Python, `stet release --lib python comparable.stet -o dist`
-writes a wheel, and hosts/test_python.py shows the same call from there.
+demo/main.stet is a longer example.
+
+For Python, run `stet release --lib python comparable.stet -o dist` in this folder, and install the
+wheel that it writes. hosts/test_python.py shows the same call from there.
 
 ## The study
+A `Study` has these fields.
+
 | Field | Meaning | Default |
 |-|-|-|
 | `features` | The numbers to be similar on. Each may have a `limit` on the difference within a pair, in its own units, and a balance `target` | |
@@ -58,51 +66,34 @@ writes a wheel, and hosts/test_python.py shows the same call from there.
 | `max_uses` | How many members one comparison item may serve. `Int.max_value()` matches with replacement | 1 |
 | `target` | The balance target of each feature that has none of its own | none |
 
-A feature's difference is *within* its limit if it passes the limit by no more than 1e-15 times the
-larger of the two values, ignoring their signs. That allowance covers floating point's rounding, so
-4.3 and 4.4 are within a limit of 0.1. A limit of 0 needs equal values, and `max_distance` gets no
-allowance.
+A pair is *eligible* if it agrees on the exact fields and is within every limit. The items that agree
+on the exact fields make up a *stratum*.
 
-A pair is *eligible* if it agrees on the exact fields and is within every limit. `match_groups` fails
-with a `Problem` if an item has the wrong number of values or texts, a value isn't finite, an id or a
-name is repeated, a limit or a target is negative or NaN, or a count is under 1.
+`match_groups` fails with a `Problem` if an item has the wrong number of values or texts, a value
+isn't finite, an id or a name is repeated, a limit or a target is negative or NaN, or a count is
+under 1.
 
 ## The result
+A `Matching` prints as a report, and has these fields.
 - `sets` has each matched member with its `partners`, nearest first. Both have an `id`, and an
   `index` into the list that you passed. A set may have fewer than `partners_each`.
 - `left_out` has the other members, each with a `reason`: `no_exact_match`, `outside_limits` (with
   the nearest item that agrees on the exact fields, and the limits that it breaks) or
   `partners_taken`.
 - `balance` has each feature's means, standardized difference and variance ratio, `before` and
-  `after`. A standardized difference under 0.1 is usually called balanced. Afterward, a member's
-  partners share one member's weight, so weigh outcomes in the same way. If the feature has a
-  target, its own or the study's, `target` gives its `value` and whether it `is_met`. A feature that
-  varies only by rounding, such as a mix of `0.3` and `0.1 + 0.2`, is balanced like a constant: its
-  standardized difference is 0, and it has no variance ratio. Its limit still applies.
+  `after`. The *standardized difference* is the members' mean less the comparisons', in standard
+  deviations, and one under 0.1 is usually called balanced. Afterward, a member's partners share one
+  member's weight, so weigh outcomes in the same way. If the feature has a target, its own or the
+  study's, `target` gives its `value` and whether it `is_met`.
 - `total_distance` is the sum over all the pairs, and `plain_total_distance` is what it would be
   without targets.
-- `redundant_features` names those that add nothing to the distance, being constant or following
-  from earlier ones. A feature follows from them if they explain all but a hundredth of its spread,
-  as with a rounded copy in other units, or a real feature with that little to add. The spread is
-  the lesser of its standard deviation and its usual gap (see below). Their limits and targets still
-  apply, except for the study's target on a copy (see "Asking for balance").
+- `redundant_features` names those that add nothing to the distance, because they're constant or
+  follow from earlier ones.
 - `warnings` lists the features that have far values, such as a placeholder of 99999999. Each has
   the `feature`, and the `id` and `value` of the item that's farthest from its median. The report
   ends with a line for each.
 
-A far value inflates its feature's standard deviation, so that the feature barely counts in the
-distance, and still looks balanced. A warning changes no pair or figure, so mend or remove the item
-and match again. A feature gets one if its sample standard deviation is more than five times its
-*usual gap*, which is the median of its nonzero gaps from its median. Both are over the two groups
-together, and of two middle values, the median is the lower. It also gets one if the standard
-deviation that its standardized difference is divided by is more than five usual gaps. Each group
-counts equally in that one, so a far value in a small group inflates it more. Milder outliers pass
-these tests, and can still make a feature count for less. A gap of no more than about 1e-14 of the
-median, ignoring signs, is rounding, and counts as zero.
-
-Two things get no warning, so check for them yourself:
-- A common placeholder, once it's over half of a feature's values or most of those off its median.
-- A coarsely rounded copy, off by over a hundredth of its spread, which counts as a whole feature.
+"Awkward data" below says more about the last two.
 
 ## Asking for balance
 A feature's `target` is the largest standardized difference after matching that you accept, ignoring
@@ -143,11 +134,6 @@ In Python, write `Feature(name="sales", target=0.1)`, and read `matching.balance
 To say it once for all the features, write `Study { …, target: 0.1 }`, or `Study(…, target=0.1)` in
 Python. A feature's own target wins, so an infinite one lets it off.
 
-A *copy* is a redundant feature that one earlier feature explains by itself, all but a hundredth of
-its spread. A copy with no target of its own shows the study's target, with a true verdict. But its
-miss stays out of the total miss, and plays no part in choosing partners. A copy's own target
-counts, and so does the study's on any other redundant feature, such as a total.
-
 A target is *met* if the difference passes it by no more than 1e-9. Otherwise its *miss* is the
 amount by which the difference passes it, and the *total miss* is the sum of those. An infinite
 difference misses any finite target, but stays out of the total. If nobody is matched, every target
@@ -160,8 +146,8 @@ is missed.
   still grow, and a feature without a target may lose its balance.
 - A missed target doesn't refuse the study, so look at `is_met`. The report has a line for each, such
   as `Missed sales: its standardized difference is -0.08 (target 0.05).`
-- **A missed target may still be reachable.** The search stops when no single swap helps, and doesn't
-  look for the best possible matching.
+- **A missed target may still be reachable.** The search stops when no change of a single partner
+  helps, and doesn't look for the best possible matching.
 - With replacement, a target that's out of reach can put many members on a few items.
 
 In 200 made-up studies of 80 stores against 900, with a target of 0.1 on six features, every target
@@ -181,15 +167,18 @@ was met. That added 1.7% to the total distance in the median study, and 6.1% at 
    nearest one is farthest. Everyone gets a first partner before anyone gets a second.
 3. **Chains of exchanges make room** for members whose partners were taken, so that as many are
    matched as the limits allow.
-4. **Exchanges between one or two members shorten the total distance,** until none helps. That isn't
-   always the least possible total. On the benchmark's shapes with 500 members, it was within 5%,
-   and on two like groups of 500 with limits, it was 8% over.
-5. **Swaps lower the total miss,** if a target is missed. A *swap* gives a member an eligible item
-   that has a use to spare, in place of one of its partners. Those that add the least distance for
-   their gain come first, until none would lower the total miss by more than 1e-9. At the end, no
-   swap, and no trade of partners between two members, would shorten the total distance by more than
-   1e-9 without making some miss larger.
+4. **Exchanges between one or two members shorten the total distance,** until none helps. In a *swap*,
+   a member takes an eligible item that has a use to spare, in place of one of its partners. In a
+   *trade*, two members each take one of the other's partners. A member may also take an item from
+   another that can do without it. The result isn't always the least possible total. On the
+   benchmark's shapes with 500 members, it was within 5%, and on two like groups of 500 with limits,
+   it was 8% over.
+5. **Swaps lower the total miss,** if a target is missed. Those that add the least distance for the
+   miss that they remove come first, until none would lower the total miss by more than 1e-9. At the
+   end, no swap or trade would shorten the total distance by more than 1e-9 without making some miss
+   larger.
 
+## How long it takes
 Time grows with the two groups' sizes multiplied, within each stratum. On four cores, 5,000 members
 and 50,000 comparison items take about a second in one stratum, and ten times as many of each take
 40 s and 400 MB in 20 strata. Members that compete for the same few items take longer: 5,000 that
@@ -208,8 +197,52 @@ With replacement, 50,000 members with three partners each met a target of 0.1 in
 100 items, and in about 22 s against 5,000. With ten partners each from 100 items, they took two
 minutes.
 
+## Awkward data
+### Far values
+A far value inflates its feature's standard deviation, so that the feature barely counts in the
+distance, and still looks balanced. You get a warning, but that changes no pair or figure, so mend or
+remove the item and match again.
+
+A feature's *usual gap* is the median of its values' gaps from their median, over the two groups
+together, leaving out any gap of no more than about 1e-14 of that median. Signs are ignored, and of
+two middle values, a median is the lower.
+
+A feature gets a warning if either of two standard deviations is more than five usual gaps. One is
+its sample standard deviation over the two groups together. The other is the one that its
+standardized difference is divided by. Each group counts equally in that, so a far value in a small
+group inflates it more.
+
+Two kinds of far value get no warning, so check for them yourself. A milder outlier can still make a
+feature count for less. So can a common placeholder, once it's over half of a feature's values or
+most of those off its median.
+
+### Redundant features and copies
+A feature's *spread* is the lesser of its standard deviation and its usual gap. A feature is
+*redundant* if it's constant, or if earlier features explain all but a hundredth of its spread. That
+covers a total, a rounded repeat in other units, and a real feature with that little to add. It adds
+nothing to the distance, but its limit and its target still apply.
+
+A *copy* is a redundant feature that one earlier feature explains by itself. If a copy has no target
+of its own, it shows the study's, with a true verdict. But its miss then stays out of the total miss,
+and plays no part in choosing partners.
+
+A repeat that's rounded by over a hundredth of its spread counts as a whole feature. It gets no
+warning, so check for that yourself too.
+
+### Rounding
+A feature's difference is *within* its limit if it passes the limit by no more than 1e-15 times the
+larger of the two values, ignoring their signs. That *allowance* covers floating point's rounding, so
+4.3 and 4.4 are within a limit of 0.1. A limit of 0 needs equal values, and `max_distance` gets no
+allowance.
+
+A feature that varies only by rounding, such as a mix of `0.3` and `0.1 + 0.2`, counts as a constant.
+Its standardized difference is 0, and it has no variance ratio. Its limit still applies.
+
 ## What's proved and what's tested
-**Proved** of `match_groups`, for every study:
+The proofs go by the numbers that the package computes: distances, differences, allowances and
+balance figures. That those are the right numbers is only tested.
+
+**These are proved** of `match_groups`, for every study:
 - It never panics, short of running out of memory. It refuses a study exactly when it has one of the
   problems listed under "The study".
 - Every pair agrees on the exact fields and stays within every limit. So none passes a feature's
@@ -226,54 +259,53 @@ minutes.
 - The result gives each feature's target, which is its own if it has one, and otherwise the study's.
   A target is called met exactly when the result's standardized difference after matching meets it.
 - A feature that's found to vary only by rounding shows a standardized difference of 0 and no
-  variance ratio, and meets any target once somebody is matched. Finding it is only tested.
-- Targets cost no member or partner: each member has as many partners as in the plain result.
-
-**Checked on every call** with targets. Step 5's pairs are used only if they pass these checks, and
-otherwise you get the plain result. It's proved that no other pairs get through:
-- The total miss, by the balance that you're shown, is smaller than the plain result's. It's proved
-  that a feature's miss is left out of that as a copy's only if it's redundant and has no target of
-  its own. Telling which of those are copies is only tested.
-- No member that's left out or short of partners has an eligible item available.
-
-**Proved** of the steps in "How it matches":
+  variance ratio, and meets any target once somebody is matched.
+- Targets cost no member or partner: each member has as many partners as in the plain result, which
+  in the proofs is what steps 1 to 4 give.
+- Step 5's pairs are checked on every call, and you get the plain result unless they pass. They must
+  leave no eligible item available to a member that's left out or short of partners. They must also
+  have a smaller total miss, by the balance that you're shown, adding up each feature's change in
+  floating point. A miss is left out of that as a copy's only if its feature is redundant and has no
+  target of its own.
 - The chains of step 3 never leave a member with fewer partners, and change nothing unless they make
   more pairs.
 - The exchanges of step 4 keep the number of pairs, and never lower the number of matched members,
   though they may change which members those are. If they change anything, the total distance is
-  shorter, with each distance cut to ten decimal places.
+  shorter, with each distance cut to ten decimal places. That last part assumes that distances are
+  between 0 and 100,000, which on paper holds in any study of under five billion items.
+- Steps 2 and 3 come to an end, and so does each sweep of step 4 over the members. There's another
+  sweep only if the last one shortened the total, on the same assumption.
 
-**Where the proofs stop:**
-- It isn't proved that a distance or a balance figure is the right number. The rules above go by the
-  computed ones, for `max_distance`, the nearest item, ties, met targets and the total miss. A
-  feature's difference and allowance are the computed ones too.
-- That a refused study's `Problem` names the right fault is only tested.
-- The proof that exchanges shorten the total assumes that distances are between 0 and 100,000. On
-  paper, that holds in any study of under five billion items. For computed ones, it's only tested.
-- It isn't proved that the whole call ends. Steps 2 and 3 are proved to, and so is each
-  sweep of step 4 over the members. There's another sweep only if the last one shortened the total,
-  on the assumption above. Step 5 isn't proved to end.
-- In the proofs, the plain result is what steps 1 to 4 give. That those steps ignore targets is only
-  tested. Two total misses are compared by adding up each feature's change, in floating point.
-- Steps 3, 4 and 5 would meet their claims by doing nothing. That they help is only tested.
-
-**Only tested,** by examples and on random studies against plain versions:
+**These are only tested,** by examples and on random studies against plain versions:
+- Step 5 comes to an end, and so does the whole call.
+- A refused study's `Problem` names the right fault.
 - The allowance is enough for any difference that equals its limit on paper, with decimals from
   1e-307 up.
 - The distance is as step 1 says, and a feature counts no more for its units or for being supplied
   twice, even in a copy that's rounded by under a hundredth of its spread. Rounding in a float's
   last digits isn't taken for a feature, and near twins are matched even when features outnumber
   items. But the last features are then redundant, so a twin may differ on those by any amount.
+- Computed distances stay in the range that the proof of step 4 assumes.
 - The hardest cases choose first, and each takes its nearest available item.
+- Steps 3, 4 and 5 help at all, since they would meet their claims by doing nothing.
 - As many members as possible are matched, and no exchange that would help is missed. Some of these
   studies have hundreds of items, with members that must pass over their nearest 128.
+- Steps 1 to 4 ignore targets.
 - Step 5 leaves no swap or trade that would help, and meets targets at little cost in distance.
 - The study's target gives the same result as typing it on each feature that has none, except a
-  copy. The right features are taken for copies, and listing one changes no pair.
+  copy. The right features are taken for copies, and listing one changes no pair, unless it makes a
+  later feature a copy.
 - Sets and partners come in order, and both total distances are right.
 - The balance figures are right, before and after, for ordinary values.
-- A feature that varies only by rounding, with no limit, changes no pair.
+- A feature that varies only by rounding is found, and with no limit, it changes no pair.
 - The right features get warnings, each names the right item, and they change nothing else. That
   includes each one whose balance is measured in more than five usual gaps.
 
 The printed report and the calls from Python are tested by examples.
+
+## Working on the package
+comparable.stet has the public call and its claims, and core/ has the code behind it. The tests of
+a module are beside it, those through the public call are in comparable.tests and tests/, and the
+helpers and plain models that they share are in tests/helpers/. NOTES.md has the rules that a change
+has to keep. To check one, run `stet prove --thorough` and then `stet test --thorough --scripts`,
+which also runs the Python tests and the timed studies in hosts/.
