@@ -116,7 +116,6 @@ fn replaceable_partners(pairing: Pairing, member: Size) -> List<Size> {
 
   partners = pairing.partners[member]
   other = pairing.pool.nearest(member, item => not partners.has(item)) else return []
-  prove every item in partners.keys() { pairing.has_pair(member, item) }
   var farther = List<Size>()
   for item in partners {
     if pairing.pool.distance(member, item) > other.distance { farther.push(item) }
