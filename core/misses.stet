@@ -68,9 +68,9 @@ pub fn Misses.total(self) -> F64 {
 pub fn Misses.gain(self, swap: Swap) -> F64 {
   var gain = 0.0
   for tracker in @trackers {
-    now = tracker.difference_after(0.0)
     after = tracker.difference_after(tracker.step(swap, @weights))
-    gain += miss(now, tracker.aim.target) - miss(after, tracker.aim.target)
+    target = tracker.aim.target
+    gain += miss(tracker.difference_after(0.0), target) - miss(after, target)
   }
 
   gain
